@@ -1,0 +1,30 @@
+// The units that callers measure in, and the two ways along the canal.
+
+// Far beyond any real canal, and small enough that the product of two inputs can't overflow.
+const largest = 1_000_000_000
+
+// A length of time, or a time counted from the caller's own zero, such as midnight.
+pub type Seconds = Int where 0 <= it <= largest
+pub type Milliseconds = Int where 0 <= it <= largest
+
+// A length, or a place measured along the canal.
+pub type Meters = Int where 0 <= it <= largest
+
+// Centimeters a second.
+pub type Speed = Int where 1 <= it <= largest
+pub type Count = Int where 0 <= it <= largest
+
+// Boats are placed to the centimeter, so a second's travel is a whole number.
+pub fn centimeters(length: Meters) -> Int { length * 100 }
+
+// Outbound is from the first pier toward the last.
+pub type Heading = outbound | inbound
+
+pub fn Heading.opposite(self) -> Heading {
+  if self is :outbound { :inbound } else { :outbound }
+}
+
+// How far `to` lies ahead of `from`. It's negative if `to` is behind.
+pub fn Heading.distance(self, from: Int, to: Int) -> Int {
+  if self is :outbound { to - from } else { from - to }
+}
