@@ -1,0 +1,128 @@
+// Where the boats are. Only this module moves one, so its claims cover every move.
+
+import ./narrows { Narrow, is_narrow }
+import ./units { Heading }
+
+// `at` is in centimeters along the canal.
+pub data Position { at: Int, heading: Heading }
+
+pub type Waterway {
+  pub readonly narrows: List<Narrow>,
+  // The least distance, in centimeters, between two boats in one narrow.
+  pub readonly spacing: Int,
+  pub readonly boats: List<Position>,
+}
+  claim @spacing > 0
+  claim every narrow in @narrows { is_single_file(narrow, @boats, @spacing) }
+  claim every method { @narrows == old @narrows and @spacing == old @spacing }
+
+// The boats in a narrow all head the same way, and keep their distance.
+spec fn is_single_file(narrow: Narrow, boats: [Position], spacing: Int) -> Bool {
+  every i, a in boats {
+    every j, b in boats {
+      if i != j and narrow.has(a.at) and narrow.has(b.at) {
+        a.heading == b.heading and (a.at - b.at >= spacing or b.at - a.at >= spacing)
+      }
+    }
+  }
+}
+
+pub fn Waterway.new(
+  take narrows: List<Narrow>,
+  spacing: Int,
+  take boats: List<Position>,
+) -> Waterway {
+  require spacing > 0
+  require boats.all(boat => not is_narrow(narrows, boat.at))
+
+  Waterway { narrows, spacing, boats }
+}
+
+// Moves a boat forward by `wanted` centimeters, or as far as the other boats allow.
+pub fn Waterway.advance(edit self, boat: Size, wanted: Int) {
+  require boat < @boats.size and wanted >= 0
+  spec start = old @boats[boat].at
+
+  // It never draws level with a boat that's in a narrow, or gets past one.
+  claim every i, other in @boats {
+    if i != boat and is_narrow(@narrows, other.at) {
+      not min(start, @boats[boat].at) <= other.at <= max(start, @boats[boat].at)
+    }
+  }
+
+  claim @boats.size == old @boats.size
+  claim every i, other in old @boats { i == boat or @boats[i] == other }
+
+  distance = @free_distance(boat, wanted)
+  @boats[boat].at += if @boats[boat].heading is :outbound { distance } else { -distance }
+}
+
+pub fn Waterway.turn(edit self, boat: Size) {
+  require boat < @boats.size
+  require not is_narrow(@narrows, @boats[boat].at)
+
+  @boats[boat].heading = @boats[boat].heading.opposite()
+}
+
+fn Waterway.free_distance(self, boat: Size, wanted: Int) -> Int {
+  require boat < @boats.size and wanted >= 0
+  claim 0 <= result <= wanted
+  claim every narrow in @narrows { @keeps_clear(boat, result, narrow, @boats.size) }
+
+  mover = @boats[boat]
+  var distance = wanted
+  for done, narrow in @narrows {
+    invariant 0 <= distance <= wanted
+    invariant every earlier in @narrows[..done] {
+      @keeps_clear(boat, distance, earlier, @boats.size)
+    }
+
+    if mover.distance_to(narrow.exit(mover.heading)) > 0
+        and mover.distance_to(narrow.entrance(mover.heading)) < distance {
+      distance = @free_distance_in(narrow, boat, distance)
+    }
+  }
+
+  distance
+}
+
+fn Waterway.free_distance_in(self, narrow: Narrow, boat: Size, wanted: Int) -> Int {
+  require boat < @boats.size and wanted >= 0
+  proved require is_single_file(narrow, @boats, @spacing)
+  claim 0 <= result <= wanted
+  claim @keeps_clear(boat, result, narrow, @boats.size)
+
+  mover = @boats[boat]
+  to_entrance = max(mover.distance_to(narrow.entrance(mover.heading)), 0)
+  var distance = wanted
+  for i, other in @boats {
+    invariant 0 <= distance <= wanted
+    invariant @keeps_clear(boat, distance, narrow, i)
+
+    if i == boat or not narrow.has(other.at) { continue }
+    ahead = mover.distance_to(other.at)
+    if other.heading != mover.heading {
+      distance = min(distance, to_entrance)
+    } else if ahead > 0 {
+      distance = min(distance, max(ahead - @spacing, to_entrance))
+    }
+  }
+
+  distance
+}
+
+// Whether going this far, if it takes the boat through any of the narrow, keeps it in single file
+// with those of the first `count` boats that are there.
+spec fn Waterway.keeps_clear(self, boat: Int, distance: Int, narrow: Narrow, count: Int) -> Bool {
+  mover = @boats.get(boat) else return false
+  low = if mover.heading is :outbound { mover.at } else { mover.at - distance }
+  high = low + distance
+  every i, other in @boats {
+    if i < count and i != boat and narrow.has(other.at) and low < narrow.to and narrow.from < high {
+      other.heading == mover.heading and (other.at >= high + @spacing or other.at <= low - @spacing)
+    }
+  }
+}
+
+// How far a point lies ahead of the boat. It's negative if the point is behind.
+pub fn Position.distance_to(self, point: Int) -> Int { @heading.distance(@at, point) }
