@@ -1,0 +1,113 @@
+// Riders, and their only two moves short of arriving: from a pier onto a boat, and back ashore.
+
+import random
+import ./units { Count, Heading, Seconds }
+
+// So many riders turn up at one pier, bound for another, at random times from `start` to `end`,
+// both included. Piers are numbered from 0.
+pub data Flow { origin: Int, destination: Int, start: Seconds, end: Seconds, riders: Count }
+
+// Nothing about a rider ever changes. `id` is their place in the list that `draw` returns.
+pub data Rider { id: Int, origin: Int, destination: Int, started_at: Int }
+
+pub fn Rider.heading(self) -> Heading {
+  if @origin < @destination { :outbound } else { :inbound }
+}
+
+// The day's riders, earliest first. Each flow has its own random stream, so that changing one
+// leaves the others' riders as they were.
+pub fn draw(demand: [Flow], seed: Int) -> List<Rider> {
+  var riders = List<Rider>()
+  for index, flow in demand {
+    var rng = random.stream(seed, index)
+    for _ in 0..flow.riders {
+      started_at = flow.start + rng.below(flow.end - flow.start + 1)
+      riders.push(Rider { id: 0, origin: flow.origin, destination: flow.destination, started_at })
+    }
+  }
+
+  riders.sort_by_int(rider => rider.started_at)
+  for id, edit rider in riders { rider.id = id }
+  riders
+}
+
+// Those who wait at one pier to go one way. Whoever started first is at the front.
+pub type Queue { pub readonly riders: Deque<Rider> }
+  claim every i in 1..@riders.size { @riders[i - 1].started_at <= @riders[i].started_at }
+
+pub fn Queue.new() -> Queue { Queue { riders: Deque() } }
+
+pub fn Queue.join(edit self, rider: Rider) {
+  claim every someone: Rider {
+    @count_of(someone) == (old self).count_of(someone) + if someone == rider { 1 } else { 0 }
+  }
+
+  var place = @riders.size
+  while place > 0 and @riders[place - 1].started_at > rider.started_at { place -= 1 }
+  @riders.insert(place, rider)
+}
+
+spec fn Queue.count_of(self, rider: Rider) -> Int { @riders.count(each => each == rider) }
+
+// Those who are aboard one boat.
+pub type Cabin { pub readonly limit: Count, pub readonly riders: List<Rider> }
+  claim @riders.size <= @limit
+  claim every method { @limit == old @limit }
+
+pub fn Cabin.new(limit: Count) -> Cabin {
+  claim result.limit == limit
+
+  Cabin { limit, riders: [] }
+}
+
+pub fn Cabin.room(self) -> Int { @limit - @riders.size }
+
+// Boards the rider at the front of the queue, if there's room.
+pub fn Cabin.board(edit self, edit queue: Queue) -> Rider? {
+  claim result == if old @riders.size < @limit { (old queue).riders.first() } else { none }
+  claim are_same_riders(self, queue, old self, old queue)
+
+  if @room() == 0 { return none }
+  rider = try queue.riders.pop_front()
+  @riders.push(rider)
+  rider
+}
+
+// Lets off those whose journey ends at this pier.
+pub fn Cabin.alight(edit self, pier: Int) -> List<Rider> {
+  claim result == (old @riders).filter(rider => rider.destination == pier)
+  claim @riders == (old @riders).filter(rider => rider.destination != pier)
+
+  arrived = @riders.filter(rider => rider.destination == pier)
+  @riders.retain(rider => rider.destination != pier)
+  arrived
+}
+
+// Empties the boat for an early turn. Its riders go ahead of everyone who started after them.
+pub fn Cabin.put_ashore(edit self, edit queue: Queue) {
+  claim @riders.is_empty()
+  claim are_same_riders(self, queue, old self, old queue)
+
+  for done, rider in @riders {
+    invariant every someone: Rider {
+      queue.count_of(someone) == (old queue).count_of(someone) + @riders[..done].count_of(someone)
+    }
+
+    queue.join(rider)
+  }
+
+  @riders.clear()
+}
+
+// Nobody is lost or added, and nobody's starting time or destination has changed.
+spec fn are_same_riders(
+  cabin: Cabin,
+  queue: Queue,
+  cabin_before: Cabin,
+  queue_before: Queue,
+) -> Bool {
+  every rider: Rider {
+    cabin.riders.count_of(rider) + queue.count_of(rider)
+      == cabin_before.riders.count_of(rider) + queue_before.count_of(rider)
+  }
+}
