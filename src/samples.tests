@@ -1,0 +1,39 @@
+// Small canals with round numbers, whose times can be worked out by hand.
+
+import ./narrows { PassingPlace }
+import ./riders { Flow }
+import ./scenario { Boat, Handling, Pier, Scenario }
+import ./units { Count, Heading, Seconds }
+
+pub fn boat(start: Seconds, heading: Heading = :outbound, limit: Count = 10) -> Boat {
+  Boat { start, heading, passenger_limit: limit }
+}
+
+// Riders who all turn up at once.
+pub fn party(origin: Int, destination: Int, at: Seconds, riders: Count) -> Flow {
+  Flow { origin, destination, start: at, end: at, riders }
+}
+
+// Three piers, 100 seconds apart, with room to pass everywhere.
+pub fn wide_canal(boats: [Boat], demand: [Flow] = []) -> Scenario {
+  Scenario {
+    piers: [Pier { at: 0 }, Pier { at: 500 }, Pier { at: 1000 }],
+    passing_places: [PassingPlace { from: 0, to: 1000 }],
+    boats,
+    handling: Handling {
+      speed: 500,
+      spacing: 20,
+      dock_time: 10,
+      board_time: 2000,
+      alight_time: 1000,
+      turn_time: 30,
+    },
+    demand,
+    end: 1000,
+  }
+}
+
+// The same, with a passing place only at the middle pier.
+pub fn narrow_canal(boats: [Boat], demand: [Flow] = []) -> Scenario {
+  Scenario { ..wide_canal(boats, demand), passing_places: [PassingPlace { from: 450, to: 550 }] }
+}

@@ -1,0 +1,78 @@
+// What the operator supplies, and the checks that it has to pass.
+
+import ./narrows { Narrow, PassingPlace, find_narrows }
+import ./riders { Flow }
+import ./units { Count, Heading, Meters, Milliseconds, Seconds, Speed }
+
+pub data Pier { at: Meters }
+
+// A boat comes alongside an end pier at `start`, the first pier if it's outbound, and then
+// shuttles until the run ends.
+pub data Boat { start: Seconds, heading: Heading, passenger_limit: Count }
+
+// What all the boats have in common.
+pub data Handling {
+  speed: Speed,
+  // The least distance from one boat to the next in a narrow.
+  spacing: Meters,
+  // What each call costs, even if nobody gets on or off.
+  dock_time: Seconds,
+  // For each rider.
+  board_time: Milliseconds,
+  alight_time: Milliseconds,
+  turn_time: Seconds,
+}
+
+pub data Scenario {
+  // In order along the canal. The first and the last are its ends.
+  piers: List<Pier>,
+  passing_places: List<PassingPlace> = [],
+  boats: List<Boat>,
+  handling: Handling,
+  demand: List<Flow> = [],
+  // The run covers the times from 0 up to this one.
+  end: Seconds,
+  // Decides when each rider turns up.
+  seed: Int = 0,
+}
+
+// Where there's a number, it's the faulty item's index in its list.
+pub type Problem =
+  | too_few_piers
+  | pier_out_of_order(Int)
+  | no_spacing
+  | flow_piers(Int)
+  | flow_times(Int)
+
+Problem is Shown {
+  fn text(self) -> Text {
+    match self {
+      :too_few_piers => "a canal needs at least two piers"
+      :pier_out_of_order(i) => "pier {i} isn't beyond the pier before it"
+      :no_spacing => "the spacing between boats has to be at least a meter"
+      :flow_piers(i) => "flow {i} doesn't join two different piers of this canal"
+      :flow_times(i) => "flow {i} ends before it starts"
+    }
+  }
+}
+
+pub fn Scenario.check(self) fails Problem {
+  if @piers.size < 2 { fail :too_few_piers }
+  for i in 1..@piers.size {
+    if @piers[i].at <= @piers[i - 1].at { fail :pier_out_of_order(i) }
+  }
+
+  if @handling.spacing == 0 { fail :no_spacing }
+
+  for i, flow in @demand {
+    if not @has_pier(flow.origin) or not @has_pier(flow.destination) { fail :flow_piers(i) }
+    if flow.origin == flow.destination { fail :flow_piers(i) }
+    if flow.end < flow.start { fail :flow_times(i) }
+  }
+}
+
+pub fn Scenario.has_pier(self, pier: Int) -> Bool { 0 <= pier < @piers.size }
+
+pub fn Scenario.narrows(self) -> List<Narrow> {
+  find_narrows(@piers[0].at, @piers[@piers.size - 1].at, @passing_places)
+}

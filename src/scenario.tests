@@ -1,0 +1,23 @@
+import ./samples { party, wide_canal }
+
+test "a canal needs two piers or more, in order" {
+  var canal = wide_canal([])
+  canal.check()
+  canal.piers[2].at = each(499, 500)
+  expect canal.check() fails :pier_out_of_order(2)
+  canal.piers.truncate(each(0, 1))
+  expect canal.check() fails :too_few_piers
+}
+
+test "boats need some distance between them" {
+  var canal = wide_canal([])
+  canal.handling.spacing = 0
+  expect canal.check() fails :no_spacing
+}
+
+test "a flow joins two of the canal's piers, and runs forward in time" {
+  bad_pier = each(-1, 1, 3)
+  expect wide_canal([], [party(1, bad_pier, 0, 1)]).check() fails :flow_piers(0)
+  expect wide_canal([], [party(bad_pier, 1, 0, 1)]).check() fails :flow_piers(0)
+  expect wide_canal([], [Flow { ..party(0, 1, 5, 1), end: 4 }]).check() fails :flow_times(0)
+}
