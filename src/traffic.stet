@@ -1,0 +1,63 @@
+// Decides whose turn it is at each narrow. The waterway keeps boats apart whatever is decided here.
+
+import ./waterway { Position, Waterway }
+
+pub type Traffic {
+  pub readonly water: Waterway,
+  // For each narrow, the boats that wait at either mouth, in the order that they'll go in.
+  lines: List<List<Size>>,
+}
+
+pub fn Traffic.new(take water: Waterway) -> Traffic {
+  lines = water.narrows.map(_ => List<Size>())
+  Traffic { water, lines }
+}
+
+pub fn Traffic.position(self, boat: Size) -> Position { @water.boats[boat] }
+
+pub fn Traffic.turn(edit self, boat: Size) {
+  // allow(slow-guard): a boat only turns twice in a round trip.
+  @water.turn(boat)
+}
+
+// Moves a boat forward by up to `wanted` centimeters.
+pub fn Traffic.sail(edit self, boat: Size, wanted: Int) {
+  start = @position(boat)
+  next = @first_entered(start, wanted) else {
+    @water.advance(boat, wanted)
+    return
+  }
+
+  narrow = @water.narrows[next]
+  entrance = narrow.entrance(start.heading)
+  @water.advance(boat, start.distance_to(entrance))
+  if @position(boat).at != entrance { return }
+
+  @join_line(next, boat)
+  if @lines[next][0] != boat { return }
+
+  // It stops at the far mouth, since the next narrow has a line too.
+  @water.advance(boat, min(wanted - start.distance_to(entrance), narrow.to - narrow.from))
+  if @position(boat).at != entrance { _ = @lines[next].remove(0) }
+}
+
+// The first narrow that a move would enter. The narrows are in order along the canal.
+fn Traffic.first_entered(self, start: Position, distance: Int) -> Int? {
+  match start.heading {
+    :outbound => @water.narrows.find_where(narrow => 0 <= start.distance_to(narrow.from) < distance)
+    :inbound =>
+      @water.narrows.find_last_where(narrow => 0 <= start.distance_to(narrow.to) < distance)
+  }
+}
+
+// The side that came first goes first, as one convoy.
+fn Traffic.join_line(edit self, narrow: Int, boat: Size) {
+  edit line = @lines[narrow]
+  if line.has(boat) { return }
+
+  heading = @water.boats[boat].heading
+  match line.find_last_where(other => @water.boats[other].heading == heading) {
+    some(last) => line.insert(last + 1, boat)
+    none => line.push(boat)
+  }
+}

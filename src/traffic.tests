@@ -1,0 +1,36 @@
+import ./narrows { Narrow }
+
+const at_near_mouth = Position { at: 100, heading: :outbound }
+const at_far_mouth = Position { at: 200, heading: :inbound }
+
+// Each boat asks to move from the given second on. Returns the order in which they got in.
+fn order_of_entry(boats: [(Position, Int)]) -> List<Int> {
+  narrow = Narrow { from: 100, to: 200 }
+  var traffic = Traffic(Waterway([narrow], 20, boats.map(boat => boat.0))), order = List<Int>()
+  for now in 0..100 {
+    for id, (_, from) in boats {
+      if now >= from { traffic.sail(id, 10) }
+      if narrow.has(traffic.position(id).at) { order.push_unique(id) }
+    }
+  }
+
+  order
+}
+
+test "a stream of boats one way doesn't keep an oncoming boat waiting" {
+  boats = [(at_near_mouth, 0), (at_near_mouth, 5), (at_near_mouth, 10), (at_far_mouth, 2)]
+  expect order_of_entry(boats) == [0, 3, 1, 2]
+}
+
+test "boats that wait on one side go through together, in the order that they came" {
+  boats = [(at_near_mouth, 0), (at_far_mouth, 6), (at_near_mouth, 4), (at_far_mouth, 2)]
+  expect order_of_entry(boats) == [0, 3, 1, 2]
+}
+
+test "a very fast boat takes the narrows one at a time" {
+  narrows: List<Narrow> = [Narrow { from: 110, to: 120 }, Narrow { from: 180, to: 190 }]
+  var traffic = Traffic(Waterway(narrows, 20, [at_near_mouth, at_far_mouth]))
+  traffic.sail(0, 100)
+  traffic.sail(1, 100)
+  expect traffic.position(0).at == 120 and traffic.position(1).at == 180
+}
