@@ -1,0 +1,200 @@
+// Runs a scenario, one second at a time.
+
+import ./riders { Cabin, Queue, Rider, draw }
+import ./scenario { Scenario }
+import ./traffic { Traffic }
+import ./units { Heading, centimeters }
+import ./waterway { Position, Waterway }
+
+// One boat's stop at one pier.
+pub data Call {
+  boat: Int,
+  pier: Int,
+  // The way that it leaves.
+  heading: Heading,
+  arrived_at: Int,
+  // None if it was still there when the run ended.
+  left_at: Int? = none,
+  // The seconds since the departure before it, from this pier and this way.
+  headway: Int? = none,
+  alighted: Int = 0,
+  boarded: Int = 0,
+  // The riders aboard as it left, and those for whom it had no room.
+  load: Int = 0,
+  left_behind: Int = 0,
+}
+
+// What has become of one rider.
+pub data Journey {
+  // The seconds on boats that they've since left.
+  time_aboard: Int = 0,
+  aboard_since: Int? = none,
+  arrived_at: Int? = none,
+}
+
+fn Journey.step_off(edit self, now: Int) {
+  boarded_at = @aboard_since.take() else panic("a rider in a cabin has boarded")
+  @time_aboard += now - boarded_at
+}
+
+type Activity = laid_up | sailing | unloading | boarding
+
+type Vessel {
+  cabin: Cabin,
+  // The pier that it's at, or sailing to.
+  pier: Int,
+  activity: Activity = :laid_up,
+  // It does nothing new before this time. Milliseconds let several riders board in one second.
+  busy_until_ms: Int,
+  // Its latest call's index in the log.
+  call: Int = 0,
+}
+
+// One pier's service one way.
+type Platform { queue: Queue = Queue(), last_departure: Int? = none }
+
+fn platform_index(pier: Int, heading: Heading) -> Int {
+  pier * 2 + if heading is :outbound { 0 } else { 1 }
+}
+
+pub type Simulation {
+  pub readonly scenario: Scenario,
+  pub readonly now: Int = 0,
+  // Everyone who will turn up, and a journey for each of those who have so far.
+  pub readonly riders: List<Rider>,
+  pub readonly journeys: List<Journey> = [],
+  pub readonly calls: List<Call> = [],
+  traffic: Traffic,
+  vessels: List<Vessel>,
+  platforms: List<Platform>,
+}
+
+pub fn Simulation.new(scenario: Scenario) -> Simulation {
+  scenario.check()
+
+  last_pier = scenario.piers.size - 1
+  vessels = scenario.boats.map(boat => Vessel {
+    cabin: Cabin(boat.passenger_limit),
+    pier: if boat.heading is :outbound { 0 } else { last_pier },
+    busy_until_ms: boat.start * 1000,
+  })
+
+  positions = List.filled_by(vessels.size, boat => Position {
+    at: centimeters(scenario.piers[vessels[boat].pier].at),
+    heading: scenario.boats[boat].heading,
+  })
+
+  water = Waterway(scenario.narrows(), centimeters(scenario.handling.spacing), positions)
+  Simulation {
+    scenario,
+    riders: draw(scenario.demand, scenario.seed),
+    traffic: Traffic(water),
+    vessels,
+    platforms: List.filled_by(scenario.piers.size * 2, _ => Platform {}),
+  }
+}
+
+pub fn Simulation.run_to_end(edit self) {
+  while @now < @scenario.end { @tick() }
+}
+
+fn Simulation.tick(edit self) {
+  @admit_riders()
+
+  // Of two boats at a pier, the one that came first boards first and leaves first.
+  var order = List.filled_by(@vessels.size, boat => Size(boat))
+  order.sort_by(boat => @vessels[boat].call)
+  for boat in order {
+    while @vessels[boat].busy_until_ms < (@now + 1) * 1000 { @act(boat) }
+  }
+
+  @now += 1
+}
+
+fn Simulation.admit_riders(edit self) {
+  while @journeys.size < @riders.size and @riders[@journeys.size].started_at <= @now {
+    rider = @riders[@journeys.size]
+    @platforms[platform_index(rider.origin, rider.heading())].queue.join(rider)
+    @journeys.push(Journey {})
+  }
+}
+
+// Has a boat that's free do its next thing.
+fn Simulation.act(edit self, boat: Size) {
+  match @vessels[boat].activity {
+    :laid_up | :sailing => if @distance_to_pier(boat) == 0 { @dock(boat) } else { @sail(boat) }
+    :unloading => @finish_unloading(boat)
+    :boarding => if not @board_one(boat) { @depart(boat) }
+  }
+}
+
+fn Simulation.sail(edit self, boat: Size) {
+  @traffic.sail(boat, min(@scenario.handling.speed, @distance_to_pier(boat)))
+  @vessels[boat].busy_until_ms += 1000
+}
+
+fn Simulation.dock(edit self, boat: Size) {
+  heading = @heading(boat)
+  edit vessel = @vessels[boat]
+  arrived = vessel.cabin.alight(vessel.pier)
+  for rider in arrived {
+    @journeys[rider.id].step_off(@now)
+    @journeys[rider.id].arrived_at = @now
+  }
+
+  handling = @scenario.handling
+  vessel.activity = :unloading
+  vessel.busy_until_ms += handling.dock_time * 1000 + arrived.size * handling.alight_time
+  vessel.call = @calls.size
+  @calls.push(Call { boat, pier: vessel.pier, heading, arrived_at: @now, alighted: arrived.size })
+}
+
+fn Simulation.finish_unloading(edit self, boat: Size) {
+  if not @scenario.has_pier(@next_pier(boat)) { @turn(boat) }
+  @vessels[boat].activity = :boarding
+}
+
+fn Simulation.turn(edit self, boat: Size) {
+  @traffic.turn(boat)
+  @vessels[boat].busy_until_ms += @scenario.handling.turn_time * 1000
+  @calls[@vessels[boat].call].heading = @heading(boat)
+}
+
+// Returns false if nobody is waiting, or the boat is full.
+fn Simulation.board_one(edit self, boat: Size) -> Bool {
+  platform = @platform_of(boat)
+  edit vessel = @vessels[boat]
+  rider = vessel.cabin.board(edit @platforms[platform].queue) else return false
+  vessel.busy_until_ms += @scenario.handling.board_time
+  @journeys[rider.id].aboard_since = @now
+  @calls[vessel.call].boarded += 1
+  true
+}
+
+fn Simulation.depart(edit self, boat: Size) {
+  next_pier = @next_pier(boat)
+  edit platform = @platforms[@platform_of(boat)]
+  edit vessel = @vessels[boat]
+  edit call = @calls[vessel.call]
+  call.left_at = @now
+  call.headway = platform.last_departure.map(at => @now - at)
+  call.load = vessel.cabin.riders.size
+  call.left_behind = platform.queue.riders.size
+  platform.last_departure = @now
+  vessel.activity = :sailing
+  vessel.pier = next_pier
+}
+
+fn Simulation.heading(self, boat: Size) -> Heading { @traffic.position(boat).heading }
+
+fn Simulation.platform_of(self, boat: Size) -> Int {
+  platform_index(@vessels[boat].pier, @heading(boat))
+}
+
+fn Simulation.next_pier(self, boat: Size) -> Int {
+  @vessels[boat].pier + if @heading(boat) is :outbound { 1 } else { -1 }
+}
+
+fn Simulation.distance_to_pier(self, boat: Size) -> Int {
+  @traffic.position(boat).distance_to(centimeters(@scenario.piers[@vessels[boat].pier].at))
+}
