@@ -1,18 +1,18 @@
 // The units that callers measure in, and the two ways along the canal.
 
-// Far beyond any real canal, and small enough that the product of two inputs can't overflow.
-const largest = 1_000_000_000
+// A billion is far beyond any real canal, and small enough that the product of two inputs can't
+// overflow. It's written out in each type, since a caller's error quotes the condition.
 
 // A length of time, or a time counted from the caller's own zero, such as midnight.
-pub type Seconds = Int where 0 <= it <= largest
-pub type Milliseconds = Int where 0 <= it <= largest
+pub type Seconds = Int where 0 <= it <= 1_000_000_000
+pub type Milliseconds = Int where 0 <= it <= 1_000_000_000
 
 // A length, or a place measured along the canal.
-pub type Meters = Int where 0 <= it <= largest
+pub type Meters = Int where 0 <= it <= 1_000_000_000
 
 // Centimeters a second.
-pub type Speed = Int where 1 <= it <= largest
-pub type Count = Int where 0 <= it <= largest
+pub type Speed = Int where 1 <= it <= 1_000_000_000
+pub type Count = Int where 0 <= it <= 1_000_000_000
 
 // Boats are placed to the centimeter, so a second's travel is a whole number.
 pub fn centimeters(length: Meters) -> Int { length * 100 }

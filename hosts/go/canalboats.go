@@ -1,0 +1,69 @@
+// Package canalboats runs passenger boats along a narrow canal, and tries holding rules to spread
+// them out. Any number of goroutines may call it at once.
+package canalboats
+
+// #cgo LDFLAGS: ${SRCDIR}/lib/libcanalboats.a
+// #include <stdlib.h>
+// #include "lib/canalboats.h"
+import "C"
+
+import (
+	_ "embed"
+	"errors"
+	"runtime"
+	"unsafe"
+)
+
+// Go's cache doesn't look at an archive in LDFLAGS, so this makes it notice a new build.
+//
+//go:embed lib/libcanalboats.a
+var _ string
+
+// Run runs a scenario to its end. The same input always gives the same report.
+func Run(scenario Scenario) (Report, error) {
+	s := openSession()
+	defer s.close()
+
+	input := s.scenario(scenario)
+	var result C.canalboats_ReportOrProblem
+	if C.canalboats_try_run(s.heap, &input, &result) != C.canalboats_RETURNED {
+		return Report{}, s.stopped()
+	}
+	payload := unsafe.Pointer(&result.anon0)
+	if result.kind != C.canalboats_ReportOrProblem_ok {
+		return Report{}, s.explain((*C.canalboats_Problem)(payload))
+	}
+	return readReport(*(*C.canalboats_Report)(payload)), nil
+}
+
+// session holds the memory of one call: the library's heap, and the Go slices that it was lent.
+type session struct {
+	heap *C.canalboats_Heap
+	lent runtime.Pinner
+}
+
+func openSession() *session {
+	// The reason that a call stopped is kept by its thread.
+	runtime.LockOSThread()
+	return &session{heap: (*C.canalboats_Heap)(C.calloc(1, C.sizeof_canalboats_Heap))}
+}
+
+// close frees everything that the library returned.
+func (s *session) close() {
+	C.canalboats_free_heap(s.heap)
+	C.free(unsafe.Pointer(s.heap))
+	s.lent.Unpin()
+	runtime.UnlockOSThread()
+}
+
+func (s *session) stopped() error {
+	return errors.New("canalboats: " + C.GoString(C.canalboats_stopped()))
+}
+
+func (s *session) explain(problem *C.canalboats_Problem) error {
+	var text C.canalboats_Text
+	if C.canalboats_try_explain(s.heap, problem, &text) != C.canalboats_RETURNED {
+		return s.stopped()
+	}
+	return errors.New("canalboats: " + C.GoStringN(text.data, C.int(text.size)))
+}

@@ -1,0 +1,118 @@
+package canalboats
+
+import (
+	"reflect"
+	"strings"
+	"sync"
+	"testing"
+)
+
+// Three piers, 100 seconds apart, and twelve riders for a boat that takes ten.
+func smallCanal() Scenario {
+	return Scenario{
+		Piers:         []Pier{{At: 0}, {At: 500}, {At: 1000}},
+		PassingPlaces: []PassingPlace{{From: 450, To: 550}},
+		Boats:         []Boat{{PassengerLimit: 10}},
+		Handling: Handling{
+			Speed: 500, Spacing: 20, DockTime: 10, BoardTime: 2000, AlightTime: 1000, TurnTime: 30,
+		},
+		Demand: []Flow{{Origin: 0, Destination: 1, Riders: 12}},
+		End:    600,
+	}
+}
+
+func mustRun(t *testing.T, scenario Scenario) Report {
+	t.Helper()
+	report, err := Run(scenario)
+	if err != nil {
+		t.Fatal(err)
+	}
+	return report
+}
+
+func expect[T any](t *testing.T, got, want T) {
+	t.Helper()
+	if !reflect.DeepEqual(got, want) {
+		t.Errorf("got %+v, want %+v", got, want)
+	}
+}
+
+func some(seconds Seconds) *Seconds { return &seconds }
+
+func TestWaitsAndCrowdingByPier(t *testing.T) {
+	// Ten riders board from 10 to 28, and the last two at 540 and 542.
+	report := mustRun(t, smallCanal())
+	expect(t, len(report.Piers), 3)
+	expect(t, report.Piers[0], Summary{
+		Waits: Waits{
+			Riders: 12, Delivered: 10, StillAboard: 2,
+			Mean: (190 + 540 + 542) / 12.0, Percentile95: 542, Longest: 542,
+			MeanJourney: (10*130 + 2*600) / 12.0,
+		},
+		Crowding: Crowding{Departures: 2, FullDepartures: 1, MeanFullness: 0.6, PeakLoad: 10, LeftBehind: 2},
+		Service:  Service{MeanHeadway: 514},
+	})
+	expect(t, report.Overall.Waits, report.Piers[0].Waits)
+}
+
+func TestCalls(t *testing.T) {
+	calls := mustRun(t, smallCanal()).Calls
+	expect(t, calls[0], Call{LeftAt: some(30), Boarded: 10, Load: 10, LeftBehind: 2})
+	expect(t, calls[1], Call{Pier: 1, ArrivedAt: 130, LeftAt: some(150), Alighted: 10})
+	expect(t, calls[2], Call{Pier: 2, Heading: Inbound, ArrivedAt: 250, LeftAt: some(290)})
+	expect(t, calls[4].Headway, some(514))
+}
+
+func TestOncomingBoatsMeetInAPassingPlace(t *testing.T) {
+	scenario := smallCanal()
+	scenario.Demand = nil
+	scenario.Boats = append(scenario.Boats, Boat{Start: 50, Heading: Inbound})
+
+	// Alone, the first boat would reach the far end at 220.
+	call := mustRun(t, scenario).Calls[4]
+	expect(t, []int{call.Boat, call.Pier, int(call.ArrivedAt)}, []int{0, 2, 239})
+}
+
+func TestBadInputIsAnError(t *testing.T) {
+	for want, spoil := range map[string]func(*Scenario){
+		"at least two piers":  func(s *Scenario) { s.Piers = nil },
+		"pier 2 isn't beyond": func(s *Scenario) { s.Piers[2].At = 500 },
+		"flow 0 doesn't join": func(s *Scenario) { s.Demand[0].Destination = 3 },
+		"isn't a valid Count": func(s *Scenario) { s.Boats[0].PassengerLimit = -1 },
+		"isn't a valid Speed": func(s *Scenario) { s.Handling.Speed = 0 },
+		"from <= to":          func(s *Scenario) { s.PassingPlaces[0].To = 0 },
+	} {
+		scenario := smallCanal()
+		spoil(&scenario)
+		if _, err := Run(scenario); err == nil || !strings.Contains(err.Error(), want) {
+			t.Errorf("got %v, want an error about %q", err, want)
+		}
+	}
+}
+
+func TestGoroutinesGetTheSameReport(t *testing.T) {
+	scenario := smallCanal()
+	scenario.Demand = []Flow{{Origin: 2, Destination: 0, End: Hour, Riders: 500}}
+	scenario.End = Hour
+	want := mustRun(t, scenario)
+
+	var group sync.WaitGroup
+	for range 16 {
+		group.Add(1)
+		go func() {
+			defer group.Done()
+			if _, err := Run(Scenario{}); err == nil {
+				t.Error("an empty scenario was accepted")
+			}
+			got, err := Run(scenario)
+			expect(t, err, nil)
+			expect(t, got, want)
+		}()
+	}
+	group.Wait()
+
+	scenario.Seed++
+	if reflect.DeepEqual(mustRun(t, scenario), want) {
+		t.Error("the seed made no difference")
+	}
+}

@@ -1,0 +1,3 @@
+module canalboats
+
+go 1.24

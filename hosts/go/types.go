@@ -1,0 +1,125 @@
+package canalboats
+
+// Seconds is a length of time, or a time counted from the caller's own zero, such as midnight.
+type Seconds int
+
+const (
+	Minute Seconds = 60
+	Hour   Seconds = 60 * Minute
+)
+
+type Milliseconds int
+
+// Meters is a length, or a place measured along the canal.
+type Meters int
+
+type CentimetersPerSecond int
+
+type Heading bool
+
+const (
+	Outbound Heading = false // From the first pier toward the last.
+	Inbound  Heading = true
+)
+
+func (h Heading) String() string {
+	if h == Inbound {
+		return "inbound"
+	}
+	return "outbound"
+}
+
+// Scenario is one day on one canal.
+type Scenario struct {
+	Piers         []Pier // In order along the canal. The first and the last are its ends.
+	PassingPlaces []PassingPlace
+	Boats         []Boat
+	Handling      Handling
+	Demand        []Flow
+	End           Seconds // The run covers the times from 0 up to this one.
+	Seed          int64   // Decides when each rider turns up.
+}
+
+type Pier struct {
+	At Meters
+}
+
+// PassingPlace is a stretch where boats can meet, overtake and lie side by side. Everywhere else,
+// apart from its two ends, the canal is one boat wide.
+type PassingPlace struct{ From, To Meters }
+
+// Boat comes alongside an end pier at Start, the first pier if it's Outbound, and then shuttles
+// until the run ends.
+type Boat struct {
+	Start          Seconds
+	Heading        Heading
+	PassengerLimit int
+}
+
+// Handling is what all the boats have in common.
+type Handling struct {
+	Speed      CentimetersPerSecond
+	Spacing    Meters       // The least distance from one boat to the next in a narrow.
+	DockTime   Seconds      // What each call costs, even if nobody gets on or off.
+	BoardTime  Milliseconds // For each rider.
+	AlightTime Milliseconds // For each rider.
+	TurnTime   Seconds
+}
+
+// Flow is a number of riders who turn up at random times from Start to End, both included.
+type Flow struct {
+	Origin, Destination int // Indexes in Scenario.Piers.
+	Start, End          Seconds
+	Riders              int
+}
+
+// Report is the outcome of one run. Its means are in seconds, and a mean of nothing is 0.
+type Report struct {
+	Overall Summary
+	Piers   []Summary // In the same order as Scenario.Piers.
+	Calls   []Call    // In order of arrival, for timetables and charts.
+}
+
+type Summary struct {
+	Waits    Waits
+	Crowding Crowding
+	Service  Service
+}
+
+// Waits is about the riders who started at a pier. A wait is all the time since a rider's original
+// start that they weren't on a boat. One who hasn't arrived is counted up to the end of the run.
+type Waits struct {
+	Riders, Delivered, StillAboard, StillWaiting int
+
+	Mean                  float64
+	Percentile95, Longest Seconds
+	MeanJourney           float64 // Waiting and riding together.
+}
+
+// Crowding is about the boats that left a pier, either way.
+type Crowding struct {
+	Departures, FullDepartures int
+
+	MeanFullness float64 // Riders aboard as a share of the boat's limit, from 0 to 1.
+	PeakLoad     int
+	LeftBehind   int // A rider counts once for each full boat that left without them.
+}
+
+// Service is about how evenly the boats left a pier.
+type Service struct {
+	MeanHeadway float64
+	Bunching    float64 // The headways' standard deviation over their mean: 0 is even, 1 is pairs.
+}
+
+// Call is one boat's stop at one pier.
+type Call struct {
+	Boat, Pier int     // Indexes in the Scenario.
+	Heading    Heading // The way that it leaves.
+	ArrivedAt  Seconds
+	LeftAt     *Seconds // Nil if it was still there when the run ended.
+	Headway    *Seconds // Since the departure before it, from this pier and this way, if any.
+	Alighted   int
+	Boarded    int
+	Load       int // The riders aboard as it left.
+	LeftBehind int // Those for whom it had no room.
+}
