@@ -1,6 +1,7 @@
 // What the operator supplies, and the checks that it has to pass.
 
 import ./narrows { Narrow, PassingPlace, find_narrows }
+import ./obstacles { Bridge, Canopy, Mooring, WaterLevel }
 import ./riders { Flow }
 import ./units { Count, Heading, Meters, Milliseconds, Seconds, Speed }
 
@@ -27,8 +28,13 @@ pub data Scenario {
   // In order along the canal. The first and the last are its ends.
   piers: List<Pier>,
   passing_places: List<PassingPlace> = [],
+  moorings: List<Mooring> = [],
+  bridges: List<Bridge> = [],
+  // In order of time. Before the first, the level is 0.
+  water_levels: List<WaterLevel> = [],
   boats: List<Boat>,
   handling: Handling,
+  canopy: Canopy = Canopy {},
   demand: List<Flow> = [],
   // The run covers the times from 0 up to this one.
   end: Seconds,
@@ -43,6 +49,9 @@ pub type Problem =
   | no_spacing
   | flow_piers(Int)
   | flow_times(Int)
+  | mooring_reversed(Int)
+  | water_level_out_of_order(Int)
+  | canopy_reversed
 
 Problem is Shown {
   fn text(self) -> Text {
@@ -52,6 +61,9 @@ Problem is Shown {
       :no_spacing => "the spacing between boats has to be at least a meter"
       :flow_piers(i) => "flow {i} doesn't join two different piers of this canal"
       :flow_times(i) => "flow {i} ends before it starts"
+      :mooring_reversed(i) => "mooring {i} ends before it starts, in place or in time"
+      :water_level_out_of_order(i) => "water level {i} isn't later than the one before it"
+      :canopy_reversed => "the canopy is higher when it's lowered than when it's raised"
     }
   }
 }
@@ -69,6 +81,16 @@ pub fn Scenario.check(self) fails Problem {
     if flow.origin == flow.destination { fail :flow_piers(i) }
     if flow.end < flow.start { fail :flow_times(i) }
   }
+
+  for i, mooring in @moorings {
+    if mooring.to < mooring.from or mooring.end < mooring.start { fail :mooring_reversed(i) }
+  }
+
+  for i in 1..@water_levels.size {
+    if @water_levels[i].start <= @water_levels[i - 1].start { fail :water_level_out_of_order(i) }
+  }
+
+  if @canopy.lowered > @canopy.raised { fail :canopy_reversed }
 }
 
 pub fn Scenario.has_pier(self, pier: Int) -> Bool { 0 <= pier < @piers.size }

@@ -21,3 +21,15 @@ test "a flow joins two of the canal's piers, and runs forward in time" {
   expect wide_canal([], [party(bad_pier, 1, 0, 1)]).check() fails :flow_piers(0)
   expect wide_canal([], [Flow { ..party(0, 1, 5, 1), end: 4 }]).check() fails :flow_times(0)
 }
+
+test "moorings, water levels and canopies can't be back to front" {
+  canal = wide_canal([])
+  mooring = Mooring { from: 5, to: 5, start: 5, end: 5, speed: 1 }
+  reversed = each(Mooring { ..mooring, to: 4 }, Mooring { ..mooring, end: 4 })
+  expect Scenario { ..canal, moorings: [mooring, reversed] }.check() fails :mooring_reversed(1)
+
+  reading = WaterLevel { start: 5, level: 0 }
+  twice = Scenario { ..canal, water_levels: [reading, reading] }
+  expect twice.check() fails :water_level_out_of_order(1)
+  expect Scenario { ..canal, canopy: Canopy { lowered: 1 } }.check() fails :canopy_reversed
+}

@@ -1,5 +1,6 @@
 // Runs a scenario, one second at a time.
 
+import ./obstacles { headroom_at, level_at, slow_for_moorings, stop_for_bridges }
 import ./riders { Cabin, Queue, Rider, draw }
 import ./scenario { Scenario }
 import ./traffic { Traffic }
@@ -46,6 +47,7 @@ type Vessel {
   activity: Activity = :laid_up,
   // It does nothing new before this time. Milliseconds let several riders board in one second.
   busy_until_ms: Int,
+  is_canopy_down: Bool = false,
   // Its latest call's index in the log.
   call: Int = 0,
 }
@@ -129,8 +131,25 @@ fn Simulation.act(edit self, boat: Size) {
 }
 
 fn Simulation.sail(edit self, boat: Size) {
-  @traffic.sail(boat, min(@scenario.handling.speed, @distance_to_pier(boat)))
+  position = @traffic.position(boat)
+  level = level_at(@scenario.water_levels, @now)
+  headroom = headroom_at(@scenario.bridges, position.at, @scenario.canopy, level)
+  if headroom is :tight and not @vessels[boat].is_canopy_down {
+    @vessels[boat].is_canopy_down = true
+    @vessels[boat].busy_until_ms += @scenario.canopy.lowering_time * 1000
+    return
+  }
+
   @vessels[boat].busy_until_ms += 1000
+  if headroom is :blocked { return }
+
+  var distance = min(@scenario.handling.speed, @distance_to_pier(boat))
+  distance = slow_for_moorings(@scenario.moorings, position, distance, @now)
+  distance = stop_for_bridges(@scenario.bridges, position, distance, @scenario.canopy, level)
+  @traffic.sail(boat, distance)
+
+  // The crew raises it again under way.
+  if @traffic.position(boat) != position { @vessels[boat].is_canopy_down = false }
 }
 
 fn Simulation.dock(edit self, boat: Size) {

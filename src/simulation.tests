@@ -1,3 +1,4 @@
+import ./obstacles { Bridge, Canopy, Mooring, WaterLevel }
 import ./samples { boat, narrow_canal, party, wide_canal }
 
 fn calls_of(scenario: Scenario, id: Int) -> List<Call> {
@@ -46,4 +47,32 @@ test "a late boat collects more riders, and the next one gains on it" {
   // The late boat takes those who came from 130 to 350, and leaves at 356. The next leaves at 362.
   expect late[1].boarded == 23 and next[1].boarded == 1
   expect next[0].headway == 50 and next[1].headway == 6
+}
+
+test "moored craft slow a boat down" {
+  var canal = wide_canal([boat(0)])
+  canal.moorings = [Mooring { from: 100, to: 200, start: 0, end: 1000, speed: 100 }]
+  expect calls_of(canal, 0)[1].arrived_at == 10 + 80 + 100
+}
+
+// The boat reaches the bridge at 50, and with no delay would reach the next pier at 110.
+fn arrival_past_bridge(levels: [(Int, Int)]) -> Int? {
+  var canal = wide_canal([boat(0)])
+  canal.bridges = [Bridge { at: 200, clearance: 300 }]
+  canal.canopy = Canopy { raised: 250, lowered: 180, lowering_time: 25 }
+  canal.water_levels = levels.map(((start, level)) => WaterLevel { start, level })
+  calls_of(canal, 0).get(1)?.arrived_at
+}
+
+test "a boat stops to lower its canopy only when the water makes a bridge tight" {
+  expect arrival_past_bridge([]) == 110
+  expect arrival_past_bridge([(0, 60)]) == 110 + 25
+}
+
+test "a boat that can't fit under a bridge waits for the water to fall" {
+  expect arrival_past_bridge([(0, 130)]) is none
+  expect arrival_past_bridge([(0, 130), (400, 60)]) == 400 + 25 + 60
+
+  // Here the water rises while the canopy is coming down.
+  expect arrival_past_bridge([(0, 60), (70, 130), (400, 60)]) == 400 + 60
 }

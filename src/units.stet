@@ -9,6 +9,10 @@ pub type Milliseconds = Int where 0 <= it <= 1_000_000_000
 
 // A length, or a place measured along the canal.
 pub type Meters = Int where 0 <= it <= 1_000_000_000
+pub type Centimeters = Int where 0 <= it <= 1_000_000_000
+
+// Centimeters above the level that bridges are measured from.
+pub type WaterHeight = Int where -1_000_000_000 <= it <= 1_000_000_000
 
 // Centimeters a second.
 pub type Speed = Int where 1 <= it <= 1_000_000_000

@@ -73,6 +73,15 @@ func TestOncomingBoatsMeetInAPassingPlace(t *testing.T) {
 	expect(t, []int{call.Boat, call.Pier, int(call.ArrivedAt)}, []int{0, 2, 239})
 }
 
+func TestMooredCraftAndALowBridge(t *testing.T) {
+	scenario := smallCanal()
+	scenario.Bridges = []Bridge{{At: 200, Clearance: 300}}
+	scenario.Canopy = Canopy{Raised: 250, Lowered: 180, LoweringTime: 25}
+	scenario.WaterLevels = []WaterLevel{{Start: 0, Level: 130}, {Start: 200, Level: 60}}
+	scenario.Moorings = []Mooring{{From: 300, To: 400, Start: Minute, End: Hour, Speed: 100}}
+	expect(t, mustRun(t, scenario).Calls[1].ArrivedAt, 200+25+40+100)
+}
+
 func TestBadInputIsAnError(t *testing.T) {
 	for want, spoil := range map[string]func(*Scenario){
 		"at least two piers":  func(s *Scenario) { s.Piers = nil },

@@ -26,9 +26,17 @@ func lend[From, To any](s *session, items []From, convert func(From) To) (*To, C
 }
 
 func (s *session) scenario(from Scenario) C.canalboats_Scenario {
-	to := C.canalboats_Scenario{handling: from.Handling.toC(), end: i64(from.End), seed: i64(from.Seed)}
+	to := C.canalboats_Scenario{
+		handling: from.Handling.toC(),
+		canopy:   from.Canopy.toC(),
+		end:      i64(from.End),
+		seed:     i64(from.Seed),
+	}
 	to.piers.data, to.piers.size = lend(s, from.Piers, Pier.toC)
 	to.passing_places.data, to.passing_places.size = lend(s, from.PassingPlaces, PassingPlace.toC)
+	to.moorings.data, to.moorings.size = lend(s, from.Moorings, Mooring.toC)
+	to.bridges.data, to.bridges.size = lend(s, from.Bridges, Bridge.toC)
+	to.water_levels.data, to.water_levels.size = lend(s, from.WaterLevels, WaterLevel.toC)
 	to.boats.data, to.boats.size = lend(s, from.Boats, Boat.toC)
 	to.demand.data, to.demand.size = lend(s, from.Demand, Flow.toC)
 	return to
@@ -40,6 +48,32 @@ func (p Pier) toC() C.canalboats_Pier {
 
 func (p PassingPlace) toC() C.canalboats_PassingPlace {
 	return C.canalboats_PassingPlace{from: i64(p.From), to: i64(p.To)}
+}
+
+func (m Mooring) toC() C.canalboats_Mooring {
+	return C.canalboats_Mooring{
+		from:  i64(m.From),
+		to:    i64(m.To),
+		start: i64(m.Start),
+		end:   i64(m.End),
+		speed: i64(m.Speed),
+	}
+}
+
+func (b Bridge) toC() C.canalboats_Bridge {
+	return C.canalboats_Bridge{at: i64(b.At), clearance: i64(b.Clearance)}
+}
+
+func (w WaterLevel) toC() C.canalboats_WaterLevel {
+	return C.canalboats_WaterLevel{start: i64(w.Start), level: i64(w.Level)}
+}
+
+func (c Canopy) toC() C.canalboats_Canopy {
+	return C.canalboats_Canopy{
+		raised:        i64(c.Raised),
+		lowered:       i64(c.Lowered),
+		lowering_time: i64(c.LoweringTime),
+	}
 }
 
 func (b Boat) toC() C.canalboats_Boat {

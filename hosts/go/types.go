@@ -13,6 +13,8 @@ type Milliseconds int
 // Meters is a length, or a place measured along the canal.
 type Meters int
 
+type Centimeters int
+
 type CentimetersPerSecond int
 
 type Heading bool
@@ -33,8 +35,12 @@ func (h Heading) String() string {
 type Scenario struct {
 	Piers         []Pier // In order along the canal. The first and the last are its ends.
 	PassingPlaces []PassingPlace
+	Moorings      []Mooring
+	Bridges       []Bridge
+	WaterLevels   []WaterLevel // In order of time. Before the first, the level is 0.
 	Boats         []Boat
 	Handling      Handling
+	Canopy        Canopy
 	Demand        []Flow
 	End           Seconds // The run covers the times from 0 up to this one.
 	Seed          int64   // Decides when each rider turns up.
@@ -47,6 +53,30 @@ type Pier struct {
 // PassingPlace is a stretch where boats can meet, overtake and lie side by side. Everywhere else,
 // apart from its two ends, the canal is one boat wide.
 type PassingPlace struct{ From, To Meters }
+
+// Mooring is craft that lie between two places from Start until End.
+type Mooring struct {
+	From, To   Meters
+	Start, End Seconds
+	Speed      CentimetersPerSecond // For going by them.
+}
+
+type Bridge struct {
+	At        Meters
+	Clearance Centimeters // The height of its underside above a water level of 0.
+}
+
+// WaterLevel is the whole canal's level, from Start until the next reading. It may be negative.
+type WaterLevel struct {
+	Start Seconds
+	Level Centimeters
+}
+
+// Canopy is a boat's height above the water, and how long it has to stop at a tight bridge.
+type Canopy struct {
+	Raised, Lowered Centimeters
+	LoweringTime    Seconds
+}
 
 // Boat comes alongside an end pier at Start, the first pier if it's Outbound, and then shuttles
 // until the run ends.

@@ -1,0 +1,82 @@
+// What slows a boat between piers, apart from other boats: moored craft and low bridges.
+
+import ./units { Centimeters, Meters, Seconds, Speed, WaterHeight, centimeters }
+import ./waterway { Position }
+
+// Craft that lie between two places from `start` until `end`, and the speed for going by them.
+pub data Mooring { from: Meters, to: Meters, start: Seconds, end: Seconds, speed: Speed }
+
+// `clearance` is the height of its underside above a water level of 0.
+pub data Bridge { at: Meters, clearance: Centimeters }
+
+// The whole canal's level, from this time until the next reading.
+pub data WaterLevel { start: Seconds, level: WaterHeight }
+
+// A boat's height above the water, and how long it has to stop to lower its canopy.
+pub data Canopy { raised: Centimeters = 0, lowered: Centimeters = 0, lowering_time: Seconds = 0 }
+
+pub type Headroom = clear | tight | blocked
+
+// The readings are in order of time. Before the first, the level is 0.
+pub fn level_at(readings: [WaterLevel], now: Int) -> WaterHeight {
+  taken = readings.partition_point(reading => reading.start <= now)
+  if taken == 0 { 0 } else { readings[taken - 1].level }
+}
+
+pub fn Bridge.headroom(self, canopy: Canopy, level: WaterHeight) -> Headroom {
+  if level + canopy.raised < @clearance { return :clear }
+  if level + canopy.lowered < @clearance { :tight } else { :blocked }
+}
+
+// The headroom under the lowest bridge at exactly this point.
+pub fn headroom_at(bridges: [Bridge], at: Int, canopy: Canopy, level: WaterHeight) -> Headroom {
+  var worst = Headroom.clear
+  for bridge in bridges {
+    if centimeters(bridge.at) != at { continue }
+    match bridge.headroom(canopy, level) {
+      :blocked => return :blocked
+      :tight => worst = :tight
+      :clear => {}
+    }
+  }
+
+  worst
+}
+
+// Cuts a move short at the first bridge ahead that needs the boat to stop.
+pub fn stop_for_bridges(
+  bridges: [Bridge],
+  boat: Position,
+  wanted: Int,
+  canopy: Canopy,
+  level: WaterHeight,
+) -> Int {
+  claim result <= wanted
+  claim every bridge in bridges {
+    if 0 < boat.distance_to(centimeters(bridge.at)) < result {
+      level + canopy.raised < bridge.clearance
+    }
+  }
+
+  var distance = wanted
+  for bridge in bridges {
+    ahead = boat.distance_to(centimeters(bridge.at))
+    if 0 < ahead < distance and bridge.headroom(canopy, level) is not :clear { distance = ahead }
+  }
+
+  distance
+}
+
+// Cuts a second's move short, so that it either keeps to a mooring's speed or stays clear of it.
+pub fn slow_for_moorings(moorings: [Mooring], boat: Position, wanted: Int, now: Int) -> Int {
+  var distance = wanted
+  for mooring in moorings {
+    one_end = boat.distance_to(centimeters(mooring.from))
+    other_end = boat.distance_to(centimeters(mooring.to))
+    if mooring.start <= now < mooring.end and max(one_end, other_end) > 0 {
+      distance = min(distance, max(min(one_end, other_end), mooring.speed))
+    }
+  }
+
+  distance
+}

@@ -1,0 +1,29 @@
+const canopy = Canopy { raised: 250, lowered: 180 }
+
+test "a boat that would just touch a bridge doesn't fit" {
+  bridge = Bridge { at: 0, clearance: 300 }
+  expect [-20, 49, 50, 119, 120].map(level => bridge.headroom(canopy, level))
+    == [:clear, :clear, :tight, :tight, :blocked]
+}
+
+test "of two bridges at one place, the lower decides" {
+  bridges = [Bridge { at: 1, clearance: 100 }, Bridge { at: 1, clearance: 200 }]
+  expect headroom_at(bridges, 100, canopy, 0) == :blocked
+  expect headroom_at(bridges.reversed(), 100, canopy, 0) == :blocked
+  expect headroom_at(bridges, 101, canopy, 0) == :clear
+}
+
+test "each reading holds until the next" {
+  readings = [WaterLevel { start: 10, level: 40 }, WaterLevel { start: 20, level: -5 }]
+  expect [9, 10, 19, 20, 999].map(now => Int(level_at(readings, now))) == [0, 40, 40, -5, -5]
+}
+
+test "a boat slows from the near end of a mooring to the far end, while the craft are there" {
+  market = [Mooring { from: 10, to: 20, start: 5, end: 8, speed: 100 }]
+  places = [0, 700, 950, 1000, 1999, 2000, 2300]
+  expect places.map(at => slow_for_moorings(market, Position { at, heading: :outbound }, 500, 5))
+    == [500, 300, 100, 100, 100, 500, 500]
+  expect places.map(at => slow_for_moorings(market, Position { at, heading: :inbound }, 500, 7))
+    == [500, 500, 500, 500, 100, 100, 300]
+  expect slow_for_moorings(market, Position { at: 1500, heading: :inbound }, 500, each(4, 8)) == 500
+}
