@@ -34,6 +34,9 @@ pub data Service {
   mean_headway: F64,
   // The headways' standard deviation over their mean: 0 is even, and 1 is boats running in pairs.
   bunching: F64,
+  // The calls at which a boat was held, and for how long in all.
+  holds: Int,
+  time_held: Int,
 }
 
 pub data Summary { waits: Waits, crowding: Crowding, service: Service }
@@ -113,6 +116,8 @@ fn service(calls: [Call]) -> Service {
   Service {
     mean_headway,
     bunching: if mean_headway > 0.0 { deviation / mean_headway } else { 0.0 },
+    holds: calls.count(call => call.held > 0),
+    time_held: calls.sum(call => call.held),
   }
 }
 

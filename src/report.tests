@@ -1,8 +1,9 @@
+import ./rule { Rule }
 import ./samples { boat, party, wide_canal }
 import ./scenario { Scenario }
 
 fn report_on(scenario: Scenario) -> Report {
-  var run = Simulation(scenario)
+  var run = Simulation(scenario, Rule {})
   run.run_to_end()
   Report.of(run)
 }

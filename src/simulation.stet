@@ -1,7 +1,9 @@
 // Runs a scenario, one second at a time.
 
+import ./narrows { is_narrow }
 import ./obstacles { headroom_at, level_at, slow_for_moorings, stop_for_bridges }
 import ./riders { Cabin, Queue, Rider, draw }
+import ./rule { Gaps, Rule }
 import ./scenario { Scenario }
 import ./traffic { Traffic }
 import ./units { Heading, centimeters }
@@ -23,6 +25,8 @@ pub data Call {
   // The riders aboard as it left, and those for whom it had no room.
   load: Int = 0,
   left_behind: Int = 0,
+  // The seconds that it was kept back when it was ready to leave.
+  held: Int = 0,
 }
 
 // What has become of one rider.
@@ -52,8 +56,10 @@ type Vessel {
   call: Int = 0,
 }
 
+type Departure { boat: Int, at: Int }
+
 // One pier's service one way.
-type Platform { queue: Queue = Queue(), last_departure: Int? = none }
+type Platform { queue: Queue = Queue(), last_departure: Departure? = none }
 
 fn platform_index(pier: Int, heading: Heading) -> Int {
   pier * 2 + if heading is :outbound { 0 } else { 1 }
@@ -66,12 +72,13 @@ pub type Simulation {
   pub readonly riders: List<Rider>,
   pub readonly journeys: List<Journey> = [],
   pub readonly calls: List<Call> = [],
+  rule: Rule,
   traffic: Traffic,
   vessels: List<Vessel>,
   platforms: List<Platform>,
 }
 
-pub fn Simulation.new(scenario: Scenario) -> Simulation {
+pub fn Simulation.new(scenario: Scenario, rule: Rule) -> Simulation {
   scenario.check()
 
   last_pier = scenario.piers.size - 1
@@ -89,6 +96,7 @@ pub fn Simulation.new(scenario: Scenario) -> Simulation {
   water = Waterway(scenario.narrows(), centimeters(scenario.handling.spacing), positions)
   Simulation {
     scenario,
+    rule,
     riders: draw(scenario.demand, scenario.seed),
     traffic: Traffic(water),
     vessels,
@@ -126,7 +134,7 @@ fn Simulation.act(edit self, boat: Size) {
   match @vessels[boat].activity {
     :laid_up | :sailing => if @distance_to_pier(boat) == 0 { @dock(boat) } else { @sail(boat) }
     :unloading => @finish_unloading(boat)
-    :boarding => if not @board_one(boat) { @depart(boat) }
+    :boarding => if not @board_one(boat) { @hold_or_depart(boat) }
   }
 }
 
@@ -190,18 +198,79 @@ fn Simulation.board_one(edit self, boat: Size) -> Bool {
   true
 }
 
+fn Simulation.hold_or_depart(edit self, boat: Size) {
+  spec last = (old @platforms)[(old self).platform_of(boat)].last_departure
+
+  // A boat that's ready leaves, unless another has only just gone this way from this pier.
+  claim @vessels[boat].activity is :sailing
+    or (last is some(ahead) and ahead.boat != boat and @now - ahead.at < @rule.min_headway)
+
+  call = @vessels[boat].call
+  gaps = @gaps(boat, @heading(boat))
+
+  // A hold in a narrow would stop every other boat that needs it.
+  if is_narrow(@traffic.water.narrows, @traffic.position(boat).at)
+      or not @rule.should_hold(gaps, @calls[call].held) {
+    @depart(boat)
+  } else {
+    @calls[call].held += 1
+    @vessels[boat].busy_until_ms += 1000
+  }
+}
+
 fn Simulation.depart(edit self, boat: Size) {
   next_pier = @next_pier(boat)
   edit platform = @platforms[@platform_of(boat)]
   edit vessel = @vessels[boat]
   edit call = @calls[vessel.call]
   call.left_at = @now
-  call.headway = platform.last_departure.map(at => @now - at)
+  call.headway = platform.last_departure.map(last => @now - last.at)
   call.load = vessel.cabin.riders.size
   call.left_behind = platform.queue.riders.size
-  platform.last_departure = @now
+  platform.last_departure = Departure { boat, at: @now }
   vessel.activity = :sailing
   vessel.pier = next_pier
+}
+
+// The gaps that a boat would have if it left its pier now, going this way.
+fn Simulation.gaps(self, boat: Size, heading: Heading) -> Gaps {
+  last = @platforms[platform_index(@vessels[boat].pier, heading)].last_departure
+  Gaps {
+    ahead: if last is some(departure) and departure.boat != boat {
+      @now - departure.at
+    } else {
+      none
+    },
+    behind: @next_due(boat, heading)?.seconds,
+  }
+}
+
+type Due { boat: Size, seconds: Int }
+
+// The next other boat in service to reach this one's pier going this way, and its time at full
+// speed.
+fn Simulation.next_due(self, boat: Size, heading: Heading) -> Due? {
+  first = centimeters(@scenario.piers[0].at)
+  last = centimeters(@scenario.piers[@scenario.piers.size - 1].at)
+  round_trip = 2 * (last - first)
+  here = Position { at: @traffic.position(boat).at, heading }
+
+  var next: Due? = none
+  for other, vessel in @vessels {
+    if other == boat or vessel.activity is :laid_up { continue }
+    there = @traffic.position(other)
+
+    // The distance to the last pier falls all through a round trip, being negative on the way back.
+    var distance = (there.distance_to(last) - here.distance_to(last)).floor_mod(round_trip)
+
+    // One that has cast off from here, even if it hasn't moved yet, has the whole way to go.
+    if distance == 0 and vessel.pier != @vessels[boat].pier { distance = round_trip }
+    seconds = distance.ceil_div(@scenario.handling.speed)
+    if next is some(nearest) and nearest.seconds <= seconds { continue }
+    next = Due { boat: other, seconds }
+  }
+
+  next
 }
 
 fn Simulation.heading(self, boat: Size) -> Heading { @traffic.position(boat).heading }

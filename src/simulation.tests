@@ -1,8 +1,8 @@
 import ./obstacles { Bridge, Canopy, Mooring, WaterLevel }
 import ./samples { boat, narrow_canal, party, wide_canal }
 
-fn calls_of(scenario: Scenario, id: Int) -> List<Call> {
-  var simulation = Simulation(scenario)
+fn calls_of(scenario: Scenario, id: Int, rule: Rule = Rule {}) -> List<Call> {
+  var simulation = Simulation(scenario, rule)
   simulation.run_to_end()
   simulation.calls.filter(call => call.boat == id)
 }
@@ -75,4 +75,46 @@ test "a boat that can't fit under a bridge waits for the water to fall" {
 
   // Here the water rises while the canopy is coming down.
   expect arrival_past_bridge([(0, 60), (70, 130), (400, 60)]) == 400 + 60
+}
+
+const keep_a_minute = Rule { holding: :keep_headway, min_headway: 60, max_hold: 1000 }
+
+test "a boat is held until the one ahead is far enough, and riders may board meanwhile" {
+  canal = wide_canal([boat(0), boat(20)], [party(0, 1, 40, 1)])
+  expect calls_of(canal, 0, keep_a_minute).all(call => call.held == 0)
+  call = calls_of(canal, 1, keep_a_minute)[0]
+  expect call.left_at == 70 and call.held == 38 and call.boarded == 1
+}
+
+test "the limit on a hold starts again at each pier" {
+  calls = calls_of(wide_canal([boat(0), boat(20)]), 1, Rule { ..keep_a_minute, max_hold: 25 })
+  expect calls[..3].map(call => call.held) == [25, 15, 0]
+}
+
+test "boats that are held together leave in the order that they came" {
+  canal = wide_canal([boat(9), boat(5), boat(0)])
+  expect [2, 1, 0].map(id => calls_of(canal, id, keep_a_minute)[0].left_at) == [10, 70, 130]
+}
+
+test "a lone boat isn't held for its own last trip" {
+  calls = calls_of(wide_canal([boat(0)]), 0, Rule { ..keep_a_minute, min_headway: 9999 })
+  expect calls.size > 5 and calls.all(call => call.held == 0)
+}
+
+test "a boat isn't held for one that's going the other way" {
+  canal = wide_canal([boat(0), boat(5, :inbound)])
+  expect calls_of(canal, each(0, 1), keep_a_minute).all(call => call.held == 0)
+}
+
+test "a boat isn't held at a pier in a narrow" {
+  canal = Scenario { ..wide_canal([boat(0), boat(20)]), passing_places: [] }
+  calls = calls_of(canal, 1, Rule { ..keep_a_minute, max_hold: 5 })
+  expect calls[..3].map(call => call.held) == [5, 0, 5]
+}
+
+test "splitting the gap lets a boat go when it's midway between its neighbors" {
+  // At the middle pier the first boat leaves at 160, and the third is due at 230.
+  canal = wide_canal([boat(0, limit: 20), boat(60), boat(120)], [party(1, 2, 0, 20)])
+  expect calls_of(canal, 1, keep_a_minute)[1].left_at == 220
+  expect calls_of(canal, 1, Rule { ..keep_a_minute, holding: :split_gap })[1].left_at == 195
 }

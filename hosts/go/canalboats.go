@@ -19,14 +19,17 @@ import (
 //go:embed lib/libcanalboats.a
 var _ string
 
-// Run runs a scenario to its end. The same input always gives the same report.
-func Run(scenario Scenario) (Report, error) {
+// Run runs a scenario to its end under one rule. The same input always gives the same report.
+func Run(scenario Scenario, rule Rule) (Report, error) {
+	if err := rule.check(); err != nil {
+		return Report{}, err
+	}
 	s := openSession()
 	defer s.close()
 
-	input := s.scenario(scenario)
+	cScenario, cRule := s.scenario(scenario), rule.toC()
 	var result C.canalboats_ReportOrProblem
-	if C.canalboats_try_run(s.heap, &input, &result) != C.canalboats_RETURNED {
+	if C.canalboats_try_run(s.heap, &cScenario, &cRule, &result) != C.canalboats_RETURNED {
 		return Report{}, s.stopped()
 	}
 	payload := unsafe.Pointer(&result.anon0)

@@ -21,9 +21,9 @@ func smallCanal() Scenario {
 	}
 }
 
-func mustRun(t *testing.T, scenario Scenario) Report {
+func mustRun(t *testing.T, scenario Scenario, rule Rule) Report {
 	t.Helper()
-	report, err := Run(scenario)
+	report, err := Run(scenario, rule)
 	if err != nil {
 		t.Fatal(err)
 	}
@@ -41,7 +41,7 @@ func some(seconds Seconds) *Seconds { return &seconds }
 
 func TestWaitsAndCrowdingByPier(t *testing.T) {
 	// Ten riders board from 10 to 28, and the last two at 540 and 542.
-	report := mustRun(t, smallCanal())
+	report := mustRun(t, smallCanal(), Rule{})
 	expect(t, len(report.Piers), 3)
 	expect(t, report.Piers[0], Summary{
 		Waits: Waits{
@@ -56,7 +56,7 @@ func TestWaitsAndCrowdingByPier(t *testing.T) {
 }
 
 func TestCalls(t *testing.T) {
-	calls := mustRun(t, smallCanal()).Calls
+	calls := mustRun(t, smallCanal(), Rule{}).Calls
 	expect(t, calls[0], Call{LeftAt: some(30), Boarded: 10, Load: 10, LeftBehind: 2})
 	expect(t, calls[1], Call{Pier: 1, ArrivedAt: 130, LeftAt: some(150), Alighted: 10})
 	expect(t, calls[2], Call{Pier: 2, Heading: Inbound, ArrivedAt: 250, LeftAt: some(290)})
@@ -69,7 +69,7 @@ func TestOncomingBoatsMeetInAPassingPlace(t *testing.T) {
 	scenario.Boats = append(scenario.Boats, Boat{Start: 50, Heading: Inbound})
 
 	// Alone, the first boat would reach the far end at 220.
-	call := mustRun(t, scenario).Calls[4]
+	call := mustRun(t, scenario, Rule{}).Calls[4]
 	expect(t, []int{call.Boat, call.Pier, int(call.ArrivedAt)}, []int{0, 2, 239})
 }
 
@@ -79,7 +79,26 @@ func TestMooredCraftAndALowBridge(t *testing.T) {
 	scenario.Canopy = Canopy{Raised: 250, Lowered: 180, LoweringTime: 25}
 	scenario.WaterLevels = []WaterLevel{{Start: 0, Level: 130}, {Start: 200, Level: 60}}
 	scenario.Moorings = []Mooring{{From: 300, To: 400, Start: Minute, End: Hour, Speed: 100}}
-	expect(t, mustRun(t, scenario).Calls[1].ArrivedAt, 200+25+40+100)
+	expect(t, mustRun(t, scenario, Rule{}).Calls[1].ArrivedAt, 200+25+40+100)
+}
+
+func TestHolding(t *testing.T) {
+	// At the middle pier the first boat leaves at 160, the second is ready at 180, and the third is
+	// due at 230.
+	scenario := smallCanal()
+	scenario.Boats = []Boat{{PassengerLimit: 20}, {Start: 60}, {Start: 120}}
+	scenario.Demand = []Flow{{Origin: 1, Destination: 2, Riders: 20}}
+	scenario.End = 230
+
+	for holding, want := range map[Holding]Seconds{NoHolding: 0, KeepHeadway: 35, SplitGap: 15} {
+		report := mustRun(t, scenario, Rule{Holding: holding, MinHeadway: Minute, MaxHold: 35})
+		expect(t, report.Calls[4].Held, want)
+		expect(t, report.Piers[1].Service.TimeHeld, want)
+		expect(t, report.Piers[1].Service.Holds, min(int(want), 1))
+	}
+	if _, err := Run(scenario, Rule{Holding: 3}); err == nil {
+		t.Error("an unknown kind of holding was accepted")
+	}
 }
 
 func TestBadInputIsAnError(t *testing.T) {
@@ -93,7 +112,7 @@ func TestBadInputIsAnError(t *testing.T) {
 	} {
 		scenario := smallCanal()
 		spoil(&scenario)
-		if _, err := Run(scenario); err == nil || !strings.Contains(err.Error(), want) {
+		if _, err := Run(scenario, Rule{}); err == nil || !strings.Contains(err.Error(), want) {
 			t.Errorf("got %v, want an error about %q", err, want)
 		}
 	}
@@ -103,17 +122,17 @@ func TestGoroutinesGetTheSameReport(t *testing.T) {
 	scenario := smallCanal()
 	scenario.Demand = []Flow{{Origin: 2, Destination: 0, End: Hour, Riders: 500}}
 	scenario.End = Hour
-	want := mustRun(t, scenario)
+	want := mustRun(t, scenario, Rule{})
 
 	var group sync.WaitGroup
 	for range 16 {
 		group.Add(1)
 		go func() {
 			defer group.Done()
-			if _, err := Run(Scenario{}); err == nil {
+			if _, err := Run(Scenario{}, Rule{}); err == nil {
 				t.Error("an empty scenario was accepted")
 			}
-			got, err := Run(scenario)
+			got, err := Run(scenario, Rule{})
 			expect(t, err, nil)
 			expect(t, got, want)
 		}()
@@ -121,7 +140,7 @@ func TestGoroutinesGetTheSameReport(t *testing.T) {
 	group.Wait()
 
 	scenario.Seed++
-	if reflect.DeepEqual(mustRun(t, scenario), want) {
+	if reflect.DeepEqual(mustRun(t, scenario, Rule{}), want) {
 		t.Error("the seed made no difference")
 	}
 }

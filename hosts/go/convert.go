@@ -3,7 +3,10 @@ package canalboats
 // #include "lib/canalboats.h"
 import "C"
 
-import "unsafe"
+import (
+	"fmt"
+	"unsafe"
+)
 
 type i64 = C.int64_t
 
@@ -112,6 +115,27 @@ func (f Flow) toC() C.canalboats_Flow {
 	}
 }
 
+var holdings = map[Holding]C.canalboats_Holding{
+	NoHolding:   C.canalboats_Holding_no_holding,
+	KeepHeadway: C.canalboats_Holding_keep_headway,
+	SplitGap:    C.canalboats_Holding_split_gap,
+}
+
+func (r Rule) check() error {
+	if _, known := holdings[r.Holding]; !known {
+		return fmt.Errorf("canalboats: %d isn't a kind of holding", r.Holding)
+	}
+	return nil
+}
+
+func (r Rule) toC() C.canalboats_Rule {
+	return C.canalboats_Rule{
+		holding:     holdings[r.Holding],
+		min_headway: i64(r.MinHeadway),
+		max_hold:    i64(r.MaxHold),
+	}
+}
+
 func readReport(r C.canalboats_Report) Report {
 	return Report{
 		Overall: readSummary(r.overall),
@@ -142,6 +166,8 @@ func readSummary(s C.canalboats_Summary) Summary {
 		Service: Service{
 			MeanHeadway: float64(s.service.mean_headway),
 			Bunching:    float64(s.service.bunching),
+			Holds:       int(s.service.holds),
+			TimeHeld:    Seconds(s.service.time_held),
 		},
 	}
 }
@@ -158,6 +184,7 @@ func readCall(c C.canalboats_Call) Call {
 		Boarded:    int(c.boarded),
 		Load:       int(c.load),
 		LeftBehind: int(c.left_behind),
+		Held:       Seconds(c.held),
 	}
 }
 

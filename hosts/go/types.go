@@ -103,6 +103,21 @@ type Flow struct {
 	Riders              int
 }
 
+// Rule says how the dispatcher spreads the boats out. The zero Rule leaves them alone.
+type Rule struct {
+	Holding    Holding
+	MinHeadway Seconds // The boat ahead is too close if it left this pier less than this long ago.
+	MaxHold    Seconds // The longest that a boat is held at one call. With 0, none is held.
+}
+
+type Holding int
+
+const (
+	NoHolding   Holding = iota
+	KeepHeadway         // Hold until the boat ahead has been gone for MinHeadway.
+	SplitGap            // The same, but leave sooner once the boat behind is as close as the one ahead.
+)
+
 // Report is the outcome of one run. Its means are in seconds, and a mean of nothing is 0.
 type Report struct {
 	Overall Summary
@@ -139,6 +154,8 @@ type Crowding struct {
 type Service struct {
 	MeanHeadway float64
 	Bunching    float64 // The headways' standard deviation over their mean: 0 is even, 1 is pairs.
+	Holds       int     // The calls at which a boat was held.
+	TimeHeld    Seconds
 }
 
 // Call is one boat's stop at one pier.
@@ -150,6 +167,7 @@ type Call struct {
 	Headway    *Seconds // Since the departure before it, from this pier and this way, if any.
 	Alighted   int
 	Boarded    int
-	Load       int // The riders aboard as it left.
-	LeftBehind int // Those for whom it had no room.
+	Load       int     // The riders aboard as it left.
+	LeftBehind int     // Those for whom it had no room.
+	Held       Seconds // How long it was kept back when it was ready to leave.
 }

@@ -1,0 +1,39 @@
+// The dispatcher's decisions, as functions of what can be seen from one pier.
+
+import ./units { Seconds }
+
+pub type Holding =
+  | no_holding
+  // Hold until the boat ahead has been gone for the minimum headway.
+  | keep_headway
+  // The same, but leave sooner once the boat behind is as close as the one ahead.
+  | split_gap
+
+pub data Rule {
+  holding: Holding = :no_holding,
+  // The boat ahead is too close if it left this pier, going this way, less than this long ago.
+  min_headway: Seconds = 0,
+  // The longest that a boat is held at one call.
+  max_hold: Seconds = 0,
+}
+
+// The seconds since another boat left a pier going one way, and until another could be there.
+// Either is none if there's no such boat.
+pub data Gaps { ahead: Int?, behind: Int? }
+
+// Whether a boat that's ready to leave, and has been held for `held` seconds, stays one more.
+pub fn Rule.should_hold(self, gaps: Gaps, held: Int) -> Bool {
+  spec is_too_close = gaps.ahead is some(gap) and gap < @min_headway
+
+  claim if result { is_too_close and held < @max_hold }
+  claim if @holding is :keep_headway and is_too_close and held < @max_hold { result }
+
+  ahead = gaps.ahead else return false
+  if ahead >= @min_headway or held >= @max_hold { return false }
+
+  match @holding {
+    :no_holding => false
+    :keep_headway => true
+    :split_gap => if gaps.behind is some(behind) { ahead < behind } else { true }
+  }
+}

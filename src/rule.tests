@@ -1,0 +1,15 @@
+fn holds(holding: Holding, ahead: Int?, behind: Int?, held: Int) -> Bool {
+  Rule { holding, min_headway: 60, max_hold: 30 }.should_hold(Gaps { ahead, behind }, held)
+}
+
+test holds {
+  :no_holding, some(0), none, 0        => false
+  :keep_headway, none, none, 0         => false
+  :keep_headway, some(59), some(0), 29 => true
+  :keep_headway, some(60), none, 0     => false
+  :keep_headway, some(0), none, 30     => false
+  :split_gap, some(20), some(21), 0    => true
+  :split_gap, some(20), some(20), 0    => false
+  :split_gap, some(59), none, 0        => true
+  :split_gap, some(60), some(999), 0   => false
+}
