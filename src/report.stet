@@ -29,7 +29,7 @@ pub data Crowding {
   left_behind: Int,
 }
 
-// About how evenly the boats left a pier.
+// About how evenly the boats left a pier, and what was done about it.
 pub data Service {
   mean_headway: F64,
   // The headways' standard deviation over their mean: 0 is even, and 1 is boats running in pairs.
@@ -37,6 +37,8 @@ pub data Service {
   // The calls at which a boat was held, and for how long in all.
   holds: Int,
   time_held: Int,
+  early_turns: Int,
+  put_ashore: Int,
 }
 
 pub data Summary { waits: Waits, crowding: Crowding, service: Service }
@@ -118,6 +120,8 @@ fn service(calls: [Call]) -> Service {
     bunching: if mean_headway > 0.0 { deviation / mean_headway } else { 0.0 },
     holds: calls.count(call => call.held > 0),
     time_held: calls.sum(call => call.held),
+    early_turns: calls.count(call => call.turned_early),
+    put_ashore: calls.sum(call => call.put_ashore),
   }
 }
 

@@ -1,9 +1,9 @@
 import ./rule { Rule }
-import ./samples { boat, party, wide_canal }
+import ./samples { boat, party, turn_back, wide_canal }
 import ./scenario { Scenario }
 
-fn report_on(scenario: Scenario) -> Report {
-  var run = Simulation(scenario, Rule {})
+fn report_on(scenario: Scenario, rule: Rule = Rule {}) -> Report {
+  var run = Simulation(scenario, rule)
   run.run_to_end()
   Report.of(run)
 }
@@ -31,6 +31,17 @@ test "riders who haven't arrived count up to the end, and those yet to start don
   found = report_on(Scenario { ..wide_canal([boat(0, limit: 1)], demand), end: 50 }).overall.waits
   expect (found.riders, found.delivered, found.still_aboard, found.still_waiting) == (2, 0, 1, 1)
   expect found.mean == (10.0 + 50.0) / 2.0 and found.mean_journey == 50.0
+}
+
+test "a rider put ashore is timed from their original start, and boards ahead of later riders" {
+  // The rider starts at 4, rides from 10 to 122, takes the second boat's only place at 150, and
+  // arrives at 252. Someone else has been at the middle pier since 50.
+  canal = wide_canal([boat(0), boat(30, limit: 1)], [party(0, 2, 4, 1), party(1, 2, 50, 1)])
+  report = report_on(Scenario { ..canal, end: 300 }, turn_back)
+  expect report.piers[1].service.early_turns == 1 and report.piers[1].service.put_ashore == 1
+  expect report.piers[0].waits.mean_journey == 252.0 - 4.0
+  expect report.piers[0].waits.longest == (10 - 4) + (150 - 122)
+  expect report.piers[1].waits.riders == 1 and report.piers[1].waits.still_waiting == 1
 }
 
 test "crowding is measured as boats leave" {

@@ -1,6 +1,6 @@
 // The dispatcher's decisions, as functions of what can be seen from one pier.
 
-import ./units { Seconds }
+import ./units { Count, Seconds }
 
 pub type Holding =
   | no_holding
@@ -9,12 +9,22 @@ pub type Holding =
   // The same, but leave sooner once the boat behind is as close as the one ahead.
   | split_gap
 
+// When to take a boat out of a bunch, and send it back to fill a gap the other way.
+pub data EarlyTurn {
+  // A boat with room for this one's riders has to be due at the pier within this time.
+  relief_within: Seconds,
+  // The other way, no boat may have left in the last `min_gap`, or be due in the next.
+  min_gap: Seconds,
+  max_put_ashore: Count,
+}
+
 pub data Rule {
   holding: Holding = :no_holding,
   // The boat ahead is too close if it left this pier, going this way, less than this long ago.
   min_headway: Seconds = 0,
   // The longest that a boat is held at one call.
   max_hold: Seconds = 0,
+  early_turn: EarlyTurn? = none,
 }
 
 // The seconds since another boat left a pier going one way, and until another could be there.
@@ -36,4 +46,17 @@ pub fn Rule.should_hold(self, gaps: Gaps, held: Int) -> Bool {
     :keep_headway => true
     :split_gap => if gaps.behind is some(behind) { ahead < behind } else { true }
   }
+}
+
+// The next boat to call at a pier, which would take on the riders who are put ashore there.
+pub data Relief { due_in: Int, room: Int }
+
+pub fn EarlyTurn.allows(self, aboard: Int, relief: Relief, other_way: Gaps) -> Bool {
+  if aboard > @max_put_ashore or aboard > relief.room { return false }
+  if relief.due_in > @relief_within { return false }
+  @is_long(other_way.ahead) and @is_long(other_way.behind)
+}
+
+fn EarlyTurn.is_long(self, gap: Int?) -> Bool {
+  if gap is some(seconds) { seconds >= @min_gap } else { true }
 }

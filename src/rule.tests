@@ -13,3 +13,18 @@ test holds {
   :split_gap, some(59), none, 0        => true
   :split_gap, some(60), some(999), 0   => false
 }
+
+fn turns(aboard: Int, due_in: Int, room: Int, ahead: Int?, behind: Int?) -> Bool {
+  rule = EarlyTurn { relief_within: 30, min_gap: 100, max_put_ashore: 5 }
+  rule.allows(aboard, Relief { due_in, room }, Gaps { ahead, behind })
+}
+
+test turns {
+  5, 30, 5, some(100), some(100) => true
+  0, 0, 0, none, none            => true
+  6, 30, 6, none, none           => false
+  5, 31, 5, none, none           => false
+  5, 30, 4, none, none           => false
+  5, 30, 5, some(99), none       => false
+  5, 30, 5, none, some(99)       => false
+}

@@ -2,6 +2,7 @@
 
 import ./narrows { PassingPlace }
 import ./riders { Flow }
+import ./rule { EarlyTurn, Rule }
 import ./scenario { Boat, Handling, Pier, Scenario }
 import ./units { Count, Heading, Seconds }
 
@@ -17,7 +18,7 @@ pub fn party(origin: Int, destination: Int, at: Seconds, riders: Count) -> Flow 
 // Three piers, 100 seconds apart, with room to pass everywhere.
 pub fn wide_canal(boats: [Boat], demand: [Flow] = []) -> Scenario {
   Scenario {
-    piers: [Pier { at: 0 }, Pier { at: 500 }, Pier { at: 1000 }],
+    piers: [Pier { at: 0 }, Pier { at: 500, can_turn: true }, Pier { at: 1000 }],
     passing_places: [PassingPlace { from: 0, to: 1000 }],
     boats,
     handling: Handling {
@@ -36,4 +37,8 @@ pub fn wide_canal(boats: [Boat], demand: [Flow] = []) -> Scenario {
 // The same, with a passing place only at the middle pier.
 pub fn narrow_canal(boats: [Boat], demand: [Flow] = []) -> Scenario {
   Scenario { ..wide_canal(boats, demand), passing_places: [PassingPlace { from: 450, to: 550 }] }
+}
+
+pub const turn_back = Rule {
+  early_turn: EarlyTurn { relief_within: 30, min_gap: 100, max_put_ashore: 5 },
 }

@@ -1,11 +1,15 @@
 // What the operator supplies, and the checks that it has to pass.
 
-import ./narrows { Narrow, PassingPlace, find_narrows }
+import ./narrows { Narrow, PassingPlace, find_narrows, is_narrow }
 import ./obstacles { Bridge, Canopy, Mooring, WaterLevel }
 import ./riders { Flow }
-import ./units { Count, Heading, Meters, Milliseconds, Seconds, Speed }
+import ./units { Count, Heading, Meters, Milliseconds, Seconds, Speed, centimeters }
 
-pub data Pier { at: Meters }
+pub data Pier {
+  at: Meters,
+  // Whether a boat may be turned back early here, which needs a passing place.
+  can_turn: Bool = false,
+}
 
 // A boat comes alongside an end pier at `start`, the first pier if it's outbound, and then
 // shuttles until the run ends.
@@ -46,6 +50,7 @@ pub data Scenario {
 pub type Problem =
   | too_few_piers
   | pier_out_of_order(Int)
+  | no_room_to_turn(Int)
   | no_spacing
   | flow_piers(Int)
   | flow_times(Int)
@@ -58,6 +63,7 @@ Problem is Shown {
     match self {
       :too_few_piers => "a canal needs at least two piers"
       :pier_out_of_order(i) => "pier {i} isn't beyond the pier before it"
+      :no_room_to_turn(i) => "boats can't turn at pier {i}, which isn't in a passing place"
       :no_spacing => "the spacing between boats has to be at least a meter"
       :flow_piers(i) => "flow {i} doesn't join two different piers of this canal"
       :flow_times(i) => "flow {i} ends before it starts"
@@ -72,6 +78,11 @@ pub fn Scenario.check(self) fails Problem {
   if @piers.size < 2 { fail :too_few_piers }
   for i in 1..@piers.size {
     if @piers[i].at <= @piers[i - 1].at { fail :pier_out_of_order(i) }
+  }
+
+  narrows = @narrows()
+  for i, pier in @piers {
+    if pier.can_turn and is_narrow(narrows, centimeters(pier.at)) { fail :no_room_to_turn(i) }
   }
 
   if @handling.spacing == 0 { fail :no_spacing }

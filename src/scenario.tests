@@ -33,3 +33,11 @@ test "moorings, water levels and canopies can't be back to front" {
   expect twice.check() fails :water_level_out_of_order(1)
   expect Scenario { ..canal, canopy: Canopy { lowered: 1 } }.check() fails :canopy_reversed
 }
+
+test "a turning pier needs a passing place" {
+  var canal = wide_canal([])
+  canal.passing_places = [PassingPlace { from: 500, to: 500 }]
+  canal.check()
+  canal.passing_places = [PassingPlace { from: 501, to: 600 }]
+  expect canal.check() fails :no_room_to_turn(1)
+}

@@ -3,7 +3,7 @@
 import ./narrows { is_narrow }
 import ./obstacles { headroom_at, level_at, slow_for_moorings, stop_for_bridges }
 import ./riders { Cabin, Queue, Rider, draw }
-import ./rule { Gaps, Rule }
+import ./rule { Gaps, Relief, Rule }
 import ./scenario { Scenario }
 import ./traffic { Traffic }
 import ./units { Heading, centimeters }
@@ -27,6 +27,8 @@ pub data Call {
   left_behind: Int = 0,
   // The seconds that it was kept back when it was ready to leave.
   held: Int = 0,
+  turned_early: Bool = false,
+  put_ashore: Int = 0,
 }
 
 // What has become of one rider.
@@ -59,7 +61,12 @@ type Vessel {
 type Departure { boat: Int, at: Int }
 
 // One pier's service one way.
-type Platform { queue: Queue = Queue(), last_departure: Departure? = none }
+type Platform {
+  queue: Queue = Queue(),
+  last_departure: Departure? = none,
+  // A boat turned back from here, so the next one has to carry on.
+  awaits_relief: Bool = false,
+}
 
 fn platform_index(pier: Int, heading: Heading) -> Int {
   pier * 2 + if heading is :outbound { 0 } else { 1 }
@@ -177,8 +184,42 @@ fn Simulation.dock(edit self, boat: Size) {
 }
 
 fn Simulation.finish_unloading(edit self, boat: Size) {
-  if not @scenario.has_pier(@next_pier(boat)) { @turn(boat) }
+  if not @scenario.has_pier(@next_pier(boat)) {
+    @turn(boat)
+  } else if @should_turn_early(boat) {
+    @turn_early(boat)
+  }
+
   @vessels[boat].activity = :boarding
+}
+
+fn Simulation.should_turn_early(self, boat: Size) -> Bool {
+  early_turn = @rule.early_turn else return false
+  pier = @vessels[boat].pier
+  platform = @platform_of(boat)
+  if not 0 < pier < @scenario.piers.size - 1 or not @scenario.piers[pier].can_turn { return false }
+  if @platforms[platform].awaits_relief { return false }
+
+  // A boat with another call to make first might turn back or fill up there.
+  next = @next_due(boat, @heading(boat)) else return false
+  if @platform_of(next.boat) != platform { return false }
+
+  relief = Relief { due_in: next.seconds, room: @vessels[next.boat].cabin.room() }
+  other_way = @gaps(boat, @heading(boat).opposite())
+  early_turn.allows(@vessels[boat].cabin.riders.size, relief, other_way)
+}
+
+fn Simulation.turn_early(edit self, boat: Size) {
+  edit platform = @platforms[@platform_of(boat)]
+  edit vessel = @vessels[boat]
+  aboard = vessel.cabin.riders.size
+  for rider in vessel.cabin.riders { @journeys[rider.id].step_off(@now) }
+  vessel.cabin.put_ashore(edit platform.queue)
+  vessel.busy_until_ms += aboard * @scenario.handling.alight_time
+  platform.awaits_relief = true
+  @calls[vessel.call].turned_early = true
+  @calls[vessel.call].put_ashore = aboard
+  @turn(boat)
 }
 
 fn Simulation.turn(edit self, boat: Size) {
@@ -228,6 +269,7 @@ fn Simulation.depart(edit self, boat: Size) {
   call.load = vessel.cabin.riders.size
   call.left_behind = platform.queue.riders.size
   platform.last_departure = Departure { boat, at: @now }
+  platform.awaits_relief = false
   vessel.activity = :sailing
   vessel.pier = next_pier
 }

@@ -1,5 +1,6 @@
 import ./obstacles { Bridge, Canopy, Mooring, WaterLevel }
-import ./samples { boat, narrow_canal, party, wide_canal }
+import ./samples { boat, narrow_canal, party, turn_back, wide_canal }
+import ./scenario { Boat }
 
 fn calls_of(scenario: Scenario, id: Int, rule: Rule = Rule {}) -> List<Call> {
   var simulation = Simulation(scenario, rule)
@@ -107,7 +108,8 @@ test "a boat isn't held for one that's going the other way" {
 }
 
 test "a boat isn't held at a pier in a narrow" {
-  canal = Scenario { ..wide_canal([boat(0), boat(20)]), passing_places: [] }
+  var canal = Scenario { ..wide_canal([boat(0), boat(20)]), passing_places: [] }
+  canal.piers[1].can_turn = false
   calls = calls_of(canal, 1, Rule { ..keep_a_minute, max_hold: 5 })
   expect calls[..3].map(call => call.held) == [5, 0, 5]
 }
@@ -117,4 +119,26 @@ test "splitting the gap lets a boat go when it's midway between its neighbors" {
   canal = wide_canal([boat(0, limit: 20), boat(60), boat(120)], [party(1, 2, 0, 20)])
   expect calls_of(canal, 1, keep_a_minute)[1].left_at == 220
   expect calls_of(canal, 1, Rule { ..keep_a_minute, holding: :split_gap })[1].left_at == 195
+}
+
+test "one of a bunch turns back, and the next takes its riders on and doesn't turn too" {
+  canal = wide_canal([boat(0), boat(30), boat(50)], [party(0, 2, 0, 3), party(1, 0, 0, 1)])
+  turned = calls_of(canal, 0, turn_back)[1]
+  expect turned.turned_early and turned.put_ashore == 3 and turned.heading == :inbound
+  expect turned.boarded == 1 and turned.left_at == 126 + 3 + 30 + 2
+
+  relief = calls_of(canal, 1, turn_back)
+  expect not relief[1].turned_early and relief[1].boarded == 3 and relief[2].alighted == 3
+}
+
+test "a boat carries on if no boat with room is close behind, or one is coming the other way" {
+  others: List<Boat> = each([], [boat(60)], [boat(30, limit: 2)], [boat(30), boat(40, :inbound)])
+  canal = wide_canal([boat(0)] + others, [party(0, 2, 0, 3)])
+  expect not calls_of(canal, 0, turn_back)[1].turned_early
+}
+
+test "a boat turns early only at a turning pier between the ends" {
+  var canal = wide_canal([boat(0), boat(0)])
+  for edit pier in canal.piers { pier.can_turn = not pier.can_turn }
+  expect calls_of(canal, each(0, 1), turn_back).all(call => not call.turned_early)
 }

@@ -101,6 +101,21 @@ func TestHolding(t *testing.T) {
 	}
 }
 
+func TestRidersPutAshoreKeepTheirStartingTime(t *testing.T) {
+	scenario := smallCanal()
+	scenario.Piers[1].CanTurn = true
+	scenario.Boats = append(scenario.Boats, Boat{Start: 30, PassengerLimit: 10})
+	scenario.Demand = []Flow{{Origin: 0, Destination: 2, Start: 4, End: 4, Riders: 2}}
+	scenario.End = 300
+
+	report := mustRun(t, scenario, Rule{EarlyTurn: &EarlyTurn{ReliefWithin: 30, MinGap: 100, MaxPutAshore: 2}})
+	expect(t, report.Calls[2], Call{
+		Pier: 1, Heading: Inbound, ArrivedAt: 114, LeftAt: some(156), TurnedEarly: true, PutAshore: 2,
+	})
+	expect(t, report.Piers[1].Service, Service{EarlyTurns: 1, PutAshore: 2})
+	expect(t, report.Piers[0].Waits.MeanJourney, 254-4)
+}
+
 func TestBadInputIsAnError(t *testing.T) {
 	for want, spoil := range map[string]func(*Scenario){
 		"at least two piers":  func(s *Scenario) { s.Piers = nil },

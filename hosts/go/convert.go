@@ -46,7 +46,7 @@ func (s *session) scenario(from Scenario) C.canalboats_Scenario {
 }
 
 func (p Pier) toC() C.canalboats_Pier {
-	return C.canalboats_Pier{at: i64(p.At)}
+	return C.canalboats_Pier{at: i64(p.At), can_turn: C.bool(p.CanTurn)}
 }
 
 func (p PassingPlace) toC() C.canalboats_PassingPlace {
@@ -129,11 +129,20 @@ func (r Rule) check() error {
 }
 
 func (r Rule) toC() C.canalboats_Rule {
-	return C.canalboats_Rule{
+	rule := C.canalboats_Rule{
 		holding:     holdings[r.Holding],
 		min_headway: i64(r.MinHeadway),
 		max_hold:    i64(r.MaxHold),
 	}
+	if turn := r.EarlyTurn; turn != nil {
+		rule.early_turn.is_some = true
+		rule.early_turn.value = C.canalboats_EarlyTurn{
+			relief_within:  i64(turn.ReliefWithin),
+			min_gap:        i64(turn.MinGap),
+			max_put_ashore: i64(turn.MaxPutAshore),
+		}
+	}
+	return rule
 }
 
 func readReport(r C.canalboats_Report) Report {
@@ -168,23 +177,27 @@ func readSummary(s C.canalboats_Summary) Summary {
 			Bunching:    float64(s.service.bunching),
 			Holds:       int(s.service.holds),
 			TimeHeld:    Seconds(s.service.time_held),
+			EarlyTurns:  int(s.service.early_turns),
+			PutAshore:   int(s.service.put_ashore),
 		},
 	}
 }
 
 func readCall(c C.canalboats_Call) Call {
 	return Call{
-		Boat:       int(c.boat),
-		Pier:       int(c.pier),
-		Heading:    Heading(c.heading == C.canalboats_Heading_inbound),
-		ArrivedAt:  Seconds(c.arrived_at),
-		LeftAt:     readOptionalSeconds(c.left_at),
-		Headway:    readOptionalSeconds(c.headway),
-		Alighted:   int(c.alighted),
-		Boarded:    int(c.boarded),
-		Load:       int(c.load),
-		LeftBehind: int(c.left_behind),
-		Held:       Seconds(c.held),
+		Boat:        int(c.boat),
+		Pier:        int(c.pier),
+		Heading:     Heading(c.heading == C.canalboats_Heading_inbound),
+		ArrivedAt:   Seconds(c.arrived_at),
+		LeftAt:      readOptionalSeconds(c.left_at),
+		Headway:     readOptionalSeconds(c.headway),
+		Alighted:    int(c.alighted),
+		Boarded:     int(c.boarded),
+		Load:        int(c.load),
+		LeftBehind:  int(c.left_behind),
+		Held:        Seconds(c.held),
+		TurnedEarly: bool(c.turned_early),
+		PutAshore:   int(c.put_ashore),
 	}
 }
 

@@ -47,7 +47,8 @@ type Scenario struct {
 }
 
 type Pier struct {
-	At Meters
+	At      Meters
+	CanTurn bool // Whether a boat may be turned back early here, which needs a passing place.
 }
 
 // PassingPlace is a stretch where boats can meet, overtake and lie side by side. Everywhere else,
@@ -106,8 +107,16 @@ type Flow struct {
 // Rule says how the dispatcher spreads the boats out. The zero Rule leaves them alone.
 type Rule struct {
 	Holding    Holding
-	MinHeadway Seconds // The boat ahead is too close if it left this pier less than this long ago.
-	MaxHold    Seconds // The longest that a boat is held at one call. With 0, none is held.
+	MinHeadway Seconds    // The boat ahead is too close if it left this pier less than this long ago.
+	MaxHold    Seconds    // The longest that a boat is held at one call. With 0, none is held.
+	EarlyTurn  *EarlyTurn // With nil, boats always go on to the end.
+}
+
+// EarlyTurn says when to take a boat out of a bunch, and send it back to fill a gap the other way.
+type EarlyTurn struct {
+	ReliefWithin Seconds // A boat with room for this one's riders has to be due within this time.
+	MinGap       Seconds // The other way, no boat may have left in the last MinGap, or be due in the next.
+	MaxPutAshore int
 }
 
 type Holding int
@@ -150,24 +159,28 @@ type Crowding struct {
 	LeftBehind   int // A rider counts once for each full boat that left without them.
 }
 
-// Service is about how evenly the boats left a pier.
+// Service is about how evenly the boats left a pier, and what was done about it.
 type Service struct {
 	MeanHeadway float64
 	Bunching    float64 // The headways' standard deviation over their mean: 0 is even, 1 is pairs.
 	Holds       int     // The calls at which a boat was held.
 	TimeHeld    Seconds
+	EarlyTurns  int
+	PutAshore   int
 }
 
 // Call is one boat's stop at one pier.
 type Call struct {
-	Boat, Pier int     // Indexes in the Scenario.
-	Heading    Heading // The way that it leaves.
-	ArrivedAt  Seconds
-	LeftAt     *Seconds // Nil if it was still there when the run ended.
-	Headway    *Seconds // Since the departure before it, from this pier and this way, if any.
-	Alighted   int
-	Boarded    int
-	Load       int     // The riders aboard as it left.
-	LeftBehind int     // Those for whom it had no room.
-	Held       Seconds // How long it was kept back when it was ready to leave.
+	Boat, Pier  int     // Indexes in the Scenario.
+	Heading     Heading // The way that it leaves.
+	ArrivedAt   Seconds
+	LeftAt      *Seconds // Nil if it was still there when the run ended.
+	Headway     *Seconds // Since the departure before it, from this pier and this way, if any.
+	Alighted    int
+	Boarded     int
+	Load        int     // The riders aboard as it left.
+	LeftBehind  int     // Those for whom it had no room.
+	Held        Seconds // How long it was kept back when it was ready to leave.
+	TurnedEarly bool
+	PutAshore   int
 }
