@@ -1,4 +1,6 @@
+import random
 import ./obstacles { Bridge, Canopy, Mooring, WaterLevel }
+import ./random_canals { random_canal, random_rule }
 import ./samples { boat, narrow_canal, party, turn_back, wide_canal }
 import ./scenario { Boat }
 
@@ -141,4 +143,124 @@ test "a boat turns early only at a turning pier between the ends" {
   var canal = wide_canal([boat(0), boat(0)])
   for edit pier in canal.piers { pier.can_turn = not pier.can_turn }
   expect calls_of(canal, each(0, 1), turn_back).all(call => not call.turned_early)
+}
+
+// The rest of this file watches whole runs, and judges them by the scenario as it was given.
+
+fn has_room_to_pass(canal: Scenario, at: Int) -> Bool {
+  at == canal.piers[0].at * 100
+    or at == canal.piers[canal.piers.size - 1].at * 100
+    or canal.passing_places.any(place => place.from * 100 <= at <= place.to * 100)
+}
+
+// Two boats that drew level or changed places both touched some wide water on the way.
+fn expect_no_passing(canal: Scenario, before: [Position], after: [Position]) {
+  for a in 0..before.size {
+    for b in 0..a {
+      (a0, a1, b0, b1) = (before[a].at, after[a].at, before[b].at, after[b].at)
+      if (a0 - b0).sign() * (a1 - b1).sign() > 0 { continue }
+
+      (low, high) = (max(min(a0, a1), min(b0, b1)), min(max(a0, a1), max(b0, b1)))
+      expect has_room_to_pass(canal, low)
+        or has_room_to_pass(canal, high)
+        or canal.passing_places.any(place => low <= place.from * 100 <= high)
+    }
+  }
+}
+
+fn expect_no_bridge_strike(canal: Scenario, now: Int, from: Int, to: Int) {
+  level = canal.water_levels.last_where(reading => reading.start <= now)?.level else 0
+  for bridge in canal.bridges {
+    at = bridge.at * 100
+    if from <= at < to or to < at <= from {
+      expect level + canal.canopy.lowered < bridge.clearance
+      expect level + canal.canopy.raised < bridge.clearance or from == at
+    }
+  }
+}
+
+// Each rider is in exactly one place, just as they first turned up, and no boat is overloaded.
+fn Simulation.expect_riders_intact(self) {
+  var seen = @journeys.map(journey => if journey.arrived_at is none { 0 } else { 1 })
+  for id, vessel in @vessels {
+    expect vessel.cabin.riders.size <= @scenario.boats[id].passenger_limit
+    for rider in vessel.cabin.riders {
+      expect rider == @riders[rider.id] and @journeys[rider.id].aboard_since is not none
+      expect @heading(id).distance(vessel.pier, rider.destination) >= 0
+      seen[rider.id] += 1
+    }
+  }
+
+  for platform in @platforms {
+    for rider in platform.queue.riders {
+      expect rider == @riders[rider.id] and @journeys[rider.id].aboard_since is none
+      seen[rider.id] += 1
+    }
+  }
+
+  expect seen.size == @riders.count(rider => rider.started_at < @now)
+  expect seen.all(times => times == 1)
+}
+
+// A boat that was held in the last second had just seen another leave.
+fn Simulation.expect_fair_holds(self, held_before: [Int]) {
+  for index, call in @calls {
+    if call.held == (held_before.get(index) else 0) { continue }
+    expect call.held <= @rule.max_hold
+    expect @calls.any(
+      ahead => ahead.boat != call.boat
+        and (ahead.pier, ahead.heading) == (call.pier, call.heading)
+        and ahead.left_at is some(left)
+        and @now - 1 - left < @rule.min_headway
+    )
+  }
+}
+
+fn watch_random_run(seed: Int) -> List<Call> {
+  var rng = random.new(seed)
+  canal = random_canal(edit rng)
+  var run = Simulation(canal, random_rule(edit rng))
+  for now in 0..canal.end {
+    before = copy run.traffic.water.boats
+    held_before = run.calls.map(call => call.held)
+    run.tick()
+
+    after = run.traffic.water.boats
+    expect_no_passing(canal, before, after)
+    for id in 0..after.size {
+      expect_no_bridge_strike(canal, now, before[id].at, after[id].at)
+    }
+
+    run.expect_riders_intact()
+    run.expect_fair_holds(held_before)
+  }
+
+  run.calls
+}
+
+test "the rules hold at every second on random canals" {
+  set_time_limit(120s)
+  var calls = List<Call>()
+  for seed in 0..1000 { calls.append(watch_random_run(seed)) }
+
+  // The runs put each rule to the test.
+  expect calls.count(call => call.put_ashore > 0) > 100
+  expect calls.count(call => call.held > 0) > 100
+  expect calls.count(call => call.left_behind > 0) > 100
+}
+
+test "random canals never jam: every rider arrives, and every boat keeps calling" {
+  set_time_limit(120s)
+  var rng = random.new(each(0..400))
+  var run = Simulation(random_canal(edit rng), random_rule(edit rng))
+  while run.now < 600 or run.journeys.any(journey => journey.arrived_at is none) {
+    expect run.now < 50_000
+    run.tick()
+  }
+
+  calls_so_far = run.calls.size
+  for _ in 0..1000 { run.tick() }
+  for id in 0..run.vessels.size {
+    expect run.calls[calls_so_far..].any(call => call.boat == id)
+  }
 }

@@ -1,0 +1,91 @@
+// Short, crowded canals. Places fall on a coarse grid, so that piers, bridges and mouths often
+// coincide, and delays are often zero.
+
+import random { Rng }
+import ./narrows { PassingPlace }
+import ./obstacles { Bridge, Canopy, Mooring, WaterLevel }
+import ./riders { Flow }
+import ./rule { EarlyTurn, Holding, Rule }
+import ./scenario { Boat, Handling, Pier, Scenario }
+import ./units { Heading }
+
+fn one_of(edit rng: Rng, choices: [Int]) -> Int { choices[rng.below(choices.size)] }
+
+// Everyone has turned up, and the water is low enough for every bridge, by 600 seconds.
+pub fn random_canal(edit rng: Rng) -> Scenario {
+  var piers = List<Pier>(), length = 0
+  for _ in 0..2 + rng.below(4) {
+    length += 10 + 10 * rng.below(6)
+    piers.push(Pier { at: length })
+  }
+
+  grid = length / 10 + 1
+  var passing_places = List.filled_by(rng.below(4), _ => {
+    from = 10 * rng.below(grid)
+    PassingPlace { from, to: from + one_of(edit rng, [0, 9, 10, 60]) }
+  })
+
+  for edit pier in piers {
+    pier.can_turn = rng.chance(0.5)
+    if pier.can_turn {
+      passing_places.push(PassingPlace { from: pier.at, to: pier.at })
+    }
+  }
+
+  moorings = List.filled_by(rng.below(3), _ => {
+    from = 10 * rng.below(grid)
+    Mooring { from, to: from + 20, start: rng.below(300), end: 600, speed: 50 + rng.below(300) }
+  })
+
+  demand = List.filled_by(rng.below(8), _ => {
+    origin = rng.below(piers.size)
+    destination = (origin + 1 + rng.below(piers.size - 1)) % piers.size
+    Flow { origin, destination, start: 0, end: one_of(edit rng, [0, 599]), riders: rng.below(20) }
+  })
+
+  Scenario {
+    piers,
+    passing_places,
+    moorings,
+    bridges: List.filled_by(rng.below(4), _ => Bridge {
+      at: 10 * rng.below(grid),
+      clearance: one_of(edit rng, [200, 250, 300]),
+    }),
+    water_levels: List.filled_by(7, i => WaterLevel {
+      start: i * 100,
+      level: if i == 6 { 0 } else { one_of(edit rng, [-60, 0, 20, 50]) },
+    }),
+    boats: List.filled_by(1 + rng.below(6), _ => Boat {
+      start: 10 * rng.below(8),
+      heading: Heading.all[rng.below(2)],
+      passenger_limit: 1 + rng.below(8),
+    }),
+    handling: Handling {
+      speed: one_of(edit rng, [333, 500, 1000, 9000]),
+      spacing: one_of(edit rng, [1, 15, 200]),
+      dock_time: one_of(edit rng, [0, 5]),
+      board_time: one_of(edit rng, [0, 700, 3000]),
+      alight_time: one_of(edit rng, [0, 1500]),
+      turn_time: one_of(edit rng, [0, 10]),
+    },
+    canopy: Canopy { raised: 250, lowered: 180, lowering_time: one_of(edit rng, [0, 8]) },
+    demand,
+    end: 800,
+    seed: rng.below(1000),
+  }
+}
+
+pub fn random_rule(edit rng: Rng) -> Rule {
+  early_turn = EarlyTurn {
+    relief_within: rng.below(60),
+    min_gap: rng.below(10),
+    max_put_ashore: rng.below(9),
+  }
+
+  Rule {
+    holding: Holding.all[rng.below(3)],
+    min_headway: rng.below(90),
+    max_hold: rng.below(60),
+    early_turn: if rng.chance(0.7) { early_turn } else { none },
+  }
+}
