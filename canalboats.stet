@@ -12,5 +12,20 @@ export fn run(scenario: Scenario, rule: Rule) -> Report fails Problem {
   Report.of(simulation)
 }
 
+pub data Comparison {
+  // One for each rule, in order.
+  reports: List<Report>,
+  // The index of the rule with the shortest mean journey, or of the first of those that tie.
+  best: Int,
+}
+
+// Tries each rule on the same riders. Whole journeys are compared, since a hold that shortens
+// waits also delays everyone aboard.
+export fn compare(scenario: Scenario, rules: [Rule]) -> Comparison fails Problem {
+  reports = rules.map(rule => run(scenario, rule))
+  best = reports.find_min_by(report => report.overall.waits.mean_journey) else fail :no_rules
+  Comparison { reports, best }
+}
+
 // Says what's wrong, in a sentence.
 export fn explain(problem: Problem) -> Text { "{problem}" }

@@ -57,6 +57,7 @@ pub type Problem =
   | mooring_reversed(Int)
   | water_level_out_of_order(Int)
   | canopy_reversed
+  | no_rules
 
 Problem is Shown {
   fn text(self) -> Text {
@@ -70,6 +71,7 @@ Problem is Shown {
       :mooring_reversed(i) => "mooring {i} ends before it starts, in place or in time"
       :water_level_out_of_order(i) => "water level {i} isn't later than the one before it"
       :canopy_reversed => "the canopy is higher when it's lowered than when it's raised"
+      :no_rules => "there are no rules to compare"
     }
   }
 }

@@ -39,6 +39,30 @@ func Run(scenario Scenario, rule Rule) (Report, error) {
 	return readReport(*(*C.canalboats_Report)(payload)), nil
 }
 
+// Compare tries each rule on the same riders.
+func Compare(scenario Scenario, rules []Rule) (Comparison, error) {
+	for _, rule := range rules {
+		if err := rule.check(); err != nil {
+			return Comparison{}, err
+		}
+	}
+	s := openSession()
+	defer s.close()
+
+	cScenario := s.scenario(scenario)
+	var cRules C.canalboats_RuleSlice
+	cRules.data, cRules.size = lend(s, rules, Rule.toC)
+	var result C.canalboats_ComparisonOrProblem
+	if C.canalboats_try_compare(s.heap, &cScenario, cRules, &result) != C.canalboats_RETURNED {
+		return Comparison{}, s.stopped()
+	}
+	payload := unsafe.Pointer(&result.anon0)
+	if result.kind != C.canalboats_ComparisonOrProblem_ok {
+		return Comparison{}, s.explain((*C.canalboats_Problem)(payload))
+	}
+	return readComparison(*(*C.canalboats_Comparison)(payload)), nil
+}
+
 // session holds the memory of one call: the library's heap, and the Go slices that it was lent.
 type session struct {
 	heap *C.canalboats_Heap

@@ -116,6 +116,25 @@ func TestRidersPutAshoreKeepTheirStartingTime(t *testing.T) {
 	expect(t, report.Piers[0].Waits.MeanJourney, 254-4)
 }
 
+func TestCompare(t *testing.T) {
+	scenario := smallCanal()
+	scenario.Boats = []Boat{{PassengerLimit: 50}, {Start: 5, PassengerLimit: 50}}
+	scenario.Demand = []Flow{{Origin: 0, Destination: 2, End: 2 * Hour, Riders: 200}}
+	scenario.End = 3 * Hour
+	rules := []Rule{{}, {Holding: KeepHeadway, MinHeadway: 240, MaxHold: 240}}
+
+	got, err := Compare(scenario, rules)
+	expect(t, err, nil)
+	expect(t, got.Best, 1)
+	expect(t, got.Reports, []Report{mustRun(t, scenario, rules[0]), mustRun(t, scenario, rules[1])})
+
+	for _, bad := range [][]Rule{nil, {{Holding: -1}}, {{MaxHold: -1}}} {
+		if _, err := Compare(scenario, bad); err == nil {
+			t.Errorf("the rules %v were accepted", bad)
+		}
+	}
+}
+
 func TestBadInputIsAnError(t *testing.T) {
 	for want, spoil := range map[string]func(*Scenario){
 		"at least two piers":  func(s *Scenario) { s.Piers = nil },

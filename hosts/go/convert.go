@@ -145,6 +145,13 @@ func (r Rule) toC() C.canalboats_Rule {
 	return rule
 }
 
+func readComparison(c C.canalboats_Comparison) Comparison {
+	return Comparison{
+		Reports: convertAll(unsafe.Slice(c.reports.data, c.reports.size), readReport),
+		Best:    int(c.best),
+	}
+}
+
 func readReport(r C.canalboats_Report) Report {
 	return Report{
 		Overall: readSummary(r.overall),

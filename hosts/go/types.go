@@ -127,6 +127,11 @@ const (
 	SplitGap            // The same, but leave sooner once the boat behind is as close as the one ahead.
 )
 
+type Comparison struct {
+	Reports []Report // One for each rule, in order.
+	Best    int      // The index of the rule with the shortest mean journey, or of the first that ties.
+}
+
 // Report is the outcome of one run. Its means are in seconds, and a mean of nothing is 0.
 type Report struct {
 	Overall Summary
