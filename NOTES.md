@@ -12,3 +12,16 @@
 4. A boat is held only when the one ahead is too close.
 5. No rider is lost or counted twice.
 6. A boat never goes under a bridge that it doesn't fit under.
+
+## Other rules
+- A passing place, and a pier in one, has room for any number of boats. A boat at a pier in a narrow blocks those behind it.
+- At a narrow, the side that came first goes first, and a boat that joins others still waiting on its side goes with them.
+- Boats have no length and don't accelerate. Each calls at every pier, and stays until its queue is empty or it's full.
+- Riders board the first boat going their way that has room, even while it's held, and never give up. Of two boats at a pier, both take riders, and the earlier has first pick.
+- A journey ends when the boat reaches the rider's pier.
+- A boat is never held at a pier in a narrow, or on account of its own last trip.
+- When another boat is due is reckoned at full speed with no stops. A boat that hasn't started yet isn't due.
+- The boat that takes over from an early turn has to be at that pier or on its way from the one before, with room for everyone put ashore. Two boats in a row aren't turned back from one pier the same way.
+- Riders put ashore queue ahead of everyone who started after them, and behind anyone who started earlier.
+- A boat that would exactly touch a bridge doesn't fit. It stops to lower its canopy at each tight bridge, and raises it under way.
+- A boat that can't fit with its canopy down waits at the bridge, with its riders, until the water falls. It isn't turned back for that.
