@@ -88,14 +88,7 @@ pub fn Cabin.put_ashore(edit self, edit queue: Queue) {
   claim @riders.is_empty()
   claim are_same_riders(self, queue, old self, old queue)
 
-  for done, rider in @riders {
-    invariant every someone: Rider {
-      queue.count_of(someone) == (old queue).count_of(someone) + @riders[..done].count_of(someone)
-    }
-
-    queue.join(rider)
-  }
-
+  for rider in @riders { queue.join(rider) }
   @riders.clear()
 }
 

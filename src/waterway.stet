@@ -67,16 +67,11 @@ pub fn Waterway.turn(edit self, boat: Size) {
 fn Waterway.free_distance(self, boat: Size, wanted: Int) -> Int {
   require boat < @boats.size and wanted >= 0
   claim 0 <= result <= wanted
-  claim every narrow in @narrows { @keeps_clear(boat, result, narrow, @boats.size) }
+  claim every narrow in @narrows { @keeps_clear(boat, result, narrow) }
 
   mover = @boats[boat]
   var distance = wanted
-  for done, narrow in @narrows {
-    invariant 0 <= distance <= wanted
-    invariant every earlier in @narrows[..done] {
-      @keeps_clear(boat, distance, earlier, @boats.size)
-    }
-
+  for narrow in @narrows {
     if mover.distance_to(narrow.exit(mover.heading)) > 0
         and mover.distance_to(narrow.entrance(mover.heading)) < distance {
       distance = @free_distance_in(narrow, boat, distance)
@@ -90,15 +85,12 @@ fn Waterway.free_distance_in(self, narrow: Narrow, boat: Size, wanted: Int) -> I
   require boat < @boats.size and wanted >= 0
   proved require is_single_file(narrow, @boats, @spacing)
   claim 0 <= result <= wanted
-  claim @keeps_clear(boat, result, narrow, @boats.size)
+  claim @keeps_clear(boat, result, narrow)
 
   mover = @boats[boat]
   to_entrance = max(mover.distance_to(narrow.entrance(mover.heading)), 0)
   var distance = wanted
   for i, other in @boats {
-    invariant 0 <= distance <= wanted
-    invariant @keeps_clear(boat, distance, narrow, i)
-
     if i == boat or not narrow.has(other.at) { continue }
     ahead = mover.distance_to(other.at)
     if other.heading != mover.heading {
@@ -112,13 +104,13 @@ fn Waterway.free_distance_in(self, narrow: Narrow, boat: Size, wanted: Int) -> I
 }
 
 // Whether going this far, if it takes the boat through any of the narrow, keeps it in single file
-// with those of the first `count` boats that are there.
-spec fn Waterway.keeps_clear(self, boat: Int, distance: Int, narrow: Narrow, count: Int) -> Bool {
+// with the boats that are there.
+spec fn Waterway.keeps_clear(self, boat: Int, distance: Int, narrow: Narrow) -> Bool {
   mover = @boats.get(boat) else return false
   low = if mover.heading is :outbound { mover.at } else { mover.at - distance }
   high = low + distance
   every i, other in @boats {
-    if i < count and i != boat and narrow.has(other.at) and low < narrow.to and narrow.from < high {
+    if i != boat and narrow.has(other.at) and low < narrow.to and narrow.from < high {
       other.heading == mover.heading and (other.at >= high + @spacing or other.at <= low - @spacing)
     }
   }
