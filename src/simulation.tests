@@ -1,8 +1,9 @@
 import random
 import ./obstacles { Bridge, Canopy, Mooring, WaterLevel }
 import ./random_canals { random_canal, random_rule }
+import ./rule { EarlyTurn }
 import ./samples { boat, narrow_canal, party, turn_back, wide_canal }
-import ./scenario { Boat }
+import ./scenario { Boat, Pier }
 
 fn calls_of(scenario: Scenario, id: Int, rule: Rule = Rule {}) -> List<Call> {
   var simulation = Simulation(scenario, rule)
@@ -42,6 +43,14 @@ test "a boat waits in a passing place for an oncoming one to clear the narrow" {
   expect calls_of(narrow_canal(boats), 0)[2].arrived_at == 149 + 90
 }
 
+test "a boat follows another into a narrow at the scenario's spacing" {
+  // They cast off together, and go 5 meters a second.
+  var canal = narrow_canal([boat(0), boat(0)])
+  canal.handling.spacing = each(20, 100)
+  expect calls_of(canal, 0)[1].arrived_at == 110
+  expect calls_of(canal, 1)[1].arrived_at == 110 + canal.handling.spacing / 5
+}
+
 test "a late boat collects more riders, and the next one gains on it" {
   var canal = wide_canal([boat(0, limit: 99), boat(190, limit: 99), boat(240, limit: 99)])
   canal.demand = List.filled_by(40, i => party(1, 2, 100 + i * 10, 1))
@@ -58,11 +67,13 @@ test "moored craft slow a boat down" {
   expect calls_of(canal, 0)[1].arrived_at == 10 + 80 + 100
 }
 
+const canopy = Canopy { raised: 250, lowered: 180, lowering_time: 25 }
+
 // The boat reaches the bridge at 50, and with no delay would reach the next pier at 110.
 fn arrival_past_bridge(levels: [(Int, Int)]) -> Int? {
   var canal = wide_canal([boat(0)])
   canal.bridges = [Bridge { at: 200, clearance: 300 }]
-  canal.canopy = Canopy { raised: 250, lowered: 180, lowering_time: 25 }
+  canal.canopy = canopy
   canal.water_levels = levels.map(((start, level)) => WaterLevel { start, level })
   calls_of(canal, 0).get(1)?.arrived_at
 }
@@ -70,6 +81,14 @@ fn arrival_past_bridge(levels: [(Int, Int)]) -> Int? {
 test "a boat stops to lower its canopy only when the water makes a bridge tight" {
   expect arrival_past_bridge([]) == 110
   expect arrival_past_bridge([(0, 60)]) == 110 + 25
+}
+
+test "the canopy is lowered again at each tight bridge, and on the way back" {
+  var canal = wide_canal([boat(0)])
+  canal.bridges = [Bridge { at: 200, clearance: 250 }, Bridge { at: 300, clearance: 250 }]
+  canal.canopy = canopy
+  calls = calls_of(canal, 0)
+  expect calls[1].arrived_at == 110 + 2 * 25 and calls[4].arrived_at == 470 + 4 * 25
 }
 
 test "a boat that can't fit under a bridge waits for the water to fall" {
@@ -81,6 +100,7 @@ test "a boat that can't fit under a bridge waits for the water to fall" {
 }
 
 const keep_a_minute = Rule { holding: :keep_headway, min_headway: 60, max_hold: 1000 }
+const split_a_minute = Rule { ..keep_a_minute, holding: :split_gap }
 
 test "a boat is held until the one ahead is far enough, and riders may board meanwhile" {
   canal = wide_canal([boat(0), boat(20)], [party(0, 1, 40, 1)])
@@ -120,7 +140,20 @@ test "splitting the gap lets a boat go when it's midway between its neighbors" {
   // At the middle pier the first boat leaves at 160, and the third is due at 230.
   canal = wide_canal([boat(0, limit: 20), boat(60), boat(120)], [party(1, 2, 0, 20)])
   expect calls_of(canal, 1, keep_a_minute)[1].left_at == 220
-  expect calls_of(canal, 1, Rule { ..keep_a_minute, holding: :split_gap })[1].left_at == 195
+  expect calls_of(canal, 1, split_a_minute)[1].left_at == 195
+}
+
+test "a boat that hasn't started isn't due, so it doesn't cut a hold short" {
+  canal = wide_canal([boat(0), boat(20), boat(900)])
+  expect calls_of(canal, 1, split_a_minute)[0].left_at == 70
+}
+
+test "a boat that has cast off isn't due until it comes round again, even if it hasn't moved" {
+  // The first boat casts off at 10, and lowers its canopy beside the pier until 35.
+  var canal = wide_canal([boat(0), boat(5)])
+  canal.bridges = [Bridge { at: 0, clearance: 250 }]
+  canal.canopy = canopy
+  expect calls_of(canal, 1, split_a_minute)[0].left_at == 70
 }
 
 test "one of a bunch turns back, and the next takes its riders on and doesn't turn too" {
@@ -137,6 +170,33 @@ test "a boat carries on if no boat with room is close behind, or one is coming t
   others: List<Boat> = each([], [boat(60)], [boat(30, limit: 2)], [boat(30), boat(40, :inbound)])
   canal = wide_canal([boat(0)] + others, [party(0, 2, 0, 3)])
   expect not calls_of(canal, 0, turn_back)[1].turned_early
+}
+
+test "the relief needs room beside the riders that it already has" {
+  // The first boat has 3 riders, and the second has 4 places.
+  already_aboard = each(1, 2)
+  demand = [party(0, 2, 0, 3), party(0, 2, 20, already_aboard)]
+  canal = wide_canal([boat(0), boat(30, limit: 4)], demand)
+  expect calls_of(canal, 0, turn_back)[1].turned_early == (already_aboard == 1)
+}
+
+// The first boat decides at 130. The second lies at a pier 10 seconds short of there from 100
+// seconds after its start until 110.
+fn turns_for_relief_that_starts(start: Int) -> Bool {
+  var canal = wide_canal([boat(0), boat(start)])
+  canal.piers.insert(1, Pier { at: 450 })
+  calls_of(canal, 0, turn_back)[2].turned_early
+}
+
+test "the relief has to be at the pier, or on its way from the one before" {
+  expect turns_for_relief_that_starts(each(5, 15))
+  expect not turns_for_relief_that_starts(each(25, 35))
+}
+
+test "a pier turns another boat back once one has carried on, and not before" {
+  any_gap = Rule { early_turn: EarlyTurn { relief_within: 30, min_gap: 0, max_put_ashore: 0 } }
+  canal = wide_canal([boat(0), boat(20), boat(40), boat(60)])
+  expect [0, 1, 2].map(id => calls_of(canal, id, any_gap)[1].turned_early) == [true, false, true]
 }
 
 test "a boat turns early only at a turning pier between the ends" {
