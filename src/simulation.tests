@@ -207,10 +207,11 @@ test "a boat turns early only at a turning pier between the ends" {
 
 // The rest of this file watches whole runs, and judges them by the scenario as it was given.
 
-fn has_room_to_pass(canal: Scenario, at: Int) -> Bool {
-  at == canal.piers[0].at * 100
-    or at == canal.piers[canal.piers.size - 1].at * 100
-    or canal.passing_places.any(place => place.from * 100 <= at <= place.to * 100)
+// Whether boats could pass anywhere from one point to another, both included.
+fn has_wide_water(canal: Scenario, low: Int, high: Int) -> Bool {
+  low == canal.piers[0].at * 100
+    or high == canal.piers[canal.piers.size - 1].at * 100
+    or canal.passing_places.any(place => place.from * 100 <= high and low <= place.to * 100)
 }
 
 // Two boats that drew level or changed places both touched some wide water on the way.
@@ -221,21 +222,49 @@ fn expect_no_passing(canal: Scenario, before: [Position], after: [Position]) {
       if (a0 - b0).sign() * (a1 - b1).sign() > 0 { continue }
 
       (low, high) = (max(min(a0, a1), min(b0, b1)), min(max(a0, a1), max(b0, b1)))
-      expect has_room_to_pass(canal, low)
-        or has_room_to_pass(canal, high)
-        or canal.passing_places.any(place => low <= place.from * 100 <= high)
+      expect has_wide_water(canal, low, high)
     }
   }
 }
 
-fn expect_no_bridge_strike(canal: Scenario, now: Int, from: Int, to: Int) {
-  level = canal.water_levels.last_where(reading => reading.start <= now)?.level else 0
+// Two boats with no wide water at or between them head the same way, and keep their distance.
+fn expect_single_file(canal: Scenario, boats: [Position]) {
+  for id, a in boats {
+    for b in boats[..id] {
+      (low, high) = (min(a.at, b.at), max(a.at, b.at))
+      expect (a.heading == b.heading and high - low >= canal.handling.spacing * 100)
+        or has_wide_water(canal, low, high)
+    }
+  }
+}
+
+// What one boat did in one second.
+data Move {
+  now: Int,
+  from: Int,
+  to: Int,
+  // How long its canopy had been down, or coming down, before this second.
+  lowered_for: Int,
+}
+
+fn expect_no_bridge_strike(canal: Scenario, move: Move) {
+  level = canal.water_levels.last_where(reading => reading.start <= move.now)?.level else 0
   for bridge in canal.bridges {
     at = bridge.at * 100
-    if from <= at < to or to < at <= from {
+    if move.from <= at < move.to or move.to < at <= move.from {
       expect level + canal.canopy.lowered < bridge.clearance
-      expect level + canal.canopy.raised < bridge.clearance or from == at
+      expect level + canal.canopy.raised < bridge.clearance
+        or (move.from == at and move.lowered_for >= canal.canopy.lowering_time)
     }
+  }
+}
+
+fn expect_no_speeding(canal: Scenario, move: Move) {
+  (low, high) = (min(move.from, move.to), max(move.from, move.to))
+  expect high - low <= canal.handling.speed
+  for mooring in canal.moorings {
+    is_beside = low < mooring.to * 100 and mooring.from * 100 < high
+    if is_beside and mooring.start <= move.now < mooring.end { expect high - low <= mooring.speed }
   }
 }
 
@@ -280,6 +309,7 @@ fn watch_random_run(seed: Int) -> List<Call> {
   var rng = random.new(seed)
   canal = random_canal(edit rng)
   var run = Simulation(canal, random_rule(edit rng))
+  var lowered_for = List.filled(canal.boats.size, 0)
   for now in 0..canal.end {
     before = copy run.traffic.water.boats
     held_before = run.calls.map(call => call.held)
@@ -287,8 +317,15 @@ fn watch_random_run(seed: Int) -> List<Call> {
 
     after = run.traffic.water.boats
     expect_no_passing(canal, before, after)
-    for id in 0..after.size {
-      expect_no_bridge_strike(canal, now, before[id].at, after[id].at)
+    expect_single_file(canal, after)
+    for id, vessel in run.vessels {
+      move = Move { now, from: before[id].at, to: after[id].at, lowered_for: lowered_for[id] }
+      expect_no_bridge_strike(canal, move)
+      expect_no_speeding(canal, move)
+
+      // A canopy goes up again as soon as its boat is under way.
+      expect move.from == move.to or not vessel.is_canopy_down
+      lowered_for[id] = if vessel.is_canopy_down { lowered_for[id] + 1 } else { 0 }
     }
 
     run.expect_riders_intact()
