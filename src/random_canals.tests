@@ -89,3 +89,5 @@ pub fn random_rule(edit rng: Rng) -> Rule {
     early_turn: if rng.chance(0.7) { early_turn } else { none },
   }
 }
+
+pub const turn_at_any_chance = EarlyTurn { relief_within: 600, min_gap: 0, max_put_ashore: 8 }

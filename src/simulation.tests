@@ -1,6 +1,6 @@
 import random
 import ./obstacles { Bridge, Canopy, Mooring, WaterLevel }
-import ./random_canals { random_canal, random_rule }
+import ./random_canals { random_canal, random_rule, turn_at_any_chance }
 import ./rule { EarlyTurn }
 import ./samples { boat, narrow_canal, party, turn_back, wide_canal }
 import ./scenario { Boat, Pier }
@@ -305,10 +305,8 @@ fn Simulation.expect_fair_holds(self, held_before: [Int]) {
   }
 }
 
-fn watch_random_run(seed: Int) -> List<Call> {
-  var rng = random.new(seed)
-  canal = random_canal(edit rng)
-  var run = Simulation(canal, random_rule(edit rng))
+fn watch(canal: Scenario, rule: Rule) -> List<Call> {
+  var run = Simulation(canal, rule)
   var lowered_for = List.filled(canal.boats.size, 0)
   for now in 0..canal.end {
     before = copy run.traffic.water.boats
@@ -338,7 +336,15 @@ fn watch_random_run(seed: Int) -> List<Call> {
 test "the rules hold at every second on random canals" {
   set_time_limit(120s)
   var calls = List<Call>()
-  for seed in 0..1000 { calls.append(watch_random_run(seed)) }
+  for seed in 0..1500 {
+    var rng = random.new(seed)
+    canal = random_canal(edit rng)
+    var rule = random_rule(edit rng)
+
+    // A random rule seldom turns a boat that has riders aboard.
+    if seed >= 1000 { rule.early_turn = turn_at_any_chance }
+    calls.append(watch(canal, rule))
+  }
 
   // The runs put each rule to the test.
   expect calls.count(call => call.put_ashore > 0) > 100
