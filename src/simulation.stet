@@ -121,9 +121,13 @@ fn Simulation.tick(edit self) {
   // Of two boats at a pier, the one that came first boards first and leaves first.
   var order = List.filled_by(@vessels.size, boat => Size(boat))
   order.sort_by(boat => @vessels[boat].call)
+  earlier_calls = @calls.size
   for boat in order {
-    while @vessels[boat].busy_until_ms < (@now + 1) * 1000 { @act(boat) }
+    if @is_arriving(boat) { @dock(boat) } else { @use_second(boat) }
   }
+
+  // Docking may take no time, so those that have just come get their turn too, after the rest.
+  for call in earlier_calls..@calls.size { @use_second(@calls[call].boat) }
 
   @now += 1
 }
@@ -136,10 +140,20 @@ fn Simulation.admit_riders(edit self) {
   }
 }
 
+fn Simulation.is_free(self, boat: Size) -> Bool { @vessels[boat].busy_until_ms < (@now + 1) * 1000 }
+
+fn Simulation.is_arriving(self, boat: Size) -> Bool {
+  @is_free(boat) and @vessels[boat].activity is :laid_up | :sailing and @distance_to_pier(boat) == 0
+}
+
+fn Simulation.use_second(edit self, boat: Size) {
+  while @is_free(boat) { @act(boat) }
+}
+
 // Has a boat that's free do its next thing.
 fn Simulation.act(edit self, boat: Size) {
   match @vessels[boat].activity {
-    :laid_up | :sailing => if @distance_to_pier(boat) == 0 { @dock(boat) } else { @sail(boat) }
+    :laid_up | :sailing => @sail(boat)
     :unloading => @finish_unloading(boat)
     :boarding => if not @board_one(boat) { @hold_or_depart(boat) }
   }
