@@ -318,6 +318,55 @@ fn Simulation.expect_fair_holds(self, held_before: [Int]) {
   }
 }
 
+// How far a boat has to go to call at a pier going one way, found by following it from end to end.
+fn Simulation.plain_route(self, boat: Size, pier: Int, heading: Heading) -> Int {
+  piers = @scenario.piers
+  is_end = pier == 0 or pier == piers.size - 1
+  var position = @traffic.position(boat), gone = 0
+  loop {
+    ahead = position.distance_to(piers[pier].at * 100)
+    has_cast_off = gone + ahead == 0 and @vessels[boat].pier != pier
+    if ahead >= 0 and (is_end or position.heading == heading) and not has_cast_off {
+      return gone + ahead
+    }
+
+    end = piers[if position.heading is :outbound { piers.size - 1 } else { 0 }].at * 100
+    gone += position.distance_to(end)
+    position = Position { at: end, heading: position.heading.opposite() }
+  }
+}
+
+// What the dispatcher should see from a boat's pier, going by the log and the boats' places.
+fn Simulation.plain_gaps(self, boat: Size, heading: Heading) -> Gaps {
+  pier = @vessels[boat].pier
+  var due = List<Int>()
+  for other, planned in @scenario.boats {
+    if other != boat and planned.start < @now {
+      due.push(@plain_route(other, pier, heading).ceil_div(@scenario.handling.speed))
+    }
+  }
+
+  var ahead: Int? = none, latest = 0
+  for call in @calls {
+    if call.pier == pier
+        and call.heading == heading
+        and call.left_at is some(left)
+        and left >= latest {
+      latest = left
+      ahead = if call.boat == boat { none } else { @now - left }
+    }
+  }
+
+  Gaps { ahead, behind: due.min() }
+}
+
+fn Simulation.expect_true_gaps(self) {
+  for id, vessel in @vessels {
+    if vessel.activity is :laid_up | :sailing { continue }
+    for heading in Heading.all { expect @gaps(id, heading) == @plain_gaps(id, heading) }
+  }
+}
+
 fn watch(canal: Scenario, rule: Rule) -> List<Call> {
   var run = Simulation(canal, rule)
   var lowered_for = List.filled(canal.boats.size, 0)
@@ -341,6 +390,7 @@ fn watch(canal: Scenario, rule: Rule) -> List<Call> {
 
     run.expect_riders_intact()
     run.expect_fair_holds(held_before)
+    run.expect_true_gaps()
   }
 
   run.calls
