@@ -182,7 +182,7 @@ fn Simulation.sail(edit self, boat: Size) {
 }
 
 fn Simulation.dock(edit self, boat: Size) {
-  heading = @heading(boat)
+  heading = if @is_at_far_end(boat) { @heading(boat).opposite() } else { @heading(boat) }
   edit vessel = @vessels[boat]
   arrived = vessel.cabin.alight(vessel.pier)
   for rider in arrived {
@@ -198,11 +198,7 @@ fn Simulation.dock(edit self, boat: Size) {
 }
 
 fn Simulation.finish_unloading(edit self, boat: Size) {
-  if not @scenario.has_pier(@next_pier(boat)) {
-    @turn(boat)
-  } else if @should_turn_early(boat) {
-    @turn_early(boat)
-  }
+  if @is_at_far_end(boat) { @turn(boat) } else if @should_turn_early(boat) { @turn_early(boat) }
 
   @vessels[boat].activity = :boarding
 }
@@ -338,6 +334,8 @@ fn Simulation.platform_of(self, boat: Size) -> Int {
 fn Simulation.next_pier(self, boat: Size) -> Int {
   @vessels[boat].pier + if @heading(boat) is :outbound { 1 } else { -1 }
 }
+
+fn Simulation.is_at_far_end(self, boat: Size) -> Bool { not @scenario.has_pier(@next_pier(boat)) }
 
 fn Simulation.distance_to_pier(self, boat: Size) -> Int {
   @traffic.position(boat).distance_to(centimeters(@scenario.piers[@vessels[boat].pier].at))

@@ -18,6 +18,11 @@ test "an empty boat shuttles, and turns at each end" {
   expect calls[2].heading == :inbound and calls[2].left_at == 265
 }
 
+test "a call at the far end is logged the way that it will leave, even if the run ends first" {
+  call = calls_of(Scenario { ..wide_canal([boat(0)]), end: 225 }, 0)[2]
+  expect call.heading == :inbound and call.left_at is none
+}
+
 test "each rider delays the boat, getting on and getting off" {
   calls = calls_of(wide_canal([boat(0)], [party(0, 1, 0, 12)]), 0)
   expect calls[0].left_at == 10 + 10 * 2
