@@ -1,3 +1,4 @@
+import ./src/random_canals { random_day }
 import ./src/riders { Flow }
 import ./src/samples { boat, wide_canal }
 
@@ -23,6 +24,17 @@ test "boarding delays bunch the boats, and holding spreads them out" {
 test "a tie goes to the first rule" {
   comparison = compare(busy_canal(0), [keep_apart, keep_apart])
   expect comparison.reports[0] == comparison.reports[1] and comparison.best == 0
+}
+
+test "each rule gets its own run, and the best has the shortest mean journey" (seed: Int) {
+  (canal, rule) = random_day(seed)
+  rules: List<Rule> = [rule, Rule {}, Rule { ..rule, early_turn: none }]
+  comparison = compare(canal, rules)
+  expect comparison.reports == rules.map(each => run(canal, each))
+
+  journeys = comparison.reports.map(report => report.overall.waits.mean_journey)
+  expect journeys.all(journey => journey >= journeys[comparison.best])
+  expect journeys[..comparison.best].all(journey => journey > journeys[comparison.best])
 }
 
 expect compare(busy_canal(0), []) fails :no_rules

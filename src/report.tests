@@ -1,6 +1,9 @@
+import ./random_canals { random_day }
 import ./rule { Rule }
 import ./samples { boat, party, turn_back, wide_canal }
 import ./scenario { Scenario }
+import ./simulation { Timing, time_riders }
+import ./units { Heading }
 
 fn report_on(scenario: Scenario, rule: Rule = Rule {}) -> Report {
   var run = Simulation(scenario, rule)
@@ -74,3 +77,114 @@ test "a canal with no boats and no riders reports zeros" {
 
 expect percentile(List.filled_by(40, i => i + 1), 95) == 38
 expect fullness(0, 0) == 1.0
+
+// The rest of this file works out each figure a second way, on random canals.
+
+fn expect_mean(found: F64, total: F64, count: Int) {
+  if count == 0 { expect found == 0.0 } else { expect (found - total / F64(count)).abs() < 1e-9 }
+}
+
+fn expect_waits(found: Waits, timings: [Timing]) {
+  expect found.riders == timings.size
+  expect found.delivered == timings.count(timing => timing.last_seen is :gone)
+  expect found.still_aboard == timings.count(timing => timing.last_seen is :aboard)
+  expect found.still_waiting == timings.count(timing => timing.last_seen is :queued)
+
+  queued = timings.map(timing => timing.seconds_queued)
+  time_aboard = timings.sum(timing => timing.seconds_aboard)
+  expect_mean(found.mean, F64(queued.sum()), timings.size)
+  expect_mean(found.mean_journey, F64(queued.sum() + time_aboard), timings.size)
+  expect found.longest == (queued.max() else 0)
+
+  high = queued.filter(wait => queued.count(other => other <= wait) * 100 >= queued.size * 95)
+  expect found.percentile_95 == (high.min() else 0)
+}
+
+fn expect_crowding(found: Crowding, canal: Scenario, calls: [Call]) {
+  var departures = 0, full = 0, peak = 0, left_behind = 0, shares = 0.0
+  for call in calls {
+    if call.left_at is none { continue }
+    limit = canal.boats[call.boat].passenger_limit
+    departures += 1
+    if call.load == limit { full += 1 }
+    shares += if call.load == limit { 1.0 } else { F64(call.load) / F64(limit) }
+    peak = max(peak, call.load)
+    left_behind += call.left_behind
+  }
+
+  expect (found.departures, found.full_departures) == (departures, full)
+  expect (found.peak_load, found.left_behind) == (peak, left_behind)
+  expect_mean(found.mean_fullness, shares, departures)
+}
+
+fn expect_service(found: Service, calls: [Call]) {
+  headways = calls.filter_map(call => call.headway)
+  (total, squares) = (headways.sum(), headways.sum(headway => headway * headway))
+  expect_mean(found.mean_headway, F64(total), headways.size)
+
+  // This is the variance over the mean squared, kept in whole numbers until the last step.
+  expect_mean(found.bunching.powi(2), F64(headways.size * squares - total * total), total * total)
+  expect found.holds == calls.size - calls.count(call => call.held == 0)
+  expect found.time_held == calls.sum(call => call.held)
+  expect found.early_turns == calls.count(call => call.turned_early)
+  expect found.put_ashore == calls.sum(call => call.put_ashore)
+}
+
+fn expect_summary(found: Summary, canal: Scenario, timings: [Timing], calls: [Call]) {
+  expect_waits(found.waits, timings)
+  expect_crowding(found.crowding, canal, calls)
+  expect_service(found.service, calls)
+}
+
+test "a report's figures agree with a stopwatch on each rider, and with its log" (seed: Int) {
+  (canal, rule) = random_day(seed)
+  report = report_on(canal, rule)
+  timings = time_riders(canal, rule)
+  expect_summary(report.overall, canal, timings, report.calls)
+
+  expect report.piers.size == canal.piers.size
+  for pier, summary in report.piers {
+    calls = report.calls.filter(call => call.pier == pier)
+    expect_summary(summary, canal, timings.filter(timing => timing.rider.origin == pier), calls)
+    expect calls.sum(call => call.alighted)
+      == timings.count(timing => timing.rider.destination == pier and timing.last_seen is :gone)
+  }
+}
+
+test "each boat's calls go from pier to pier, and account for its load" (seed: Int) {
+  (canal, rule) = random_day(seed)
+  calls = report_on(canal, rule).calls
+  last_pier = canal.piers.size - 1
+  for id, planned in canal.boats {
+    trip = calls.filter(call => call.boat == id)
+    expect trip.first()?.arrived_at == if planned.start < canal.end { planned.start } else { none }
+
+    var heading = planned.heading, load = 0
+    var pier = if heading is :outbound { 0 } else { last_pier }
+    for call in trip {
+      is_at_end = pier == if heading is :outbound { last_pier } else { 0 }
+      if is_at_end or call.turned_early { heading = heading.opposite() }
+      expect (call.pier, call.heading) == (pier, heading)
+      expect not call.turned_early or (canal.piers[pier].can_turn and 0 < pier < last_pier)
+      expect call.put_ashore == if call.turned_early { load - call.alighted } else { 0 }
+
+      load += call.boarded - call.alighted - call.put_ashore
+      expect call.left_at is none or call.load == load
+      expect call.left_behind == 0 or load == planned.passenger_limit
+      pier += if heading is :outbound { 1 } else { -1 }
+    }
+  }
+}
+
+test "the log is in order of arrival, and a headway is the gap between departures" (seed: Int) {
+  (canal, rule) = random_day(seed)
+  calls = report_on(canal, rule).calls
+  expect calls.map(call => call.arrived_at).is_sorted()
+
+  var latest = Map<(Int, Heading), Int>()
+  for call in calls.sorted_by(call => call.left_at else canal.end) {
+    left = call.left_at else continue
+    expect call.headway == latest.get((call.pier, call.heading)).map(before => left - before)
+    latest[(call.pier, call.heading)] = left
+  }
+}

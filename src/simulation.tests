@@ -435,3 +435,40 @@ test "random canals never jam: every rider arrives, and every boat keeps calling
     expect run.calls[calls_so_far..].any(call => call.boat == id)
   }
 }
+
+// What someone with a stopwatch saw of one rider.
+pub data Timing {
+  rider: Rider,
+  seconds_queued: Int = 0,
+  seconds_aboard: Int = 0,
+  last_seen: Whereabouts = :gone,
+}
+
+pub type Whereabouts = queued | aboard | gone
+
+// Times everyone by looking in the queues and cabins after each second, and not at their journeys.
+pub fn time_riders(canal: Scenario, rule: Rule) -> List<Timing> {
+  var timings = draw(canal.demand, canal.seed).map(rider => Timing { rider })
+  timings.retain(timing => timing.rider.started_at < canal.end)
+
+  var run = Simulation(canal, rule)
+  for _ in 0..canal.end {
+    run.tick()
+    for edit timing in timings { timing.last_seen = :gone }
+    for platform in run.platforms {
+      for rider in platform.queue.riders {
+        timings[rider.id].seconds_queued += 1
+        timings[rider.id].last_seen = :queued
+      }
+    }
+
+    for vessel in run.vessels {
+      for rider in vessel.cabin.riders {
+        timings[rider.id].seconds_aboard += 1
+        timings[rider.id].last_seen = :aboard
+      }
+    }
+  }
+
+  timings
+}
