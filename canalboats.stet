@@ -7,6 +7,11 @@ import ./src/simulation { Simulation }
 
 // Runs a scenario to its end under one rule. The same input always gives the same report.
 export fn run(scenario: Scenario, rule: Rule) -> Report fails Problem {
+  claim succeeds == scenario.makes_sense()
+  claim if succeeds {
+    every call in result.calls { call.is_within_limit(scenario) }
+  }
+
   var simulation = Simulation(scenario, rule)
   simulation.run_to_end()
   Report.of(simulation)

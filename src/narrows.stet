@@ -18,7 +18,7 @@ pub fn Narrow.exit(self, heading: Heading) -> Int { @entrance(heading.opposite()
 
 pub fn is_narrow(narrows: [Narrow], at: Int) -> Bool { narrows.any(narrow => narrow.has(at)) }
 
-spec fn is_passing_place(places: [PassingPlace], at: Int) -> Bool {
+pub spec fn is_passing_place(places: [PassingPlace], at: Int) -> Bool {
   any place in places { place.from * 100 <= at <= place.to * 100 }
 }
 

@@ -1,6 +1,6 @@
 // What the operator supplies, and the checks that it has to pass.
 
-import ./narrows { Narrow, PassingPlace, find_narrows, is_narrow }
+import ./narrows { Narrow, PassingPlace, find_narrows, is_narrow, is_passing_place }
 import ./obstacles { Bridge, Canopy, Mooring, WaterLevel }
 import ./riders { Flow }
 import ./units { Count, Heading, Meters, Milliseconds, Seconds, Speed, centimeters }
@@ -76,30 +76,67 @@ Problem is Shown {
   }
 }
 
+pub spec fn Scenario.makes_sense(self) -> Bool {
+  @piers.size >= 2
+    and (every i in 1..@piers.size { @piers[i - 1].at < @piers[i].at })
+    and (every pier in @piers { not (pier.can_turn and @is_too_narrow(pier.at * 100)) })
+    and @handling.spacing > 0
+    and (every flow in @demand { @can_serve(flow) })
+    and (every mooring in @moorings { mooring.from <= mooring.to and mooring.start <= mooring.end })
+    and (every i in 1..@water_levels.size { @water_levels[i - 1].start < @water_levels[i].start })
+    and @canopy.lowered <= @canopy.raised
+}
+
+spec fn Scenario.can_serve(self, flow: Flow) -> Bool {
+  0 <= flow.origin < @piers.size
+    and 0 <= flow.destination < @piers.size
+    and flow.origin != flow.destination
+    and flow.start <= flow.end
+}
+
+// Whether a point, in centimeters, is between the canal's ends and outside all its passing places.
+pub spec fn Scenario.is_too_narrow(self, at: Int) -> Bool {
+  @piers.size > 0
+    and @piers[0].at * 100 < at < @piers[@piers.size - 1].at * 100
+    and not is_passing_place(@passing_places, at)
+}
+
 pub fn Scenario.check(self) fails Problem {
+  claim succeeds == @makes_sense()
+
   if @piers.size < 2 { fail :too_few_piers }
   for i in 1..@piers.size {
+    invariant every j in 1..i { @piers[j - 1].at < @piers[j].at }
+
     if @piers[i].at <= @piers[i - 1].at { fail :pier_out_of_order(i) }
   }
 
   narrows = @narrows()
   for i, pier in @piers {
+    invariant every done in @piers[..i] { not (done.can_turn and @is_too_narrow(done.at * 100)) }
+
     if pier.can_turn and is_narrow(narrows, centimeters(pier.at)) { fail :no_room_to_turn(i) }
   }
 
   if @handling.spacing == 0 { fail :no_spacing }
 
   for i, flow in @demand {
+    invariant every done in @demand[..i] { @can_serve(done) }
+
     if not @has_pier(flow.origin) or not @has_pier(flow.destination) { fail :flow_piers(i) }
     if flow.origin == flow.destination { fail :flow_piers(i) }
     if flow.end < flow.start { fail :flow_times(i) }
   }
 
   for i, mooring in @moorings {
+    invariant every done in @moorings[..i] { done.from <= done.to and done.start <= done.end }
+
     if mooring.to < mooring.from or mooring.end < mooring.start { fail :mooring_reversed(i) }
   }
 
   for i in 1..@water_levels.size {
+    invariant every j in 1..i { @water_levels[j - 1].start < @water_levels[j].start }
+
     if @water_levels[i].start <= @water_levels[i - 1].start { fail :water_level_out_of_order(i) }
   }
 
@@ -109,5 +146,9 @@ pub fn Scenario.check(self) fails Problem {
 pub fn Scenario.has_pier(self, pier: Int) -> Bool { 0 <= pier < @piers.size }
 
 pub fn Scenario.narrows(self) -> List<Narrow> {
+  claim every at: Int {
+    (any narrow in result { narrow.from < at < narrow.to }) == @is_too_narrow(at)
+  }
+
   find_narrows(@piers[0].at, @piers[@piers.size - 1].at, @passing_places)
 }

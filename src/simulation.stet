@@ -31,6 +31,10 @@ pub data Call {
   put_ashore: Int = 0,
 }
 
+pub spec fn Call.is_within_limit(self, scenario: Scenario) -> Bool {
+  scenario.boats.get(@boat) is some(boat) and @load <= boat.passenger_limit
+}
+
 // What has become of one rider.
 pub data Journey {
   // The seconds on boats that they've since left.
@@ -58,6 +62,8 @@ type Vessel {
   call: Int = 0,
 }
 
+spec fn Vessel.is_at_pier(self) -> Bool { @activity is :unloading | :boarding }
+
 type Departure { boat: Int, at: Int }
 
 // One pier's service one way.
@@ -84,8 +90,27 @@ pub type Simulation {
   vessels: List<Vessel>,
   platforms: List<Platform>,
 }
+  claim every method { @scenario == old @scenario and @rule == old @rule }
+
+  // Each boat has the limit that it was given, and has never left a pier with more aboard.
+  claim @vessels.size == @scenario.boats.size
+  claim every id, vessel in @vessels { vessel.cabin.limit == @scenario.boats[id].passenger_limit }
+  claim every call in @calls { call.is_within_limit(@scenario) }
+  claim every id, vessel in @vessels {
+    if vessel.is_at_pier() { has_open_call(@calls, id, vessel) }
+  }
+
+spec fn has_open_call(calls: [Call], boat: Int, vessel: Vessel) -> Bool {
+  calls.get(vessel.call) is some(call)
+    and call.boat == boat
+    and call.pier == vessel.pier
+    and call.left_at is none
+}
 
 pub fn Simulation.new(scenario: Scenario, rule: Rule) -> Simulation {
+  claim succeeds == scenario.makes_sense()
+  claim if succeeds { result.scenario == scenario and result.rule == rule }
+
   scenario.check()
 
   last_pier = scenario.piers.size - 1
@@ -198,6 +223,8 @@ fn Simulation.dock(edit self, boat: Size) {
 }
 
 fn Simulation.finish_unloading(edit self, boat: Size) {
+  proved require @vessels[boat].activity is :unloading
+
   if @is_at_far_end(boat) { @turn(boat) } else if @should_turn_early(boat) { @turn_early(boat) }
 
   @vessels[boat].activity = :boarding
@@ -250,6 +277,7 @@ fn Simulation.board_one(edit self, boat: Size) -> Bool {
 }
 
 fn Simulation.hold_or_depart(edit self, boat: Size) {
+  proved require @vessels[boat].activity is :boarding
   spec last = (old @platforms)[(old self).platform_of(boat)].last_departure
 
   // A boat that's ready leaves, unless another has only just gone this way from this pier.
@@ -270,6 +298,8 @@ fn Simulation.hold_or_depart(edit self, boat: Size) {
 }
 
 fn Simulation.depart(edit self, boat: Size) {
+  proved require @vessels[boat].activity is :boarding
+
   next_pier = @next_pier(boat)
   edit platform = @platforms[@platform_of(boat)]
   edit vessel = @vessels[boat]
