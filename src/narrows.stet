@@ -29,11 +29,23 @@ pub fn find_narrows(first: Meters, last: Meters, places: [PassingPlace]) -> List
       == (first * 100 < at < last * 100 and not is_passing_place(places, at))
   }
 
+  // Each reaches to wide water at both ends, so one stretch is never split into two.
+  claim every narrow in result {
+    (narrow.from == first * 100 or is_passing_place(places, narrow.from))
+      and (narrow.to == last * 100 or is_passing_place(places, narrow.to))
+  }
+
   in_order = places.sorted_by(place => place.from)
   end = centimeters(last)
   var narrows = List<Narrow>(), from = centimeters(first)
   for done, place in in_order {
     invariant from >= first * 100
+    invariant from == first * 100 or is_passing_place(in_order, from)
+    invariant every narrow in narrows {
+      (narrow.from == first * 100 or is_passing_place(in_order, narrow.from))
+        and (narrow.to == last * 100 or is_passing_place(in_order, narrow.to))
+    }
+
     invariant every earlier in in_order[..done] { earlier.to * 100 <= from }
     invariant every at: Int {
       (any narrow in narrows { narrow.from < at < narrow.to })

@@ -145,10 +145,18 @@ pub fn Scenario.check(self) fails Problem {
 
 pub fn Scenario.has_pier(self, pier: Int) -> Bool { 0 <= pier < @piers.size }
 
+// Whether these are exactly the stretches that are too narrow for passing, each in one piece.
+pub spec fn Scenario.has_narrows(self, narrows: [Narrow]) -> Bool {
+  (every at: Int {
+    (any narrow in narrows { narrow.from < at < narrow.to }) == @is_too_narrow(at)
+  })
+    and every narrow in narrows {
+      not @is_too_narrow(narrow.from) and not @is_too_narrow(narrow.to)
+    }
+}
+
 pub fn Scenario.narrows(self) -> List<Narrow> {
-  claim every at: Int {
-    (any narrow in result { narrow.from < at < narrow.to }) == @is_too_narrow(at)
-  }
+  claim @has_narrows(result)
 
   find_narrows(@piers[0].at, @piers[@piers.size - 1].at, @passing_places)
 }

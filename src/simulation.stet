@@ -7,7 +7,7 @@ import ./rule { Gaps, Relief, Rule }
 import ./scenario { Scenario }
 import ./traffic { Traffic }
 import ./units { Heading, centimeters }
-import ./waterway { Position, Waterway }
+import ./waterway { Position, Waterway, is_between }
 
 // One boat's stop at one pier.
 pub data Call {
@@ -100,11 +100,40 @@ pub type Simulation {
     if vessel.is_at_pier() { has_open_call(@calls, id, vessel) }
   }
 
+  // The waterway is the scenario's, and a boat that's making a call is at its pier.
+  claim @scenario.makes_sense()
+  claim @scenario.has_narrows(@traffic.water.narrows)
+  claim @traffic.water.spacing == @scenario.handling.spacing * 100
+  claim @traffic.water.boats.size == @vessels.size
+  claim every id, vessel in @vessels {
+    if vessel.is_at_pier() {
+      @scenario.piers.get(vessel.pier) is some(pier)
+        and @traffic.water.boats[id].at == pier.at * 100
+    }
+  }
+
+  // Only `sail` moves a boat. The other exceptions are its callers.
+  claim every method except [sail, act, use_second, tick, run_to_end] {
+    every id, before in old @traffic.water.boats { @traffic.water.boats[id].at == before.at }
+  }
+
 spec fn has_open_call(calls: [Call], boat: Int, vessel: Vessel) -> Bool {
   calls.get(vessel.call) is some(call)
     and call.boat == boat
     and call.pier == vessel.pier
     and call.left_at is none
+}
+
+// Two boats with no wide water at or between them head the same way, at the scenario's spacing.
+pub proof fn narrows_are_single_file(run: Simulation, one: Size, another: Size) {
+  spec boats = run.traffic.water.boats
+
+  require one < boats.size, another < boats.size, one != another
+  require boats[one].at <= boats[another].at
+  require every at in boats[one].at..=boats[another].at { run.scenario.is_too_narrow(at) }
+
+  claim boats[one].heading == boats[another].heading
+  claim boats[another].at - boats[one].at >= run.scenario.handling.spacing * 100
 }
 
 pub fn Simulation.new(scenario: Scenario, rule: Rule) -> Simulation {
@@ -185,6 +214,18 @@ fn Simulation.act(edit self, boat: Size) {
 }
 
 fn Simulation.sail(edit self, boat: Size) {
+  proved require not @vessels[boat].is_at_pier()
+  spec from = old @traffic.water.boats[boat].at
+
+  // No other boat moves, and this one never draws level with one where the canal is too narrow.
+  claim every id, other in old @traffic.water.boats {
+    if id != boat {
+      @traffic.water.boats[id] == other
+        and not (@scenario.is_too_narrow(other.at)
+          and is_between(other.at, from, @traffic.water.boats[boat].at))
+    }
+  }
+
   position = @traffic.position(boat)
   level = level_at(@scenario.water_levels, @now)
   headroom = headroom_at(@scenario.bridges, position.at, @scenario.canopy, level)
@@ -207,6 +248,8 @@ fn Simulation.sail(edit self, boat: Size) {
 }
 
 fn Simulation.dock(edit self, boat: Size) {
+  proved require @is_arriving(boat)
+
   heading = if @is_at_far_end(boat) { @heading(boat).opposite() } else { @heading(boat) }
   edit vessel = @vessels[boat]
   arrived = vessel.cabin.alight(vessel.pier)
@@ -247,6 +290,8 @@ fn Simulation.should_turn_early(self, boat: Size) -> Bool {
 }
 
 fn Simulation.turn_early(edit self, boat: Size) {
+  proved require not @scenario.is_too_narrow(@traffic.water.boats[boat].at)
+
   edit platform = @platforms[@platform_of(boat)]
   edit vessel = @vessels[boat]
   aboard = vessel.cabin.riders.size
@@ -260,6 +305,8 @@ fn Simulation.turn_early(edit self, boat: Size) {
 }
 
 fn Simulation.turn(edit self, boat: Size) {
+  proved require not @scenario.is_too_narrow(@traffic.water.boats[boat].at)
+
   @traffic.turn(boat)
   @vessels[boat].busy_until_ms += @scenario.handling.turn_time * 1000
   @calls[@vessels[boat].call].heading = @heading(boat)

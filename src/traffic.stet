@@ -1,5 +1,6 @@
 // Decides whose turn it is at each narrow. The waterway keeps boats apart whatever is decided here.
 
+import ./narrows { is_narrow }
 import ./waterway { Position, Waterway }
 
 pub type Traffic {
@@ -16,12 +17,16 @@ pub fn Traffic.new(take water: Waterway) -> Traffic {
 pub fn Traffic.position(self, boat: Size) -> Position { @water.boats[boat] }
 
 pub fn Traffic.turn(edit self, boat: Size) {
+  proved require not is_narrow(@water.narrows, @water.boats[boat].at)
+
   // allow(slow-guard): a boat only turns twice in a round trip.
   @water.turn(boat)
 }
 
 // Moves a boat forward by up to `wanted` centimeters.
 pub fn Traffic.sail(edit self, boat: Size, wanted: Int) {
+  claim @water.is_after_move(old @water, boat, wanted)
+
   start = @position(boat)
   next = @first_entered(start, wanted) else {
     @water.advance(boat, wanted)

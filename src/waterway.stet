@@ -41,21 +41,30 @@ pub fn Waterway.new(
 // Moves a boat forward by `wanted` centimeters, or as far as the other boats allow.
 pub fn Waterway.advance(edit self, boat: Size, wanted: Int) {
   require boat < @boats.size and wanted >= 0
-  spec start = old @boats[boat].at
-
-  // It never draws level with a boat that's in a narrow, or gets past one.
-  claim every i, other in @boats {
-    if i != boat and is_narrow(@narrows, other.at) {
-      not min(start, @boats[boat].at) <= other.at <= max(start, @boats[boat].at)
-    }
-  }
-
-  claim @boats.size == old @boats.size
-  claim every i, other in old @boats { i == boat or @boats[i] == other }
+  claim @is_after_move(old self, boat, wanted)
 
   distance = @free_distance(boat, wanted)
   @boats[boat].at += if @boats[boat].heading is :outbound { distance } else { -distance }
 }
+
+// Just one boat has moved. It went forward by no more than `wanted`, and didn't draw level with a
+// boat that's in a narrow, or get past one.
+pub spec fn Waterway.is_after_move(self, before: Waterway, boat: Int, wanted: Int) -> Bool {
+  start = before.boats.get(boat) else return false
+  end = @boats.get(boat) else return false
+  gone = if start.heading is :outbound { end.at - start.at } else { start.at - end.at }
+  end.heading == start.heading
+    and 0 <= gone <= wanted
+    and @boats.size == before.boats.size
+    and every i, other in before.boats {
+      if i != boat {
+        @boats[i] == other
+          and not (is_narrow(@narrows, other.at) and is_between(other.at, start.at, end.at))
+      }
+    }
+}
+
+pub spec fn is_between(at: Int, a: Int, b: Int) -> Bool { min(a, b) <= at <= max(a, b) }
 
 pub fn Waterway.turn(edit self, boat: Size) {
   require boat < @boats.size
