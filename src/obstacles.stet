@@ -17,8 +17,19 @@ pub data Canopy { raised: Centimeters = 0, lowered: Centimeters = 0, lowering_ti
 
 pub type Headroom = clear | tight | blocked
 
+pub spec fn latest_level(readings: [WaterLevel], now: Int) -> Int {
+  if readings.find_last_where(reading => reading.start <= now) is some(i) {
+    readings[i].level
+  } else {
+    0
+  }
+}
+
 // The readings are in order of time. Before the first, the level is 0.
 pub fn level_at(readings: [WaterLevel], now: Int) -> WaterHeight {
+  proved require every i in 1..readings.size { readings[i - 1].start < readings[i].start }
+  claim result == latest_level(readings, now)
+
   taken = readings.partition_point(reading => reading.start <= now)
   if taken == 0 { 0 } else { readings[taken - 1].level }
 }
@@ -30,6 +41,16 @@ pub fn Bridge.headroom(self, canopy: Canopy, level: WaterHeight) -> Headroom {
 
 // The headroom under the lowest bridge at exactly this point.
 pub fn headroom_at(bridges: [Bridge], at: Int, canopy: Canopy, level: WaterHeight) -> Headroom {
+  claim every bridge in bridges {
+    if bridge.at * 100 == at {
+      match result {
+        :clear => level + canopy.raised < bridge.clearance
+        :tight => level + min(canopy.lowered, canopy.raised) < bridge.clearance
+        :blocked => true
+      }
+    }
+  }
+
   var worst = Headroom.clear
   for bridge in bridges {
     if centimeters(bridge.at) != at { continue }

@@ -1,7 +1,7 @@
 // Runs a scenario, one second at a time.
 
 import ./narrows { is_narrow }
-import ./obstacles { headroom_at, level_at, slow_for_moorings, stop_for_bridges }
+import ./obstacles { headroom_at, latest_level, level_at, slow_for_moorings, stop_for_bridges }
 import ./riders { Cabin, Queue, Rider, draw }
 import ./rule { Gaps, Relief, Rule }
 import ./scenario { Scenario }
@@ -112,9 +112,12 @@ pub type Simulation {
     }
   }
 
-  // Only `sail` moves a boat. The other exceptions are its callers.
+  // Only `sail` moves a boat or its canopy. The other exceptions are its callers.
   claim every method except [sail, act, use_second, tick, run_to_end] {
-    every id, before in old @traffic.water.boats { @traffic.water.boats[id].at == before.at }
+    every id, before in old @vessels {
+      @traffic.water.boats[id].at == (old @traffic.water.boats)[id].at
+        and @vessels[id].is_canopy_down == before.is_canopy_down
+    }
   }
 
 spec fn has_open_call(calls: [Call], boat: Int, vessel: Vessel) -> Bool {
@@ -206,6 +209,8 @@ fn Simulation.use_second(edit self, boat: Size) {
 
 // Has a boat that's free do its next thing.
 fn Simulation.act(edit self, boat: Size) {
+  proved require @is_free(boat)
+
   match @vessels[boat].activity {
     :laid_up | :sailing => @sail(boat)
     :unloading => @finish_unloading(boat)
@@ -214,8 +219,9 @@ fn Simulation.act(edit self, boat: Size) {
 }
 
 fn Simulation.sail(edit self, boat: Size) {
-  proved require not @vessels[boat].is_at_pier()
+  proved require @is_free(boat) and not @vessels[boat].is_at_pier()
   spec from = old @traffic.water.boats[boat].at
+  spec was_down = old @vessels[boat].is_canopy_down
 
   // No other boat moves, and this one never draws level with one where the canal is too narrow.
   claim every id, other in old @traffic.water.boats {
@@ -224,6 +230,22 @@ fn Simulation.sail(edit self, boat: Size) {
         and not (@scenario.is_too_narrow(other.at)
           and is_between(other.at, from, @traffic.water.boats[boat].at))
     }
+  }
+
+  // It fits under each bridge that it goes by or moves off from, with its canopy as it was.
+  claim every bridge in @scenario.bridges {
+    to = @traffic.water.boats[boat].at
+    height = if was_down { @scenario.canopy.lowered } else { @scenario.canopy.raised }
+    if is_between(bridge.at * 100, from, to) and bridge.at * 100 != to {
+      latest_level(@scenario.water_levels, @now) + height < bridge.clearance
+    }
+  }
+
+  // Lowering the canopy keeps it from moving for the whole lowering time.
+  claim if @vessels[boat].is_canopy_down and not was_down {
+    @traffic.water.boats[boat].at == from
+      and @vessels[boat].busy_until_ms
+        == old @vessels[boat].busy_until_ms + @scenario.canopy.lowering_time * 1000
   }
 
   position = @traffic.position(boat)
