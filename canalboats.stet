@@ -9,7 +9,9 @@ import ./src/simulation { Simulation }
 export fn run(scenario: Scenario, rule: Rule) -> Report fails Problem {
   claim succeeds == scenario.makes_sense()
   claim if succeeds {
-    every call in result.calls { call.is_within_limit(scenario) }
+    every call in result.calls {
+      call.is_within_limit(scenario) and call.is_fairly_held(result.calls, rule)
+    }
   }
 
   var simulation = Simulation(scenario, rule)

@@ -35,6 +35,20 @@ pub spec fn Call.is_within_limit(self, scenario: Scenario) -> Bool {
   scenario.boats.get(@boat) is some(boat) and @load <= boat.passenger_limit
 }
 
+// If the boat was held, another had left the same pier the same way, too recently for this one to
+// have gone any sooner.
+pub spec fn Call.is_fairly_held(self, log: [Call], rule: Rule) -> Bool {
+  @held == 0
+    or (0 < @held <= rule.max_hold and any ahead in log {
+      ahead.boat != @boat
+        and ahead.pier == @pier
+        and ahead.heading == @heading
+        and ahead.left_at is some(left)
+        and left <= (@left_at else left)
+        and @arrived_at + @held <= left + rule.min_headway
+    })
+}
+
 // What has become of one rider.
 pub data Journey {
   // The seconds on boats that they've since left.
@@ -120,11 +134,52 @@ pub type Simulation {
     }
   }
 
+  // A call shows a departure only once its boat has cast off, and a pier's last departure is one of
+  // those.
+  claim every index, call in @calls {
+    match call.left_at {
+      some(left) => call.arrived_at <= left <= @now
+      none => call.arrived_at <= @now
+        and @vessels[call.boat].is_at_pier()
+        and @vessels[call.boat].call == index
+    }
+  }
+  claim every index, platform in @platforms {
+    if platform.last_departure is some(last) { is_logged(@calls, index, last) }
+  }
+  claim every id, vessel in @vessels {
+    heading = @traffic.water.boats[id].heading
+    far_end = if heading is :outbound { @scenario.piers.size - 1 } else { 0 }
+    if vessel.activity is :boarding or (vessel.activity is :unloading and vessel.pier != far_end) {
+      @calls[vessel.call].heading == heading
+    }
+  }
+
+  // Each hold in the log had its reason, and each of its seconds was a second on the clock.
+  claim every call in @calls { call.is_fairly_held(@calls, @rule) }
+  claim every vessel in @vessels {
+    vessel.activity is not :unloading or @calls[vessel.call].held == 0
+  }
+  claim every vessel in @vessels { vessel.busy_until_ms >= @now * 1000 }
+  claim every vessel in @vessels {
+    if vessel.is_at_pier() {
+      vessel.busy_until_ms >= (@calls[vessel.call].arrived_at + @calls[vessel.call].held) * 1000
+    }
+  }
+
 spec fn has_open_call(calls: [Call], boat: Int, vessel: Vessel) -> Bool {
   calls.get(vessel.call) is some(call)
     and call.boat == boat
     and call.pier == vessel.pier
     and call.left_at is none
+}
+
+spec fn is_logged(calls: [Call], platform: Int, departure: Departure) -> Bool {
+  any call in calls {
+    call.boat == departure.boat
+      and call.left_at == departure.at
+      and platform == call.pier * 2 + if call.heading is :outbound { 0 } else { 1 }
+  }
 }
 
 // Two boats with no wide water at or between them head the same way, at the scenario's spacing.
@@ -179,12 +234,26 @@ fn Simulation.tick(edit self) {
   var order = List.filled_by(@vessels.size, boat => Size(boat))
   order.sort_by(boat => @vessels[boat].call)
   earlier_calls = @calls.size
-  for boat in order {
+  for done, boat in order {
+    invariant @now == old @now and @calls.size >= earlier_calls
+    invariant every id in order[..done] {
+      not @is_free(id) or (@vessels[id].is_at_pier() and @vessels[id].call >= earlier_calls)
+    }
+
     if @is_arriving(boat) { @dock(boat) } else { @use_second(boat) }
   }
 
   // Docking may take no time, so those that have just come get their turn too, after the rest.
-  for call in earlier_calls..@calls.size { @use_second(@calls[call].boat) }
+  spec logged = @calls.size
+  prove every id in 0..@vessels.size { order.has(id) }
+  for call in earlier_calls..@calls.size {
+    invariant @now == old @now and @calls.size == logged
+    invariant every id, vessel in @vessels {
+      not @is_free(id) or (vessel.is_at_pier() and vessel.call >= call)
+    }
+
+    @use_second(@calls[call].boat)
+  }
 
   @now += 1
 }
@@ -204,12 +273,21 @@ fn Simulation.is_arriving(self, boat: Size) -> Bool {
 }
 
 fn Simulation.use_second(edit self, boat: Size) {
+  claim not @is_free(boat) and @leaves_others_alone(old self, boat)
+
   while @is_free(boat) { @act(boat) }
+}
+
+spec fn Simulation.leaves_others_alone(self, before: Simulation, boat: Int) -> Bool {
+  @now == before.now
+    and @calls.size == before.calls.size
+    and every id, other in before.vessels { id == boat or @vessels.get(id) == other }
 }
 
 // Has a boat that's free do its next thing.
 fn Simulation.act(edit self, boat: Size) {
   proved require @is_free(boat)
+  claim @leaves_others_alone(old self, boat)
 
   match @vessels[boat].activity {
     :laid_up | :sailing => @sail(boat)
@@ -289,6 +367,7 @@ fn Simulation.dock(edit self, boat: Size) {
 
 fn Simulation.finish_unloading(edit self, boat: Size) {
   proved require @vessels[boat].activity is :unloading
+  claim @leaves_others_alone(old self, boat)
 
   if @is_at_far_end(boat) { @turn(boat) } else if @should_turn_early(boat) { @turn_early(boat) }
 
@@ -312,7 +391,9 @@ fn Simulation.should_turn_early(self, boat: Size) -> Bool {
 }
 
 fn Simulation.turn_early(edit self, boat: Size) {
+  proved require @vessels[boat].activity is :unloading
   proved require not @scenario.is_too_narrow(@traffic.water.boats[boat].at)
+  claim @leaves_others_alone(old self, boat)
 
   edit platform = @platforms[@platform_of(boat)]
   edit vessel = @vessels[boat]
@@ -327,15 +408,18 @@ fn Simulation.turn_early(edit self, boat: Size) {
 }
 
 fn Simulation.turn(edit self, boat: Size) {
+  proved require @vessels[boat].activity is :unloading
   proved require not @scenario.is_too_narrow(@traffic.water.boats[boat].at)
 
   @traffic.turn(boat)
   @vessels[boat].busy_until_ms += @scenario.handling.turn_time * 1000
-  @calls[@vessels[boat].call].heading = @heading(boat)
+  @calls[@vessels[boat].call].heading = @traffic.position(boat).heading
 }
 
 // Returns false if nobody is waiting, or the boat is full.
 fn Simulation.board_one(edit self, boat: Size) -> Bool {
+  proved require @vessels[boat].activity is :boarding
+
   platform = @platform_of(boat)
   edit vessel = @vessels[boat]
   rider = vessel.cabin.board(edit @platforms[platform].queue) else return false
@@ -346,7 +430,7 @@ fn Simulation.board_one(edit self, boat: Size) -> Bool {
 }
 
 fn Simulation.hold_or_depart(edit self, boat: Size) {
-  proved require @vessels[boat].activity is :boarding
+  proved require @is_free(boat) and @vessels[boat].activity is :boarding
   spec last = (old @platforms)[(old self).platform_of(boat)].last_departure
 
   // A boat that's ready leaves, unless another has only just gone this way from this pier.
@@ -368,6 +452,12 @@ fn Simulation.hold_or_depart(edit self, boat: Size) {
 
 fn Simulation.depart(edit self, boat: Size) {
   proved require @vessels[boat].activity is :boarding
+
+  // The log and the pier both record it as of now, and the boat is free to sail at once.
+  claim @calls[@vessels[boat].call].left_at == @now
+  claim @platforms[(old self).platform_of(boat)].last_departure == Departure { boat, at: @now }
+  claim @vessels[boat].activity is :sailing
+  claim @vessels[boat].busy_until_ms == old @vessels[boat].busy_until_ms
 
   next_pier = @next_pier(boat)
   edit platform = @platforms[@platform_of(boat)]
