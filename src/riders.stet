@@ -14,9 +14,28 @@ pub fn Rider.heading(self) -> Heading {
   if @origin < @destination { :outbound } else { :inbound }
 }
 
+// Each is numbered by their place in the list, and the earliest come first.
+pub spec fn are_in_order(riders: [Rider]) -> Bool {
+  every id, rider in riders {
+    rider.id == id and every earlier in riders[..id] { earlier.started_at <= rider.started_at }
+  }
+}
+
+spec fn Flow.could_bring(self, rider: Rider) -> Bool {
+  rider.origin == @origin
+    and rider.destination == @destination
+    and @start <= rider.started_at <= @end
+}
+
 // The day's riders, earliest first. Each flow has its own random stream, so that changing one
 // leaves the others' riders as they were.
 pub fn draw(demand: [Flow], seed: Int) -> List<Rider> {
+  claim are_in_order(result)
+  claim result.size == demand.sum(flow => flow.riders)
+  claim every rider in result {
+    any flow in demand { flow.could_bring(rider) }
+  }
+
   var riders = List<Rider>()
   for index, flow in demand {
     var rng = random.stream(seed, index)
@@ -47,7 +66,7 @@ pub fn Queue.join(edit self, rider: Rider) {
   @riders.insert(place, rider)
 }
 
-spec fn Queue.count_of(self, rider: Rider) -> Int { @riders.count(each => each == rider) }
+pub spec fn Queue.count_of(self, rider: Rider) -> Int { @riders.count(each => each == rider) }
 
 // Those who are aboard one boat.
 pub type Cabin { pub readonly limit: Count, pub readonly riders: List<Rider> }

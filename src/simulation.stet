@@ -2,7 +2,7 @@
 
 import ./narrows { is_narrow }
 import ./obstacles { headroom_at, latest_level, level_at, slow_for_moorings, stop_for_bridges }
-import ./riders { Cabin, Queue, Rider, draw }
+import ./riders { Cabin, Queue, Rider, are_in_order, draw }
 import ./rule { Gaps, Relief, Rule }
 import ./scenario { Scenario }
 import ./traffic { Traffic }
@@ -57,6 +57,8 @@ pub data Journey {
   arrived_at: Int? = none,
 }
 
+pub spec fn Journey.is_waiting(self) -> Bool { @aboard_since is none and @arrived_at is none }
+
 fn Journey.step_off(edit self, now: Int) {
   boarded_at = @aboard_since.take() else panic("a rider in a cabin has boarded")
   @time_aboard += now - boarded_at
@@ -104,7 +106,9 @@ pub type Simulation {
   vessels: List<Vessel>,
   platforms: List<Platform>,
 }
-  claim every method { @scenario == old @scenario and @rule == old @rule }
+  claim every method {
+    @scenario == old @scenario and @rule == old @rule and @riders == old @riders
+  }
 
   // Each boat has the limit that it was given, and has never left a pier with more aboard.
   claim @vessels.size == @scenario.boats.size
@@ -166,6 +170,64 @@ pub type Simulation {
       vessel.busy_until_ms >= (@calls[vessel.call].arrived_at + @calls[vessel.call].held) * 1000
     }
   }
+
+  // Whoever has turned up and hasn't arrived is in one queue or one cabin, exactly as they were
+  // drawn, and nobody else is in any.
+  claim are_in_order(@riders) and @journeys.size <= @riders.size
+  claim every rider in @riders[@journeys.size..] { rider.started_at >= @now }
+  claim every journey in @journeys { journey.aboard_since is none or journey.arrived_at is none }
+  claim every rider: Rider {
+    is_aboard =
+      journey_of(rider, @riders, @journeys) is some(journey) and journey.aboard_since is not none
+    count_aboard(@vessels, rider) == if is_aboard { 1 } else { 0 }
+  }
+  claim every rider: Rider {
+    is_waiting = journey_of(rider, @riders, @journeys) is some(journey) and journey.is_waiting()
+    count_queued(@platforms, rider) == if is_waiting { 1 } else { 0 }
+  }
+
+// This is none if anything about the rider, such as their starting time, isn't as it was drawn.
+spec fn journey_of(rider: Rider, riders: [Rider], journeys: [Journey]) -> Journey? {
+  if riders.get(rider.id) == rider { journeys.get(rider.id) } else { none }
+}
+
+spec fn count_aboard(vessels: [Vessel], rider: Rider) -> Int {
+  vessels.sum(vessel => vessel.cabin.riders.count_of(rider))
+}
+
+spec fn count_queued(platforms: [Platform], rider: Rider) -> Int {
+  platforms.sum(platform => platform.queue.count_of(rider))
+}
+
+proof fn cabin_is_as_drawn(run: Simulation, boat: Size) {
+  spec aboard = run.vessels[boat].cabin.riders
+
+  require boat < run.vessels.size
+
+  claim every rider in aboard {
+    run.riders.get(rider.id) == rider and aboard.count_of(rider) == 1
+  }
+
+  prove every rider: Rider { aboard.count_of(rider) <= count_aboard(run.vessels, rider) }
+}
+
+// These riders' rides have ended, and no other journey has changed.
+spec fn have_stepped_off(
+  riders: [Rider],
+  before: [Journey],
+  after: [Journey],
+  arrived_at: Int?,
+) -> Bool {
+  after.size == before.size and every id, journey in before {
+    if any rider in riders { rider.id == id } {
+      journey.aboard_since is not none
+        and after[id].aboard_since is none
+        and after[id].arrived_at == arrived_at
+    } else {
+      after[id] == journey
+    }
+  }
+}
 
 spec fn has_open_call(calls: [Call], boat: Int, vessel: Vessel) -> Bool {
   calls.get(vessel.call) is some(call)
@@ -350,10 +412,13 @@ fn Simulation.sail(edit self, boat: Size) {
 fn Simulation.dock(edit self, boat: Size) {
   proved require @is_arriving(boat)
 
+  proof cabin_is_as_drawn(self, boat)
   heading = if @is_at_far_end(boat) { @heading(boat).opposite() } else { @heading(boat) }
   edit vessel = @vessels[boat]
   arrived = vessel.cabin.alight(vessel.pier)
-  for rider in arrived {
+  for done, rider in arrived {
+    invariant have_stepped_off(arrived[..done], old @journeys, @journeys, @now)
+
     @journeys[rider.id].step_off(@now)
     @journeys[rider.id].arrived_at = @now
   }
@@ -395,10 +460,16 @@ fn Simulation.turn_early(edit self, boat: Size) {
   proved require not @scenario.is_too_narrow(@traffic.water.boats[boat].at)
   claim @leaves_others_alone(old self, boat)
 
+  proof cabin_is_as_drawn(self, boat)
   edit platform = @platforms[@platform_of(boat)]
   edit vessel = @vessels[boat]
   aboard = vessel.cabin.riders.size
-  for rider in vessel.cabin.riders { @journeys[rider.id].step_off(@now) }
+  for done, rider in vessel.cabin.riders {
+    invariant have_stepped_off(vessel.cabin.riders[..done], old @journeys, @journeys, none)
+
+    @journeys[rider.id].step_off(@now)
+  }
+
   vessel.cabin.put_ashore(edit platform.queue)
   vessel.busy_until_ms += aboard * @scenario.handling.alight_time
   platform.awaits_relief = true
