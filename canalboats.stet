@@ -1,6 +1,7 @@
 // Runs passenger boats along a narrow canal, and tries holding rules to spread them out.
 
 import ./src/report { Report }
+import ./src/riders { draw }
 import ./src/rule { Rule }
 import ./src/scenario { Problem, Scenario }
 import ./src/simulation { Simulation }
@@ -12,6 +13,12 @@ export fn run(scenario: Scenario, rule: Rule) -> Report fails Problem {
     every call in result.calls {
       call.is_within_limit(scenario) and call.is_fairly_held(result.calls, rule)
     }
+  }
+
+  // The report is of this scenario's riders, at its end. `Report.of` says what its waits are.
+  claim if succeeds { last Report.of returned report and identical(report, result) }
+  claim before Report.of(finished) {
+    finished.riders == draw(scenario.demand, scenario.seed) and finished.now == scenario.end
   }
 
   var simulation = Simulation(scenario, rule)

@@ -18,6 +18,27 @@ pub data Waits {
   mean_journey: F64,
 }
 
+// Whether these are the figures for these riders, each timed from their original start.
+spec fn Waits.describe(self, run: Simulation, ids: [Int]) -> Bool {
+  @riders == ids.size
+    and @delivered == ids.count(id => run.journeys.get(id)?.arrived_at is not none)
+    and @still_aboard == ids.count(id => run.journeys.get(id)?.aboard_since is not none)
+    and @delivered + @still_aboard + @still_waiting == @riders
+    and (any times: List<Int> {
+      is_permutation(times, ids.map(id => run.wait_of(id))) and @sum_up(times)
+    })
+    and any times: List<Int> {
+      times == ids.map(id => run.journey_time_of(id)) and identical(@mean_journey, mean_time(times))
+    }
+}
+
+spec fn Waits.sum_up(self, sorted: [Int]) -> Bool {
+  sorted.is_sorted()
+    and identical(@mean, mean_time(sorted))
+    and @longest == (sorted.last() else 0)
+    and @percentile_95 == (sorted.get((sorted.size * 95 + 99) / 100 - 1) else 0)
+}
+
 // About the boats that left a pier, either way.
 pub data Crowding {
   departures: Int,
@@ -52,8 +73,19 @@ pub data Report {
 }
 
 pub fn Report.of(run: Simulation) -> Report {
+  claim result.calls == run.calls and result.piers.size == run.scenario.piers.size
+  claim result.overall.waits.describe(run, range_list(0, run.journeys.size))
+  claim every pier, summary in result.piers {
+    summary.waits.describe(run, started_from(run, pier, run.journeys.size))
+  }
+
   var riders_at = run.scenario.piers.map(_ => List<Int>())
-  for id in 0..run.journeys.size { riders_at[run.riders[id].origin].push(id) }
+  for id in 0..run.journeys.size {
+    invariant every pier, ids in riders_at { ids == started_from(run, pier, id) }
+
+    riders_at[run.riders[id].origin].push(id)
+  }
+
   var calls_at = run.scenario.piers.map(_ => List<Call>())
   for call in run.calls { calls_at[call.pier].push(call) }
 
@@ -64,13 +96,25 @@ pub fn Report.of(run: Simulation) -> Report {
   }
 }
 
+// Which of the first `count` riders started from this pier.
+spec fn started_from(run: Simulation, pier: Int, count: Int) -> [Int] {
+  range_list(0, count).filter(id => run.riders.get(id) is some(rider) and rider.origin == pier)
+}
+
 fn summarize(run: Simulation, rider_ids: [Int], calls: [Call]) -> Summary {
+  claim result.waits.describe(run, rider_ids)
+
   Summary { waits: waits(run, rider_ids), crowding: crowding(run, calls), service: service(calls) }
 }
 
 fn waits(run: Simulation, rider_ids: [Int]) -> Waits {
+  claim result.describe(run, rider_ids)
+
   var waited = List<Int>(), journey_times = List<Int>()
-  for id in rider_ids {
+  for done, id in rider_ids {
+    invariant waited == rider_ids[..done].map(each => run.wait_of(each))
+    invariant journey_times == rider_ids[..done].map(each => run.journey_time_of(each))
+
     journey = run.journeys[id]
     end = journey.arrived_at else run.now
     elapsed = end - run.riders[id].started_at
@@ -87,10 +131,10 @@ fn waits(run: Simulation, rider_ids: [Int]) -> Waits {
     delivered,
     still_aboard,
     still_waiting: rider_ids.size - delivered - still_aboard,
-    mean: mean(waited, wait => F64(wait)),
+    mean: mean_time(waited),
     percentile_95: percentile(waited, 95),
     longest: percentile(waited, 100),
-    mean_journey: mean(journey_times, time => F64(time)),
+    mean_journey: mean_time(journey_times),
   }
 }
 
@@ -113,7 +157,7 @@ fn fullness(load: Int, limit: Int) -> F64 {
 
 fn service(calls: [Call]) -> Service {
   headways = calls.filter_map(call => call.headway)
-  mean_headway = mean(headways, headway => F64(headway))
+  mean_headway = mean_time(headways)
   deviation = mean(headways, headway => (F64(headway) - mean_headway).powi(2)).sqrt()
   Service {
     mean_headway,
@@ -124,6 +168,8 @@ fn service(calls: [Call]) -> Service {
     put_ashore: calls.sum(call => call.put_ashore),
   }
 }
+
+fn mean_time(times: [Int]) -> F64 { mean(times, time => F64(time)) }
 
 fn mean<T>(items: [T], value: fn(T) -> F64) -> F64 {
   var total = 0.0

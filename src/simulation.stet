@@ -59,6 +59,8 @@ pub data Journey {
 
 pub spec fn Journey.is_waiting(self) -> Bool { @aboard_since is none and @arrived_at is none }
 
+spec fn Journey.time_ridden(self, now: Int) -> Int { @time_aboard + now - (@aboard_since else now) }
+
 fn Journey.step_off(edit self, now: Int) {
   boarded_at = @aboard_since.take() else panic("a rider in a cabin has boarded")
   @time_aboard += now - boarded_at
@@ -186,6 +188,22 @@ pub type Simulation {
     count_queued(@platforms, rider) == if is_waiting { 1 } else { 0 }
   }
 
+  // Only the clock changes a wait. Nothing that a boat does resets one, not even an early turn.
+  claim every method except [tick, run_to_end] {
+    every id in 0..@riders.size { @wait_of(id) == (old self).wait_of(id) }
+  }
+
+// The seconds from a rider's original start until they arrived, or until now.
+pub spec fn Simulation.journey_time_of(self, id: Int) -> Int {
+  journey = @journeys.get(id) else return 0
+  (journey.arrived_at else @now) - @riders[id].started_at
+}
+
+pub spec fn Simulation.wait_of(self, id: Int) -> Int {
+  journey = @journeys.get(id) else return 0
+  @journey_time_of(id) - journey.time_ridden(@now)
+}
+
 // This is none if anything about the rider, such as their starting time, isn't as it was drawn.
 spec fn journey_of(rider: Rider, riders: [Rider], journeys: [Journey]) -> Journey? {
   if riders.get(rider.id) == rider { journeys.get(rider.id) } else { none }
@@ -216,6 +234,7 @@ spec fn have_stepped_off(
   riders: [Rider],
   before: [Journey],
   after: [Journey],
+  now: Int,
   arrived_at: Int?,
 ) -> Bool {
   after.size == before.size and every id, journey in before {
@@ -223,6 +242,7 @@ spec fn have_stepped_off(
       journey.aboard_since is not none
         and after[id].aboard_since is none
         and after[id].arrived_at == arrived_at
+        and after[id].time_aboard == journey.time_ridden(now)
     } else {
       after[id] == journey
     }
@@ -259,6 +279,8 @@ pub proof fn narrows_are_single_file(run: Simulation, one: Size, another: Size) 
 pub fn Simulation.new(scenario: Scenario, rule: Rule) -> Simulation {
   claim succeeds == scenario.makes_sense()
   claim if succeeds { result.scenario == scenario and result.rule == rule }
+  claim if succeeds { result.riders == draw(scenario.demand, scenario.seed) }
+  claim if succeeds { result.now == 0 and result.journeys.is_empty() }
 
   scenario.check()
 
@@ -286,10 +308,19 @@ pub fn Simulation.new(scenario: Scenario, rule: Rule) -> Simulation {
 }
 
 pub fn Simulation.run_to_end(edit self) {
+  claim @now == max(old @now, @scenario.end)
+
   while @now < @scenario.end { @tick() }
 }
 
 fn Simulation.tick(edit self) {
+  claim @now == old @now + 1
+
+  // A wait is the number of seconds that its rider has spent in queues.
+  claim every id, rider in @riders {
+    @wait_of(id) == (old self).wait_of(id) + count_queued(@platforms, rider)
+  }
+
   @admit_riders()
 
   // Of two boats at a pier, the one that came first boards first and leaves first.
@@ -315,6 +346,12 @@ fn Simulation.tick(edit self) {
     }
 
     @use_second(@calls[call].boat)
+  }
+
+  prove every id in 0..@riders.size { @wait_of(id) == (old self).wait_of(id) }
+  prove every id, rider in @riders {
+    count_queued(@platforms, rider)
+      == if @journeys.get(id) is some(journey) and journey.is_waiting() { 1 } else { 0 }
   }
 
   @now += 1
@@ -417,7 +454,7 @@ fn Simulation.dock(edit self, boat: Size) {
   edit vessel = @vessels[boat]
   arrived = vessel.cabin.alight(vessel.pier)
   for done, rider in arrived {
-    invariant have_stepped_off(arrived[..done], old @journeys, @journeys, @now)
+    invariant have_stepped_off(arrived[..done], old @journeys, @journeys, @now, @now)
 
     @journeys[rider.id].step_off(@now)
     @journeys[rider.id].arrived_at = @now
@@ -465,7 +502,7 @@ fn Simulation.turn_early(edit self, boat: Size) {
   edit vessel = @vessels[boat]
   aboard = vessel.cabin.riders.size
   for done, rider in vessel.cabin.riders {
-    invariant have_stepped_off(vessel.cabin.riders[..done], old @journeys, @journeys, none)
+    invariant have_stepped_off(vessel.cabin.riders[..done], old @journeys, @journeys, @now, none)
 
     @journeys[rider.id].step_off(@now)
   }
