@@ -449,6 +449,12 @@ fn Simulation.sail(edit self, boat: Size) {
 fn Simulation.dock(edit self, boat: Size) {
   proved require @is_arriving(boat)
 
+  // Nobody is carried past their pier, or counted as arriving at another.
+  claim every rider in @vessels[boat].cabin.riders { rider.destination != @vessels[boat].pier }
+  claim every id, before in old @journeys {
+    @journeys[id] == before or @riders[id].destination == @vessels[boat].pier
+  }
+
   proof cabin_is_as_drawn(self, boat)
   heading = if @is_at_far_end(boat) { @heading(boat).opposite() } else { @heading(boat) }
   edit vessel = @vessels[boat]
@@ -477,6 +483,19 @@ fn Simulation.finish_unloading(edit self, boat: Size) {
 }
 
 fn Simulation.should_turn_early(self, boat: Size) -> Bool {
+  // Another boat is at this pier or bound for it, the same way, with room for all of this one's
+  // riders.
+  claim if result {
+    any id, other in @vessels {
+      id != boat
+        and other.activity is not :laid_up
+        and other.pier == @vessels[boat].pier
+        and @traffic.water.boats[id].heading == @traffic.water.boats[boat].heading
+        and other.cabin.riders.size + @vessels[boat].cabin.riders.size
+          <= @scenario.boats[id].passenger_limit
+    }
+  }
+
   early_turn = @rule.early_turn else return false
   pier = @vessels[boat].pier
   platform = @platform_of(boat)
@@ -496,6 +515,11 @@ fn Simulation.turn_early(edit self, boat: Size) {
   proved require @vessels[boat].activity is :unloading
   proved require not @scenario.is_too_narrow(@traffic.water.boats[boat].at)
   claim @leaves_others_alone(old self, boat)
+
+  // Its riders wait at this pier, for a boat that's going their way.
+  claim every rider in old @vessels[boat].cabin.riders {
+    @platforms[(old self).platform_of(boat)].queue.count_of(rider) > 0
+  }
 
   proof cabin_is_as_drawn(self, boat)
   edit platform = @platforms[@platform_of(boat)]
