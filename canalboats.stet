@@ -15,10 +15,13 @@ export fn run(scenario: Scenario, rule: Rule) -> Report fails Problem {
     }
   }
 
-  // The report is of this scenario's riders, at its end. `Report.of` says what its waits are.
+  // The report is of this very run, at its end, so the claims on Simulation and `Report.of` apply.
   claim if succeeds { last Report.of returned report and identical(report, result) }
   claim before Report.of(finished) {
-    finished.riders == draw(scenario.demand, scenario.seed) and finished.now == scenario.end
+    finished.scenario == scenario
+      and finished.rule == rule
+      and finished.riders == draw(scenario.demand, scenario.seed)
+      and finished.now == scenario.end
   }
 
   var simulation = Simulation(scenario, rule)

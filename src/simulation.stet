@@ -103,7 +103,7 @@ pub type Simulation {
   pub readonly riders: List<Rider>,
   pub readonly journeys: List<Journey> = [],
   pub readonly calls: List<Call> = [],
-  rule: Rule,
+  pub readonly rule: Rule,
   traffic: Traffic,
   vessels: List<Vessel>,
   platforms: List<Platform>,
@@ -587,6 +587,7 @@ fn Simulation.depart(edit self, boat: Size) {
 
   // The log and the pier both record it as of now, and the boat is free to sail at once.
   claim @calls[@vessels[boat].call].left_at == @now
+  claim @calls[@vessels[boat].call].load == @vessels[boat].cabin.riders.size
   claim @platforms[(old self).platform_of(boat)].last_departure == Departure { boat, at: @now }
   claim @vessels[boat].activity is :sailing
   claim @vessels[boat].busy_until_ms == old @vessels[boat].busy_until_ms
