@@ -1,5 +1,7 @@
 // Runs a scenario, one second at a time.
 
+part proofs/simulation
+
 import ./narrows { is_narrow }
 import ./obstacles { headroom_at, latest_level, level_at, slow_for_moorings, stop_for_bridges }
 import ./riders { Cabin, Queue, Rider, are_in_order, draw }
@@ -57,7 +59,7 @@ pub data Journey {
   arrived_at: Int? = none,
 }
 
-pub spec fn Journey.is_waiting(self) -> Bool { @aboard_since is none and @arrived_at is none }
+spec fn Journey.is_waiting(self) -> Bool { @aboard_since is none and @arrived_at is none }
 
 spec fn Journey.time_ridden(self, now: Int) -> Int { @time_aboard + now - (@aboard_since else now) }
 
@@ -116,9 +118,6 @@ pub type Simulation {
   claim @vessels.size == @scenario.boats.size
   claim every id, vessel in @vessels { vessel.cabin.limit == @scenario.boats[id].passenger_limit }
   claim every call in @calls { call.is_within_limit(@scenario) }
-  claim every id, vessel in @vessels {
-    if vessel.is_at_pier() { has_open_call(@calls, id, vessel) }
-  }
 
   // The waterway is the scenario's, and a boat that's making a call is at its pier.
   claim @scenario.makes_sense()
@@ -142,6 +141,9 @@ pub type Simulation {
 
   // A call shows a departure only once its boat has cast off, and a pier's last departure is one of
   // those.
+  claim every id, vessel in @vessels {
+    if vessel.is_at_pier() { has_open_call(@calls, id, vessel) }
+  }
   claim every index, call in @calls {
     match call.left_at {
       some(left) => call.arrived_at <= left <= @now
@@ -215,38 +217,6 @@ spec fn count_aboard(vessels: [Vessel], rider: Rider) -> Int {
 
 spec fn count_queued(platforms: [Platform], rider: Rider) -> Int {
   platforms.sum(platform => platform.queue.count_of(rider))
-}
-
-proof fn cabin_is_as_drawn(run: Simulation, boat: Size) {
-  spec aboard = run.vessels[boat].cabin.riders
-
-  require boat < run.vessels.size
-
-  claim every rider in aboard {
-    run.riders.get(rider.id) == rider and aboard.count_of(rider) == 1
-  }
-
-  prove every rider: Rider { aboard.count_of(rider) <= count_aboard(run.vessels, rider) }
-}
-
-// These riders' rides have ended, and no other journey has changed.
-spec fn have_stepped_off(
-  riders: [Rider],
-  before: [Journey],
-  after: [Journey],
-  now: Int,
-  arrived_at: Int?,
-) -> Bool {
-  after.size == before.size and every id, journey in before {
-    if any rider in riders { rider.id == id } {
-      journey.aboard_since is not none
-        and after[id].aboard_since is none
-        and after[id].arrived_at == arrived_at
-        and after[id].time_aboard == journey.time_ridden(now)
-    } else {
-      after[id] == journey
-    }
-  }
 }
 
 spec fn has_open_call(calls: [Call], boat: Int, vessel: Vessel) -> Bool {
