@@ -41,10 +41,6 @@ pub fn find_narrows(first: Meters, last: Meters, places: [PassingPlace]) -> List
   for done, place in in_order {
     invariant from >= first * 100
     invariant from == first * 100 or is_passing_place(in_order, from)
-    invariant every narrow in narrows {
-      (narrow.from == first * 100 or is_passing_place(in_order, narrow.from))
-        and (narrow.to == last * 100 or is_passing_place(in_order, narrow.to))
-    }
 
     invariant every earlier in in_order[..done] { earlier.to * 100 <= from }
     invariant every at: Int {

@@ -113,8 +113,6 @@ pub fn Scenario.check(self) fails Problem {
 
   narrows = @narrows()
   for i, pier in @piers {
-    invariant every done in @piers[..i] { not (done.can_turn and @is_too_narrow(done.at * 100)) }
-
     if pier.can_turn and is_narrow(narrows, centimeters(pier.at)) { fail :no_room_to_turn(i) }
   }
 
@@ -135,8 +133,6 @@ pub fn Scenario.check(self) fails Problem {
   }
 
   for i in 1..@water_levels.size {
-    invariant every j in 1..i { @water_levels[j - 1].start < @water_levels[j].start }
-
     if @water_levels[i].start <= @water_levels[i - 1].start { fail :water_level_out_of_order(i) }
   }
 

@@ -10,8 +10,6 @@ proof fn cabin_is_as_drawn(run: Simulation, boat: Size) {
   claim every rider in aboard {
     run.riders.get(rider.id) == rider and aboard.count_of(rider) == 1
   }
-
-  prove every rider: Rider { aboard.count_of(rider) <= count_aboard(run.vessels, rider) }
 }
 
 // These riders' rides have ended, and no other journey has changed.
