@@ -328,6 +328,8 @@ fn Simulation.tick(edit self) {
 }
 
 fn Simulation.admit_riders(edit self) {
+  claim every rider in @riders[@journeys.size..] { rider.started_at > @now }
+
   while @journeys.size < @riders.size and @riders[@journeys.size].started_at <= @now {
     rider = @riders[@journeys.size]
     @platforms[platform_index(rider.origin, rider.heading())].queue.join(rider)
@@ -424,6 +426,10 @@ fn Simulation.dock(edit self, boat: Size) {
   claim every id, before in old @journeys {
     @journeys[id] == before or @riders[id].destination == @vessels[boat].pier
   }
+
+  // Its call is the latest in the log, and no other boat is affected.
+  claim @vessels[boat].is_at_pier() and @vessels[boat].call == old @calls.size
+  claim every id, other in old @vessels { id == boat or @vessels[id] == other }
 
   proof cabin_is_as_drawn(self, boat)
   heading = if @is_at_far_end(boat) { @heading(boat).opposite() } else { @heading(boat) }
@@ -594,6 +600,10 @@ type Due { boat: Size, seconds: Int }
 // The next other boat in service to reach this one's pier going this way, and its time at full
 // speed.
 fn Simulation.next_due(self, boat: Size, heading: Heading) -> Due? {
+  claim if result is some(due) {
+    due.boat != boat and @vessels[due.boat].activity is not :laid_up
+  }
+
   first = centimeters(@scenario.piers[0].at)
   last = centimeters(@scenario.piers[@scenario.piers.size - 1].at)
   round_trip = 2 * (last - first)
