@@ -198,6 +198,13 @@ test "the relief needs room beside the riders that it already has" {
   expect calls_of(canal, 0, turn_back)[1].turned_early == (already_aboard == 1)
 }
 
+test "of two boats that are due together, the one that's listed first is the relief" {
+  (first, second) = each((3, 2), (2, 3))
+  canal =
+    wide_canal([boat(0), boat(30, limit: first), boat(30, limit: second)], [party(0, 2, 0, 3)])
+  expect calls_of(canal, 0, turn_back)[1].turned_early == (first == 3)
+}
+
 // The first boat decides at 130. The second lies at a pier 10 seconds short of there from 100
 // seconds after its start until 110.
 fn turns_for_relief_that_starts(start: Int) -> Bool {

@@ -34,3 +34,22 @@ test "a very fast boat takes the narrows one at a time" {
   traffic.sail(1, 100)
   expect traffic.position(0).at == 120 and traffic.position(1).at == 180
 }
+
+test "a boat that stops at a mouth, as for a pier there, doesn't keep an oncoming one out" {
+  boats = [Position { at: 90, heading: :outbound }, Position { at: 210, heading: :inbound }]
+  var traffic = Traffic(Waterway([Narrow { from: 100, to: 200 }], 20, boats))
+  (stopping, oncoming) = each((0, 1), (1, 0))
+  traffic.sail(stopping, 10)
+  traffic.sail(oncoming, 60)
+  expect traffic.position(oncoming).at == 150
+}
+
+test "a boat that's stuck behind another doesn't get ahead of it in the next narrow's line" {
+  narrows: List<Narrow> = [Narrow { from: 100, to: 200 }, Narrow { from: 200, to: 300 }]
+  var traffic = Traffic(Waterway(narrows, 20, [at_near_mouth, at_near_mouth]))
+  traffic.sail(0, 90)
+  traffic.sail(1, 70)
+  traffic.sail(1, 70)
+  traffic.sail(0, 70)
+  expect traffic.position(0).at == 260 and traffic.position(1).at == 170
+}
