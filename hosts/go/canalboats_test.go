@@ -80,6 +80,9 @@ func TestMooredCraftAndALowBridge(t *testing.T) {
 	scenario.WaterLevels = []WaterLevel{{Start: 0, Level: 130}, {Start: 200, Level: 60}}
 	scenario.Moorings = []Mooring{{From: 300, To: 400, Start: Minute, End: Hour, Speed: 100}}
 	expect(t, mustRun(t, scenario, Rule{}).Calls[1].ArrivedAt, 200+25+40+100)
+
+	scenario.Moorings[0].Start = 5 * Minute
+	expect(t, mustRun(t, scenario, Rule{}).Calls[1].ArrivedAt, 200+25+60)
 }
 
 func TestHolding(t *testing.T) {
@@ -114,6 +117,30 @@ func TestRidersPutAshoreKeepTheirStartingTime(t *testing.T) {
 	})
 	expect(t, report.Piers[1].Service, Service{EarlyTurns: 1, PutAshore: 2})
 	expect(t, report.Piers[0].Waits.MeanJourney, 254-4)
+}
+
+func TestAnEarlyTurnNeedsAGapTheOtherWay(t *testing.T) {
+	// The first boat decides at 120, after the oncoming one has moved to 79 seconds away.
+	scenario := smallCanal()
+	scenario.Piers[1].CanTurn = true
+	scenario.Boats = []Boat{{}, {Start: 30}, {Start: 90, Heading: Inbound}}
+	scenario.End = 125
+
+	for gap, want := range map[Seconds]int{79: 1, 80: 0} {
+		report := mustRun(t, scenario, Rule{EarlyTurn: &EarlyTurn{ReliefWithin: 30, MinGap: gap}})
+		expect(t, report.Overall.Service.EarlyTurns, want)
+	}
+}
+
+func TestThreeUnevenBoatsThatTakeNobody(t *testing.T) {
+	scenario := smallCanal()
+	scenario.Boats = []Boat{{}, {Start: 10}, {Start: 40}}
+	scenario.End = Minute
+
+	report := mustRun(t, scenario, Rule{})
+	expect(t, report.Calls[2].Boat, 2)
+	expect(t, report.Overall.Service, Service{MeanHeadway: 20, Bunching: 0.5})
+	expect(t, report.Overall.Waits.StillWaiting, 12)
 }
 
 func TestCompare(t *testing.T) {
