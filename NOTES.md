@@ -21,7 +21,7 @@
 - A journey ends when the boat reaches the rider's pier.
 - A boat is never held at a pier in a narrow, or on account of its own last trip.
 - When another boat is due is reckoned at full speed with no stops. A boat that hasn't started yet isn't due.
-- The boat that takes over from an early turn has to be at that pier or on its way from the one before, with room for everyone put ashore. No other boat is turned back there until one has carried on.
+- The boat that takes over from an early turn is the next one due, or the first listed of those due together. It has to be at that pier or on its way from the one before, with room for everyone put ashore. No other boat going that way is turned back there until one has carried on.
 - Riders put ashore queue ahead of everyone who started after them, and behind anyone who started earlier.
 - A boat that would exactly touch a bridge doesn't fit. It stops to lower its canopy at each tight bridge, and raises it under way.
 - A boat that can't fit with its canopy down waits at the bridge, with its riders, until the water falls. It isn't turned back for that.

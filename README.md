@@ -65,11 +65,27 @@ func main() {
 On a canal with 40 piers, a day with 100 boats and 312,000 riders takes about 3 seconds and 60 MB. Memory grows by about 170 bytes a rider and 350 a call, with no cap.
 
 ## What's proved
-- **A boat never has more riders aboard than its limit,** and its limit never changes. That each boat gets the limit that you gave it is only tested.
-- **No move takes a boat level with, or past, a boat that's in a narrow.** The boats in one narrow all head the same way and keep their spacing. The narrows that are found are exactly the water between the ends that no passing place covers. Setting the canal up from your scenario is only tested.
-- **Putting riders ashore, or boarding them, loses nobody and changes nobody's starting time,** and a queue is always in order of starting time. Working out the waits from those times is only tested.
-- **A boat that's ready to leave is held only if the pier's last departure that way was another boat's, less than `MinHeadway` ago.** Recording the departures is only tested.
+These hold for every scenario and rule, from the scenario that the library is given to the report that it returns.
 
-That a boat never turns in a narrow is checked at each turn.
+- **A boat never has more riders aboard than the limit that you gave it,** and no call in the log shows more.
+- **No move takes a boat level with, or past, one that's in a narrow.** The narrows are exactly the water between your end piers that none of your passing places covers. The boats in one narrow all head the same way, at least your `Spacing` apart, and none turns there.
+- **No rider is lost, counted twice or given a new starting time,** even by an early turn. Everyone who has turned up and not yet arrived is in exactly one queue or on exactly one boat, and each queue is in order of starting time.
+- **A wait runs from the rider's original start.** It grows by one for each second that they spend in a queue, and nothing else changes it. A pier's counts of riders, longest wait and 95th percentile are those of the riders who started there, and its mean wait and journey are taken over those riders' times. The arithmetic of a mean is only tested.
+- **A boat that's ready to leave is held only if another left that pier, the same way, less than `MinHeadway` ago.** That departure is in the log, and the log shows one only when its boat casts off from that pier. No call shows a hold longer than `MaxHold`.
+- **No move takes a boat under a bridge that it doesn't fit under,** at that second's water level and with its canopy as it is. Lowering the canopy costs it the whole `LoweringTime`. A boat that has stopped at a bridge isn't yet under it.
+- **An early turn is chosen only if another boat is at that pier or bound for it,** going the same way, with room at that moment for everyone aboard.
+- **A scenario is refused just when it makes no sense,** as `makes_sense` in [src/scenario.stet](src/scenario.stet) spells out.
 
-The rest is tested: bridges, moorings, when boats turn back, the figures in a report, and the Go package. A thousand random canals are watched at every second for overloading, passing, bridge strikes, lost riders and needless holds, and 400 are run until every rider has arrived, to look for jams. The model hasn't been compared with a real canal.
+The proofs are about runs that return. They don't show that a run ends or never panics, or that boats get anywhere, and they don't reach into the Go package.
+
+## What's checked at run time
+Each number's range, and that a passing place isn't back to front, are checked as a call comes in. Any index or sum that the compiler couldn't prove safe is checked as the run goes. Go gets an error if one fails.
+
+## What's only tested
+Everything else: speeds and moorings, raising the canopy again, who goes first at a narrow, when another boat is due, the other conditions for an early turn, the figures for crowding and service, `Compare`, and the Go package.
+
+- 1,500 random canals are watched at every second for overloading, passing, spacing, speeding, bridge strikes, canopies, lost riders and needless holds. The gaps that the dispatcher sees are worked out a second way.
+- 400 are run until every rider has arrived, to look for jams.
+- On others, every figure in a report is checked against a stopwatch on each rider, or against the log.
+
+The model hasn't been compared with a real canal.
