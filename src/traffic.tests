@@ -46,10 +46,22 @@ test "a boat that stops at a mouth, as for a pier there, doesn't keep an oncomin
 
 test "a boat that's stuck behind another doesn't get ahead of it in the next narrow's line" {
   narrows: List<Narrow> = [Narrow { from: 100, to: 200 }, Narrow { from: 200, to: 300 }]
-  var traffic = Traffic(Waterway(narrows, 20, [at_near_mouth, at_near_mouth]))
-  traffic.sail(0, 90)
-  traffic.sail(1, 70)
-  traffic.sail(1, 70)
-  traffic.sail(0, 70)
-  expect traffic.position(0).at == 260 and traffic.position(1).at == 170
+  others: List<Position> = [
+    Position { at: 200, heading: :outbound },
+    Position { at: 300, heading: :inbound },
+  ]
+  var traffic = Traffic(Waterway(narrows, 20, [at_near_mouth, at_near_mouth] + others))
+  (leader, follower, in_next, oncoming) = (0, 1, 2, 3)
+
+  // The oncoming boat starts a line at the second narrow, which the follower tries to reach first.
+  traffic.sail(in_next, 50)
+  traffic.sail(oncoming, 50)
+  traffic.sail(leader, 90)
+  for _ in 0..2 { traffic.sail(follower, 70) }
+  traffic.sail(leader, 70)
+
+  traffic.sail(in_next, 50)
+  traffic.sail(oncoming, 100)
+  traffic.sail(leader, 60)
+  expect traffic.position(leader).at == 260 and traffic.position(follower).at == 170
 }
