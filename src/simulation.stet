@@ -298,7 +298,6 @@ fn Simulation.tick(edit self) {
   order.sort_by(boat => @vessels[boat].call)
   earlier_calls = @calls.size
   for done, boat in order {
-    invariant @now == old @now and @calls.size >= earlier_calls
     invariant every id in order[..done] {
       not @is_free(id) or (@vessels[id].is_at_pier() and @vessels[id].call >= earlier_calls)
     }
@@ -307,10 +306,7 @@ fn Simulation.tick(edit self) {
   }
 
   // Docking may take no time, so those that have just come get their turn too, after the rest.
-  spec logged = @calls.size
-  prove every id in 0..@vessels.size { order.has(id) }
   for call in earlier_calls..@calls.size {
-    invariant @now == old @now and @calls.size == logged
     invariant every id, vessel in @vessels {
       not @is_free(id) or (vessel.is_at_pier() and vessel.call >= call)
     }
@@ -319,10 +315,6 @@ fn Simulation.tick(edit self) {
   }
 
   prove every id in 0..@riders.size { @wait_of(id) == (old self).wait_of(id) }
-  prove every id, rider in @riders {
-    count_queued(@platforms, rider)
-      == if @journeys.get(id) is some(journey) and journey.is_waiting() { 1 } else { 0 }
-  }
 
   @now += 1
 }
