@@ -1,4 +1,5 @@
 import random
+import ./narrows { PassingPlace }
 import ./obstacles { Bridge, Canopy, Mooring, WaterLevel }
 import ./random_canals { random_canal, random_rule, turn_at_any_chance }
 import ./rule { EarlyTurn }
@@ -42,10 +43,18 @@ test "riders let a boat go by that's heading the wrong way" {
 }
 
 test "a boat waits in a passing place for an oncoming one to clear the narrow" {
-  // The inbound boat enters at 60 and comes out during second 149. Crossing takes 90 seconds.
+  // The inbound boat enters at 60, and crossing takes 90 seconds.
   boats = [boat(0), boat(50, :inbound)]
   expect calls_of(wide_canal(boats), 0)[2].arrived_at == 220
-  expect calls_of(narrow_canal(boats), 0)[2].arrived_at == 149 + 90
+  expect calls_of(narrow_canal(boats), 0)[2].arrived_at == 60 + 90 + 90
+}
+
+test "two boats take turns at a narrow that either could cross in one second" {
+  // They get there together, and with no delay would reach the other end at 211.
+  var canal = wide_canal([boat(0), boat(0, each(Heading.all))])
+  canal.piers = [Pier { at: 0 }, Pier { at: 1005 }]
+  canal.passing_places = [PassingPlace { from: 0, to: 500 }, PassingPlace { from: 505, to: 1005 }]
+  expect [0, 1].map(id => calls_of(canal, id)[1].arrived_at) == [211, 212]
 }
 
 test "a boat follows another into a narrow at the scenario's spacing" {

@@ -70,7 +70,7 @@ func TestOncomingBoatsMeetInAPassingPlace(t *testing.T) {
 
 	// Alone, the first boat would reach the far end at 220.
 	call := mustRun(t, scenario, Rule{}).Calls[4]
-	expect(t, []int{call.Boat, call.Pier, int(call.ArrivedAt)}, []int{0, 2, 239})
+	expect(t, []int{call.Boat, call.Pier, int(call.ArrivedAt)}, []int{0, 2, 240})
 }
 
 func TestMooredCraftAndALowBridge(t *testing.T) {
