@@ -284,11 +284,29 @@ pub fn Simulation.run_to_end(edit self) {
 }
 
 fn Simulation.tick(edit self) {
+  spec before = old @traffic.water.boats
+
   claim @now == old @now + 1
 
   // A wait is the number of seconds that its rider has spent in queues.
   claim every id, rider in @riders {
     @wait_of(id) == (old self).wait_of(id) + count_queued(@platforms, rider)
+  }
+
+  // A second's moves happen together, so no two boats use the same narrow water in one, unless
+  // they're going the same way and end it at the scenario's spacing.
+  claim every i, one in @traffic.water.boats {
+    every j, another in @traffic.water.boats {
+      every at: Int {
+        if i != j
+            and @scenario.is_too_narrow(at)
+            and is_between(at, before[i].at, one.at)
+            and is_between(at, before[j].at, another.at) {
+          one.heading == another.heading
+            and max(one.at - another.at, another.at - one.at) >= @scenario.handling.spacing * 100
+        }
+      }
+    }
   }
 
   @admit_riders()

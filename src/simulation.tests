@@ -1,5 +1,5 @@
 import random
-import ./narrows { PassingPlace }
+import ./narrows { Narrow, PassingPlace }
 import ./obstacles { Bridge, Canopy, Mooring, WaterLevel }
 import ./random_canals { random_canal, random_rule, turn_at_any_chance }
 import ./rule { EarlyTurn }
@@ -272,6 +272,21 @@ fn expect_single_file(canal: Scenario, boats: [Position]) {
   }
 }
 
+// Two boats that were in one narrow during the same second went the same way, and ended it apart.
+fn expect_turns_taken(canal: Scenario, narrow: Narrow, before: [Position], after: [Position]) {
+  var users = List<Position>()
+  for id, boat in after {
+    (low, high) = (min(before[id].at, boat.at), max(before[id].at, boat.at))
+    if high <= narrow.from or narrow.to <= low { continue }
+    for other in users {
+      expect other.heading == boat.heading
+      expect (other.at - boat.at).abs() >= canal.handling.spacing * 100
+    }
+
+    users.push(boat)
+  }
+}
+
 // What one boat did in one second.
 data Move {
   now: Int,
@@ -399,6 +414,7 @@ fn watch(canal: Scenario, rule: Rule) -> List<Call> {
     after = run.traffic.water.boats
     expect_no_passing(canal, before, after)
     expect_single_file(canal, after)
+    for narrow in run.traffic.water.narrows { expect_turns_taken(canal, narrow, before, after) }
     for id, vessel in run.vessels {
       move = Move { now, from: before[id].at, to: after[id].at, lowered_for: lowered_for[id] }
       expect_no_bridge_strike(canal, move)
