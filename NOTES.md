@@ -16,6 +16,7 @@
 ## Other rules
 - A passing place, and a pier in one, has room for any number of boats. A boat at a pier in a narrow blocks those behind it.
 - At a narrow, the side that came first goes first, and a boat that joins others still waiting on its side goes with them.
+- A boat that comes out of a narrow has the use of it for the rest of that second.
 - Boats have no length and don't accelerate. Each calls at every pier, and stays until its queue is empty or it's full.
 - Riders board the first boat going their way that has room, even while it's held, and never give up. Of two boats at a pier, both take riders, and the earlier has first pick.
 - A journey ends when the boat reaches the rider's pier.

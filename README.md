@@ -14,10 +14,10 @@ You need Stet, Go and a C compiler.
 The demo tries four rules on a made-up morning in Bangkok, and then charts the waits by pier:
 
     rule           bunching   wait    95%  journey  left behind  holds  turns
-    leave alone        1.25   5:23  14:52    23:59           93      0      0
-    keep headway       0.10   2:01   4:26    21:55            0    919      0
-    split the gap      0.31   2:21   5:22    20:56           28    436      0
-    turn early         0.68   3:25   9:10    21:52          104      0      6
+    leave alone        1.17   5:11  15:20    23:36          216      0      0
+    keep headway       0.11   1:59   4:21    21:36            0    956      0
+    split the gap      0.32   2:25   5:42    21:05           69    434      0
+    turn early         0.74   3:37   9:44    21:53          161      0      7
 
 ## Call it
 In your go.mod, add `require canalboats v0.0.0` and `replace canalboats => PATH/hosts/go`.
@@ -68,7 +68,7 @@ On a canal with 40 piers, a day with 100 boats and 312,000 riders takes about 3 
 These hold for every scenario and rule, from the scenario that the library is given to the report that it returns.
 
 - **A boat never has more riders aboard than the limit that you gave it,** and no call in the log shows more.
-- **No move takes a boat level with, or past, one that's in a narrow.** The narrows are exactly the water between your end piers that none of your passing places covers. The boats in one narrow all head the same way, at least your `Spacing` apart, and none turns there.
+- **No move takes a boat level with, or past, one that's in a narrow.** The narrows are exactly the water between your end piers that none of your passing places covers. The boats in one narrow all head the same way, at least your `Spacing` apart, and none turns there. Two boats that use the same narrow water during one second are going the same way, and end that second at least `Spacing` apart.
 - **No rider is lost, counted twice or given a new starting time,** even by an early turn. Everyone who has turned up and not yet arrived is in exactly one queue or on exactly one boat, and each queue is in order of starting time.
 - **A wait runs from the rider's original start.** It grows by one for each second that they spend in a queue, and nothing else changes it. A pier's counts of riders, longest wait and 95th percentile are those of the riders who started there, and its mean wait and journey are taken over those riders' times. The arithmetic of a mean is only tested.
 - **A boat that's ready to leave is held only if another left that pier, the same way, less than `MinHeadway` ago.** That departure is in the log, and the log shows one only when its boat casts off from that pier. No call shows a hold longer than `MaxHold`. How long a boat takes to get ready is only tested.

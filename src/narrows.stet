@@ -10,6 +10,9 @@ pub data Narrow { from: Int, to: Int }
 
 pub fn Narrow.has(self, at: Int) -> Bool { @from < at < @to }
 
+// Whether any of it lies between two points, which may be in either order.
+pub fn Narrow.overlaps(self, a: Int, b: Int) -> Bool { min(a, b) < @to and @from < max(a, b) }
+
 pub fn Narrow.entrance(self, heading: Heading) -> Int {
   if heading is :outbound { @from } else { @to }
 }

@@ -139,6 +139,11 @@ pub type Simulation {
     }
   }
 
+  // Nothing frees a narrow partway through a second.
+  claim every method except [tick, run_to_end] {
+    @traffic.water.starts == old @traffic.water.starts
+  }
+
   // A call shows a departure only once its boat has cast off, and a pier's last departure is one of
   // those.
   claim every id, vessel in @vessels {
@@ -309,6 +314,7 @@ fn Simulation.tick(edit self) {
     }
   }
 
+  @traffic.begin_second()
   @admit_riders()
 
   // Of two boats at a pier, the one that came first boards first and leaves first.

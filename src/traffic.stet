@@ -16,6 +16,8 @@ pub fn Traffic.new(take water: Waterway) -> Traffic {
 
 pub fn Traffic.position(self, boat: Size) -> Position { @water.boats[boat] }
 
+pub fn Traffic.begin_second(edit self) { @water.begin_second() }
+
 pub fn Traffic.turn(edit self, boat: Size) {
   proved require not is_narrow(@water.narrows, @water.boats[boat].at)
 

@@ -8,6 +8,7 @@ fn order_of_entry(boats: [(Position, Int)]) -> List<Int> {
   narrow = Narrow { from: 100, to: 200 }
   var traffic = Traffic(Waterway([narrow], 20, boats.map(boat => boat.0))), order = List<Int>()
   for now in 0..100 {
+    traffic.begin_second()
     for id, (_, from) in boats {
       if now >= from { traffic.sail(id, 10) }
       if narrow.has(traffic.position(id).at) { order.push_unique(id) }
@@ -61,7 +62,9 @@ test "a boat that's stuck behind another doesn't get ahead of it in the next nar
   traffic.sail(leader, 70)
 
   traffic.sail(in_next, 50)
+  traffic.begin_second()
   traffic.sail(oncoming, 100)
+  traffic.begin_second()
   traffic.sail(leader, 60)
   expect traffic.position(leader).at == 260 and traffic.position(follower).at == 170
 }

@@ -11,16 +11,22 @@ pub type Waterway {
   // The least distance, in centimeters, between two boats in one narrow.
   pub readonly spacing: Int,
   pub readonly boats: List<Position>,
+  // Where each boat was when this second began. A second's moves happen together, so a boat that
+  // comes out of a narrow has the use of it until the next.
+  pub readonly starts: List<Int>,
 }
-  claim @spacing > 0
-  claim every narrow in @narrows { is_single_file(narrow, @boats, @spacing) }
+  claim @spacing > 0 and @starts.size == @boats.size
+  claim every i, boat in @boats {
+    if boat.heading is :outbound { @starts[i] <= boat.at } else { boat.at <= @starts[i] }
+  }
+  claim every narrow in @narrows { is_single_file(narrow, @boats, @starts, @spacing) }
   claim every method { @narrows == old @narrows and @spacing == old @spacing }
 
-// The boats in a narrow all head the same way, and keep their distance.
-spec fn is_single_file(narrow: Narrow, boats: [Position], spacing: Int) -> Bool {
-  every i, a in boats {
+// The boats that have been in a narrow this second all head the same way, and keep their distance.
+spec fn is_single_file(narrow: Narrow, boats: [Position], starts: [Int], spacing: Int) -> Bool {
+  starts.size == boats.size and every i, a in boats {
     every j, b in boats {
-      if i != j and narrow.has(a.at) and narrow.has(b.at) {
+      if i != j and narrow.overlaps(starts[i], a.at) and narrow.overlaps(starts[j], b.at) {
         a.heading == b.heading and (a.at - b.at >= spacing or b.at - a.at >= spacing)
       }
     }
@@ -35,7 +41,14 @@ pub fn Waterway.new(
   require spacing > 0
   require boats.all(boat => not is_narrow(narrows, boat.at))
 
-  Waterway { narrows, spacing, boats }
+  starts = boats.map(boat => boat.at)
+  Waterway { narrows, spacing, boats, starts }
+}
+
+pub fn Waterway.begin_second(edit self) {
+  claim @boats == old @boats and every i, boat in @boats { @starts[i] == boat.at }
+
+  @starts = @boats.map(boat => boat.at)
 }
 
 // Moves a boat forward by `wanted` centimeters, or as far as the other boats allow.
@@ -68,7 +81,7 @@ pub spec fn is_between(at: Int, a: Int, b: Int) -> Bool { min(a, b) <= at <= max
 
 pub fn Waterway.turn(edit self, boat: Size) {
   require boat < @boats.size
-  require not is_narrow(@narrows, @boats[boat].at)
+  require not is_narrow(@narrows, @boats[boat].at) and @boats[boat].at == @starts[boat]
 
   @boats[boat].heading = @boats[boat].heading.opposite()
 }
@@ -81,7 +94,7 @@ fn Waterway.free_distance(self, boat: Size, wanted: Int) -> Int {
   mover = @boats[boat]
   var distance = wanted
   for narrow in @narrows {
-    if mover.distance_to(narrow.exit(mover.heading)) > 0
+    if mover.heading.distance(@starts[boat], narrow.exit(mover.heading)) > 0
         and mover.distance_to(narrow.entrance(mover.heading)) < distance {
       distance = @free_distance_in(narrow, boat, distance)
     }
@@ -92,7 +105,7 @@ fn Waterway.free_distance(self, boat: Size, wanted: Int) -> Int {
 
 fn Waterway.free_distance_in(self, narrow: Narrow, boat: Size, wanted: Int) -> Int {
   require boat < @boats.size and wanted >= 0
-  proved require is_single_file(narrow, @boats, @spacing)
+  proved require is_single_file(narrow, @boats, @starts, @spacing)
   claim 0 <= result <= wanted
   claim @keeps_clear(boat, result, narrow)
 
@@ -100,7 +113,7 @@ fn Waterway.free_distance_in(self, narrow: Narrow, boat: Size, wanted: Int) -> I
   to_entrance = max(mover.distance_to(narrow.entrance(mover.heading)), 0)
   var distance = wanted
   for i, other in @boats {
-    if i == boat or not narrow.has(other.at) { continue }
+    if i == boat or not narrow.overlaps(@starts[i], other.at) { continue }
     ahead = mover.distance_to(other.at)
     if other.heading != mover.heading {
       distance = min(distance, to_entrance)
@@ -112,14 +125,15 @@ fn Waterway.free_distance_in(self, narrow: Narrow, boat: Size, wanted: Int) -> I
   distance
 }
 
-// Whether going this far, if it takes the boat through any of the narrow, keeps it in single file
-// with the boats that are there.
+// Whether going this far, if the boat will then have been in the narrow this second, keeps it in
+// single file with the others that have.
 spec fn Waterway.keeps_clear(self, boat: Int, distance: Int, narrow: Narrow) -> Bool {
   mover = @boats.get(boat) else return false
-  low = if mover.heading is :outbound { mover.at } else { mover.at - distance }
-  high = low + distance
+  end = if mover.heading is :outbound { mover.at + distance } else { mover.at - distance }
+  (low, high) = (min(mover.at, end), max(mover.at, end))
+  uses_it = min(@starts[boat], end) < narrow.to and narrow.from < max(@starts[boat], end)
   every i, other in @boats {
-    if i != boat and narrow.has(other.at) and low < narrow.to and narrow.from < high {
+    if i != boat and uses_it and narrow.overlaps(@starts[i], other.at) {
       other.heading == mover.heading and (other.at >= high + @spacing or other.at <= low - @spacing)
     }
   }

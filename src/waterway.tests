@@ -12,6 +12,9 @@ test "an oncoming boat waits at the mouth until the narrow is empty" {
   expect water.boats == [outbound(101), inbound(200)]
   water.advance(0, 99)
   water.advance(1, 60)
+  expect water.boats == [outbound(200), inbound(200)]
+  water.begin_second()
+  water.advance(1, 60)
   expect water.boats == [outbound(200), inbound(140)]
 }
 
