@@ -199,6 +199,16 @@ test "a boat carries on if no boat with room is close behind, or one is coming t
   expect not calls_of(canal, 0, turn_back)[1].turned_early
 }
 
+test "a boat isn't turned back into a gap that its own bunch has only just filled" {
+  // They leave the middle pier inbound at 338 and 340. The second is back first, to decide at 590.
+  var canal = wide_canal([boat(0, :inbound), boat(20, :inbound)], [party(2, 0, 0, 9)])
+  canal.piers[2].at = 2000
+  canal.passing_places = [PassingPlace { from: 0, to: 2000 }]
+  min_gap = each(500, 251, 250)
+  rule = Rule { early_turn: EarlyTurn { relief_within: 30, min_gap, max_put_ashore: 0 } }
+  expect calls_of(canal, 1, rule)[3].turned_early == (min_gap == 250)
+}
+
 test "the relief needs room beside the riders that it already has" {
   // The first boat has 3 riders, and the second has 4 places.
   already_aboard = each(1, 2)
