@@ -144,8 +144,8 @@ pub type Simulation {
     @traffic.water.starts == old @traffic.water.starts
   }
 
-  // A call shows a departure only once its boat has cast off, and a pier's last departure is one of
-  // those.
+  // A call shows a departure only once its boat has cast off, and a pier's last departure is the
+  // latest of those.
   claim every id, vessel in @vessels {
     if vessel.is_at_pier() { has_open_call(@calls, id, vessel) }
   }
@@ -155,6 +155,12 @@ pub type Simulation {
       none => call.arrived_at <= @now
         and @vessels[call.boat].is_at_pier()
         and @vessels[call.boat].call == index
+    }
+  }
+  claim every call in @calls {
+    if call.left_at is some(left) {
+      index = call.pier * 2 + if call.heading is :outbound { 0 } else { 1 }
+      @platforms.get(index)?.last_departure is some(last) and left <= last.at
     }
   }
   claim every index, platform in @platforms {
@@ -485,6 +491,17 @@ fn Simulation.should_turn_early(self, boat: Size) -> Bool {
         and @traffic.water.boats[id].heading == @traffic.water.boats[boat].heading
         and other.cabin.riders.size + @vessels[boat].cabin.riders.size
           <= @scenario.boats[id].passenger_limit
+    }
+  }
+
+  // By the log, no boat at all has left this pier the other way within the rule's gap.
+  claim if result {
+    @rule.early_turn is some(turn) and every call in @calls {
+      if call.pier == @vessels[boat].pier
+          and call.heading != @traffic.water.boats[boat].heading
+          and call.left_at is some(left) {
+        @now - left >= turn.min_gap
+      }
     }
   }
 
