@@ -73,7 +73,7 @@ These hold for every scenario and rule, from the scenario that the library is gi
 - **A wait runs from the rider's original start.** It grows by one for each second that they spend in a queue, and nothing else changes it. A pier's counts of riders, longest wait and 95th percentile are those of the riders who started there, and its mean wait and journey are taken over those riders' times. The arithmetic of a mean is only tested.
 - **A boat that's ready to leave is held only if another left that pier, the same way, less than `MinHeadway` ago.** That departure is in the log, and the log shows one only when its boat casts off from that pier. No call shows a hold longer than `MaxHold`. How long a boat takes to get ready is only tested.
 - **No move takes a boat under a bridge that it doesn't fit under,** at that second's water level and with its canopy as it is. Lowering the canopy costs it the whole `LoweringTime`. A boat that has stopped at a bridge isn't yet under it. That the loop which runs each second moves a boat or its canopy in no other way is only tested.
-- **An early turn is chosen only if another boat is at that pier or bound for it,** going the same way, with room at that moment for everyone aboard.
+- **An early turn is chosen only if another boat is at that pier or bound for it,** going the same way, with room at that moment for everyone aboard. Nor has any boat in the log, even this one, left that pier the other way in the last `MinGap`.
 - **A scenario is refused just when it makes no sense,** as `makes_sense` in [src/scenario.stet](src/scenario.stet) spells out.
 
 The proofs are about runs that return. They don't show that a run ends or never panics, or that boats get anywhere, and they don't reach into the Go package.

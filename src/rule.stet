@@ -27,7 +27,7 @@ pub data Rule {
   early_turn: EarlyTurn? = none,
 }
 
-// The seconds since another boat left a pier going one way, and until another could be there.
+// The seconds since a boat last left a pier going one way, and until another could be there.
 // Either is none if there's no such boat.
 pub data Gaps { ahead: Int?, behind: Int? }
 

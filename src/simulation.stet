@@ -580,9 +580,11 @@ fn Simulation.hold_or_depart(edit self, boat: Size) {
 
   call = @vessels[boat].call
   gaps = @gaps(boat, @heading(boat))
+  follows_itself = @platforms[@platform_of(boat)].last_departure?.boat == boat
 
   // A hold in a narrow would stop every other boat that needs it.
   if is_narrow(@traffic.water.narrows, @traffic.position(boat).at)
+      or follows_itself
       or not @rule.should_hold(gaps, @calls[call].held) {
     @depart(boat)
   } else {
@@ -619,11 +621,7 @@ fn Simulation.depart(edit self, boat: Size) {
 fn Simulation.gaps(self, boat: Size, heading: Heading) -> Gaps {
   last = @platforms[platform_index(@vessels[boat].pier, heading)].last_departure
   Gaps {
-    ahead: if last is some(departure) and departure.boat != boat {
-      @now - departure.at
-    } else {
-      none
-    },
+    ahead: last.map(departure => @now - departure.at),
     behind: @next_due(boat, heading)?.seconds,
   }
 }

@@ -399,7 +399,7 @@ fn Simulation.plain_gaps(self, boat: Size, heading: Heading) -> Gaps {
         and call.left_at is some(left)
         and left >= latest {
       latest = left
-      ahead = if call.boat == boat { none } else { @now - left }
+      ahead = @now - left
     }
   }
 
