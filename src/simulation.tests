@@ -113,6 +113,17 @@ test "a boat that can't fit under a bridge waits for the water to fall" {
   expect arrival_past_bridge([(0, 60), (70, 130), (400, 60)]) == 400 + 60
 }
 
+test "a boat that a flood stops at a narrow's mouth doesn't keep others out of the narrow" {
+  // The second boat reaches the bridge at 30, and waits there for the first, which is out by 200.
+  var canal = wide_canal([boat(0, :inbound), boat(0), boat(300, :inbound)])
+  canal.piers[1].can_turn = false
+  canal.passing_places = [PassingPlace { from: 0, to: 100 }]
+  canal.bridges = [Bridge { at: 100, clearance: 300 }]
+  canal.canopy = canopy
+  canal.water_levels = [WaterLevel { start: each(20, 100), level: 130 }]
+  expect calls_of(canal, 2).get(1)?.arrived_at == 410
+}
+
 const keep_a_minute = Rule { holding: :keep_headway, min_headway: 60, max_hold: 1000 }
 const split_a_minute = Rule { ..keep_a_minute, holding: :split_gap }
 
