@@ -424,9 +424,32 @@ fn Simulation.expect_true_gaps(self) {
   }
 }
 
+// Whether a boat between piers spent the last second standing still with nothing in its way.
+fn Simulation.has_idled(self, boat: Size, before: [Position]) -> Bool {
+  (at, heading) = (before[boat].at, before[boat].heading)
+  if @vessels[boat].activity is not :sailing or @traffic.position(boat).at != at { return false }
+
+  level = @scenario.water_levels.last_where(reading => reading.start < @now)?.level else 0
+  for bridge in @scenario.bridges {
+    if bridge.at * 100 == at and level + @scenario.canopy.lowered >= bridge.clearance {
+      return false
+    }
+  }
+
+  for narrow in @traffic.water.narrows {
+    if not narrow.has(at) and narrow.entrance(heading) != at { continue }
+    for id, other in @traffic.water.boats {
+      if id != boat and narrow.overlaps(before[id].at, other.at) { return false }
+    }
+  }
+
+  true
+}
+
 fn watch(canal: Scenario, rule: Rule) -> List<Call> {
   var run = Simulation(canal, rule)
   var lowered_for = List.filled(canal.boats.size, 0)
+  var was_idle = List.filled(canal.boats.size, false)
   for now in 0..canal.end {
     before = copy run.traffic.water.boats
     held_before = run.calls.map(call => call.held)
@@ -444,6 +467,14 @@ fn watch(canal: Scenario, rule: Rule) -> List<Call> {
       // A canopy goes up again as soon as its boat is under way.
       expect move.from == move.to or not vessel.is_canopy_down
       lowered_for[id] = if vessel.is_canopy_down { lowered_for[id] + 1 } else { 0 }
+    }
+
+    // A boat may wait for a canopy to come down, or for one second as the turn passes to it.
+    is_lowering = lowered_for.any(seconds => 0 < seconds <= canal.canopy.lowering_time)
+    for id in 0..after.size {
+      is_idle = not is_lowering and run.has_idled(id, before)
+      expect not (is_idle and was_idle[id])
+      was_idle[id] = is_idle
     }
 
     run.expect_riders_intact()
