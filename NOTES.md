@@ -25,4 +25,4 @@
 - The boat that takes over from an early turn is the next one due, or the first listed of those due together. It has to be at that pier or on its way from the one before, with room for everyone put ashore. No other boat going that way is turned back there until one has carried on.
 - Riders put ashore queue ahead of everyone who started after them, and behind anyone who started earlier.
 - A boat that would exactly touch a bridge doesn't fit. It stops to lower its canopy at each tight bridge, and raises it under way.
-- A boat that can't fit with its canopy down waits at the bridge, with its riders, until the water falls. It isn't turned back for that.
+- A boat that can't fit with its canopy down waits at the bridge, with its riders, until the water falls. It isn't turned back for that, and it gives up its place if it was in line for a narrow.

@@ -84,7 +84,7 @@ Each number's range, and that a passing place isn't back to front, are checked a
 ## What's only tested
 Everything else: speeds and moorings, raising the canopy again, who goes first at a narrow, when another boat is due, the other conditions for an early turn, the figures for crowding and service, `Compare`, and the Go package.
 
-- 1,500 random canals are watched at every second for overloading, passing, spacing, speeding, bridge strikes, canopies, lost riders and needless holds. The gaps that the dispatcher sees are worked out a second way.
+- 1,500 random canals are watched at every second for overloading, passing, spacing, speeding, bridge strikes, canopies, lost riders, needless holds and boats that stand still with nothing in their way. The gaps that the dispatcher sees are worked out a second way.
 - 400 are run until every rider has arrived, to look for jams.
 - On others, every figure in a report is checked against a stopwatch on each rider, or against the log.
 

@@ -429,7 +429,10 @@ fn Simulation.sail(edit self, boat: Size) {
   }
 
   @vessels[boat].busy_until_ms += 1000
-  if headroom is :blocked { return }
+  if headroom is :blocked {
+    @traffic.give_way(boat)
+    return
+  }
 
   var distance = min(@scenario.handling.speed, @distance_to_pier(boat))
   distance = slow_for_moorings(@scenario.moorings, position, distance, @now)

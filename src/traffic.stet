@@ -48,6 +48,11 @@ pub fn Traffic.sail(edit self, boat: Size, wanted: Int) {
   if @position(boat).at != entrance { _ = @lines[next].remove(0) }
 }
 
+// A boat that can't go on gives up its place in line, so that it keeps no other boat out.
+pub fn Traffic.give_way(edit self, boat: Size) {
+  for edit line in @lines { line.retain(other => other != boat) }
+}
+
 // The first narrow that a move would enter. The narrows are in order along the canal.
 fn Traffic.first_entered(self, start: Position, distance: Int) -> Int? {
   match start.heading {
