@@ -35,7 +35,10 @@ pub data Gaps { ahead: Int?, behind: Int? }
 pub fn Rule.should_hold(self, gaps: Gaps, held: Int) -> Bool {
   spec is_too_close = gaps.ahead is some(gap) and gap < @min_headway
 
-  claim if result { is_too_close and held < @max_hold }
+  claim if result {
+    @holding is not :no_holding and is_too_close and held < @max_hold
+  }
+
   claim if @holding is :keep_headway and is_too_close and held < @max_hold { result }
 
   ahead = gaps.ahead else return false

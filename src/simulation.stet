@@ -41,7 +41,7 @@ pub spec fn Call.is_within_limit(self, scenario: Scenario) -> Bool {
 // have gone any sooner.
 pub spec fn Call.is_fairly_held(self, log: [Call], rule: Rule) -> Bool {
   @held == 0
-    or (0 < @held <= rule.max_hold and any ahead in log {
+    or (rule.holding is not :no_holding and 0 < @held <= rule.max_hold and any ahead in log {
       ahead.boat != @boat
         and ahead.pier == @pier
         and ahead.heading == @heading
@@ -377,6 +377,11 @@ spec fn Simulation.leaves_others_alone(self, before: Simulation, boat: Int) -> B
     and every id, other in before.vessels { id == boat or @vessels.get(id) == other }
 }
 
+// The milliseconds that have been added to a boat's time.
+spec fn Simulation.delay_since(self, before: Simulation, boat: Int) -> Int {
+  (@vessels.get(boat)?.busy_until_ms else 0) - (before.vessels.get(boat)?.busy_until_ms else 0)
+}
+
 // Has a boat that's free do its next thing.
 fn Simulation.act(edit self, boat: Size) {
   proved require @is_free(boat)
@@ -456,6 +461,11 @@ fn Simulation.dock(edit self, boat: Size) {
   claim @vessels[boat].is_at_pier() and @vessels[boat].call == old @calls.size
   claim every id, other in old @vessels { id == boat or @vessels[id] == other }
 
+  claim @delay_since(old self, boat)
+    == @scenario.handling.dock_time * 1000
+      + (old @vessels[boat].cabin.riders.size - @vessels[boat].cabin.riders.size)
+        * @scenario.handling.alight_time
+
   proof cabin_is_as_drawn(self, boat)
   heading = if @is_at_far_end(boat) { @heading(boat).opposite() } else { @heading(boat) }
   edit vessel = @vessels[boat]
@@ -477,6 +487,16 @@ fn Simulation.dock(edit self, boat: Size) {
 fn Simulation.finish_unloading(edit self, boat: Size) {
   proved require @vessels[boat].activity is :unloading
   claim @leaves_others_alone(old self, boat)
+
+  // It takes no more time unless the boat turns.
+  claim @delay_since(old self, boat)
+    == if @heading(boat) == (old self).heading(boat) {
+      0
+    } else {
+      @scenario.handling.turn_time * 1000
+        + (old @vessels[boat].cabin.riders.size - @vessels[boat].cabin.riders.size)
+          * @scenario.handling.alight_time
+    }
 
   if @is_at_far_end(boat) { @turn(boat) } else if @should_turn_early(boat) { @turn_early(boat) }
 
@@ -563,6 +583,8 @@ fn Simulation.turn(edit self, boat: Size) {
 // Returns false if nobody is waiting, or the boat is full.
 fn Simulation.board_one(edit self, boat: Size) -> Bool {
   proved require @vessels[boat].activity is :boarding
+  claim result == (@vessels[boat].cabin.riders.size > old @vessels[boat].cabin.riders.size)
+  claim @delay_since(old self, boat) == if result { @scenario.handling.board_time } else { 0 }
 
   platform = @platform_of(boat)
   edit vessel = @vessels[boat]
@@ -580,6 +602,12 @@ fn Simulation.hold_or_depart(edit self, boat: Size) {
   // A boat that's ready leaves, unless another has only just gone this way from this pier.
   claim @vessels[boat].activity is :sailing
     or (last is some(ahead) and ahead.boat != boat and @now - ahead.at < @rule.min_headway)
+
+  // That buys it only a second, which the log counts.
+  claim if @vessels[boat].activity is not :sailing {
+    @delay_since(old self, boat) == 1000
+      and @calls[@vessels[boat].call].held == (old @calls)[@vessels[boat].call].held + 1
+  }
 
   call = @vessels[boat].call
   gaps = @gaps(boat, @heading(boat))
