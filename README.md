@@ -74,6 +74,7 @@ These hold for every scenario and rule, from the scenario that the library is gi
 - **A boat that's ready to leave is held only if another left that pier, the same way, less than `MinHeadway` ago.** That departure is in the log, and the log shows one only when its boat casts off from that pier. That's asked again after each second of a hold, and the log counts each. No call shows a hold longer than `MaxHold`, or any under `NoHolding`. Docking, unloading, turning and boarding each take just the time that you gave. That the loop which runs those steps adds no delay of its own is only tested.
 - **No move takes a boat under a bridge that it doesn't fit under,** at that second's water level and with its canopy as it is. Lowering the canopy costs it the whole `LoweringTime`. A boat that has stopped at a bridge isn't yet under it. That the loop which runs each second moves a boat or its canopy in no other way is only tested.
 - **An early turn is chosen only if another boat is at that pier or bound for it,** going the same way, with room at that moment for everyone aboard. Nor has any boat in the log, even this one, left that pier the other way in the last `MinGap`.
+- **`Compare` gives each rule the report that `Run` would.** Which it picks as best is only tested.
 - **A scenario is refused just when it makes no sense,** as `makes_sense` in [src/scenario.stet](src/scenario.stet) spells out.
 
 The proofs are about runs that return. They don't show that a run ends or never panics, or that boats get anywhere, and they don't reach into the Go package.
@@ -82,7 +83,7 @@ The proofs are about runs that return. They don't show that a run ends or never 
 Each number's range, and that a passing place isn't back to front, are checked as a call comes in. Any index or sum that the compiler couldn't prove safe is checked as the run goes. Go gets an error if one fails.
 
 ## What's only tested
-Everything else: speeds and moorings, raising the canopy again, who goes first at a narrow, when another boat is due, the other conditions for an early turn, the figures for crowding and service, `Compare`, and the Go package.
+Everything else: speeds and moorings, raising the canopy again, who goes first at a narrow, when another boat is due, the other conditions for an early turn, the figures for crowding and service, and the Go package.
 
 - 1,500 random canals are watched at every second for overloading, passing, spacing, speeding, bridge strikes, canopies, lost riders, needless holds and boats that stand still with nothing in their way. The gaps that the dispatcher sees are worked out a second way.
 - 400 are run until every rider has arrived, to look for jams.

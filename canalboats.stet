@@ -39,6 +39,15 @@ pub data Comparison {
 // Tries each rule on the same riders. Whole journeys are compared, since a hold that shortens
 // waits also delays everyone aboard.
 export fn compare(scenario: Scenario, rules: [Rule]) -> Comparison fails Problem {
+  claim succeeds == (scenario.makes_sense() and rules.size > 0)
+  claim if succeeds {
+    result.reports.size == rules.size and 0 <= result.best < rules.size
+  }
+
+  claim if succeeds {
+    every i, rule in rules { identical(result.reports[i], run(scenario, rule)) }
+  }
+
   reports = rules.map(rule => run(scenario, rule))
   best = reports.find_min_by(report => report.overall.waits.mean_journey) else fail :no_rules
   Comparison { reports, best }
