@@ -8,6 +8,7 @@ import ./src/simulation { Simulation }
 
 // Runs a scenario to its end under one rule. The same input always gives the same report.
 export fn run(scenario: Scenario, rule: Rule) -> Report fails Problem {
+  claim terminates
   claim succeeds == scenario.makes_sense()
   claim if succeeds {
     every call in result.calls {

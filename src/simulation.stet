@@ -320,6 +320,11 @@ fn Simulation.tick(edit self) {
     }
   }
 
+  // No boat is turned back without the dispatcher's say.
+  claim before Simulation.turn_early(_, boat) {
+    last Simulation.should_turn_early(_, boat) returned true
+  }
+
   @traffic.begin_second()
   @admit_riders()
 
@@ -368,7 +373,22 @@ fn Simulation.is_arriving(self, boat: Size) -> Bool {
 fn Simulation.use_second(edit self, boat: Size) {
   claim not @is_free(boat) and @leaves_others_alone(old self, boat)
 
-  while @is_free(boat) { @act(boat) }
+  while @is_free(boat) {
+    decreases @steps_left(boat)
+
+    @act(boat)
+  }
+}
+
+// The most things that a boat could still do in this second, if none of them took any time.
+spec fn Simulation.steps_left(self, boat: Int) -> Int {
+  vessel = @vessels.get(boat) else return 0
+  if vessel.busy_until_ms >= (@now + 1) * 1000 { return 0 }
+  match vessel.activity {
+    :unloading => vessel.cabin.limit + 4
+    :boarding => vessel.cabin.limit - vessel.cabin.riders.size + 3
+    :laid_up | :sailing => if vessel.is_canopy_down { 1 } else { 2 }
+  }
 }
 
 spec fn Simulation.leaves_others_alone(self, before: Simulation, boat: Int) -> Bool {
@@ -386,6 +406,7 @@ spec fn Simulation.delay_since(self, before: Simulation, boat: Int) -> Int {
 fn Simulation.act(edit self, boat: Size) {
   proved require @is_free(boat)
   claim @leaves_others_alone(old self, boat)
+  claim @steps_left(boat) < (old self).steps_left(boat)
 
   match @vessels[boat].activity {
     :laid_up | :sailing => @sail(boat)
