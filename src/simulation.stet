@@ -320,6 +320,9 @@ fn Simulation.tick(edit self) {
     }
   }
 
+  // Whatever moves a boat in this second, it fits under each bridge on its way.
+  claim every id in 0..@vessels.size { @has_cleared_bridges(old self, id, old @now) }
+
   // No boat is turned back without the dispatcher's say.
   claim before Simulation.turn_early(_, boat) {
     last Simulation.should_turn_early(_, boat) returned true
@@ -333,6 +336,7 @@ fn Simulation.tick(edit self) {
   order.sort_by(boat => @vessels[boat].call)
   earlier_calls = @calls.size
   for done, boat in order {
+    invariant every id in 0..@vessels.size { @has_moved_safely(old self, id) }
     invariant every id in order[..done] {
       not @is_free(id) or (@vessels[id].is_at_pier() and @vessels[id].call >= earlier_calls)
     }
@@ -342,6 +346,7 @@ fn Simulation.tick(edit self) {
 
   // Docking may take no time, so those that have just come get their turn too, after the rest.
   for call in earlier_calls..@calls.size {
+    invariant every id in 0..@vessels.size { @has_moved_safely(old self, id) }
     invariant every id, vessel in @vessels {
       not @is_free(id) or (vessel.is_at_pier() and vessel.call >= call)
     }
@@ -352,6 +357,19 @@ fn Simulation.tick(edit self) {
   prove every id in 0..@riders.size { @wait_of(id) == (old self).wait_of(id) }
 
   @now += 1
+}
+
+// Whether a boat fits under each bridge that it has gone by or moved off from since `before`.
+spec fn Simulation.has_cleared_bridges(self, before: Simulation, boat: Int, now: Int) -> Bool {
+  from = before.traffic.water.boats.get(boat)?.at else return false
+  to = @traffic.water.boats.get(boat)?.at else return false
+  canopy = @scenario.canopy
+  could_be_down = before.vessels[boat].is_canopy_down or canopy.lowering_time == 0
+  top = latest_level(@scenario.water_levels, now)
+    + if could_be_down { canopy.lowered } else { canopy.raised }
+  every bridge in @scenario.bridges {
+    if is_between(bridge.at * 100, from, to) and bridge.at * 100 != to { top < bridge.clearance }
+  }
 }
 
 fn Simulation.admit_riders(edit self) {
@@ -371,9 +389,14 @@ fn Simulation.is_arriving(self, boat: Size) -> Bool {
 }
 
 fn Simulation.use_second(edit self, boat: Size) {
+  require boat < @vessels.size
   claim not @is_free(boat) and @leaves_others_alone(old self, boat)
+  claim @has_cleared_bridges(old self, boat, @now)
+  claim (old self).is_free(boat) or identical(self, old self)
 
   while @is_free(boat) {
+    invariant @has_moved_safely(old self, boat)
+    invariant (old self).is_free(boat) or identical(self, old self)
     decreases @steps_left(boat)
 
     @act(boat)
@@ -394,7 +417,10 @@ spec fn Simulation.steps_left(self, boat: Int) -> Int {
 spec fn Simulation.leaves_others_alone(self, before: Simulation, boat: Int) -> Bool {
   @now == before.now
     and @calls.size == before.calls.size
-    and every id, other in before.vessels { id == boat or @vessels.get(id) == other }
+    and (every id, other in before.vessels { id == boat or @vessels.get(id) == other })
+    and every id, other in before.traffic.water.boats {
+      id == boat or @traffic.water.boats.get(id) == other
+    }
 }
 
 // The milliseconds that have been added to a boat's time.

@@ -1,4 +1,5 @@
-// Steps in the proof that riders who get off a boat are all accounted for.
+// Steps in the proofs that riders who get off a boat are all accounted for, and that boats fit
+// under bridges.
 
 part of simulation
 
@@ -30,4 +31,17 @@ spec fn have_stepped_off(
       after[id] == journey
     }
   }
+}
+
+// Partway through a second, a boat that's still free has done nothing yet that takes time.
+spec fn Simulation.has_moved_safely(self, before: Simulation, boat: Int) -> Bool {
+  vessel = @vessels.get(boat) else return false
+  was = before.vessels.get(boat) else return false
+  @has_cleared_bridges(before, boat, @now)
+    and if vessel.busy_until_ms < (@now + 1) * 1000 {
+      @traffic.water.boats[boat].at == before.traffic.water.boats[boat].at
+        and (vessel.is_canopy_down == was.is_canopy_down or @scenario.canopy.lowering_time == 0)
+    } else {
+      true
+    }
 }
