@@ -54,7 +54,7 @@ func main() {
 }
 ```
 
-`Compare` gives every rule the same riders, and picks the one with the shortest mean journey. `Run` tries just one. [hosts/go/types.go](hosts/go/types.go) describes each field and its unit. Times, lengths and counts go from 0 to a billion, and bad input is an error.
+`Compare` gives every rule the same riders, and picks the one with the shortest mean journey. `Run` tries just one. Bunching magnifies a second's difference, so try several values of `Seed` before you trust a figure. [hosts/go/types.go](hosts/go/types.go) describes each field and its unit. Times, lengths and counts go from 0 to a billion, and bad input is an error.
 
 | Rule | What it does |
 |-|-|
@@ -84,7 +84,7 @@ The other proofs are about runs that return. They don't show that a run never pa
 Each number's range, and that a passing place isn't back to front, are checked as a call comes in. Any index or sum that the compiler couldn't prove safe is checked as the run goes. Go gets an error if one fails.
 
 ## What's only tested
-Everything else: speeds and moorings, raising the canopy again, who goes first at a narrow, when another boat is due, the other conditions for an early turn, the figures for crowding and service, and the Go package.
+Everything else: speeds and moorings, raising the canopy again, that riders queue at the pier where they start, who goes first at a narrow, when another boat is due, the other conditions for an early turn, the figures for crowding and service, and the Go package.
 
 - 1,500 random canals are watched at every second for overloading, passing, spacing, speeding, bridge strikes, canopies, lost riders, needless holds and boats that stand still with nothing in their way. The gaps that the dispatcher sees are worked out a second way.
 - 400 are run until every rider has arrived, to look for jams.

@@ -124,6 +124,12 @@ test "a boat that a flood stops at a narrow's mouth doesn't keep others out of t
   expect calls_of(canal, 2).get(1)?.arrived_at == 410
 }
 
+test "a bridge exactly at a pier stops a boat that leaves there, even the way that it came" {
+  bridge = Bridge { at: each(1000, 1001), clearance: 100 }
+  calls = calls_of(Scenario { ..wide_canal([boat(0)]), bridges: [bridge], canopy }, 0)
+  expect calls.get(3)?.arrived_at == if bridge.at == 1000 { none } else { 360 }
+}
+
 const keep_a_minute = Rule { holding: :keep_headway, min_headway: 60, max_hold: 1000 }
 const split_a_minute = Rule { ..keep_a_minute, holding: :split_gap }
 
@@ -226,6 +232,21 @@ test "the relief needs room beside the riders that it already has" {
   demand = [party(0, 2, 0, 3), party(0, 2, 20, already_aboard)]
   canal = wide_canal([boat(0), boat(30, limit: 4)], demand)
   expect calls_of(canal, 0, turn_back)[1].turned_early == (already_aboard == 1)
+}
+
+test "riders who started earlier can take the relief's room from those put ashore" {
+  canal = wide_canal([boat(0), boat(30, limit: 3)], [party(0, 2, 5, 3), party(1, 2, 0, 3)])
+  expect calls_of(canal, 0, turn_back)[1].put_ashore == 3
+  expect calls_of(canal, 1, turn_back)[1].left_behind == 3
+}
+
+test "a relief counts as due even if a flood will stop it on the way" {
+  var canal = wide_canal([boat(0), boat(30)], [party(0, 2, 5, 3)])
+  canal.bridges = [Bridge { at: 450, clearance: 300 }]
+  canal.canopy = canopy
+  canal.water_levels = [WaterLevel { start: 110, level: 130 }]
+  expect calls_of(canal, 0, turn_back)[1].put_ashore == 3
+  expect calls_of(canal, 1, turn_back).size == 1
 }
 
 test "of two boats that are due together, the one that's listed first is the relief" {
