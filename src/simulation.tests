@@ -2,6 +2,7 @@ import random
 import ./narrows { Narrow, PassingPlace }
 import ./obstacles { Bridge, Canopy, Mooring, WaterLevel }
 import ./random_canals { random_canal, random_rule, turn_at_any_chance }
+import ./report { Report }
 import ./rule { EarlyTurn }
 import ./samples { boat, narrow_canal, party, turn_back, wide_canal }
 import ./scenario { Boat, Pier }
@@ -10,6 +11,13 @@ fn calls_of(scenario: Scenario, id: Int, rule: Rule = Rule {}) -> List<Call> {
   var simulation = Simulation(scenario, rule)
   simulation.run_to_end()
   simulation.calls.filter(call => call.boat == id)
+}
+
+// Of the riders who started at the first pier.
+fn mean_journey(scenario: Scenario, rule: Rule) -> F64 {
+  var simulation = Simulation(scenario, rule)
+  simulation.run_to_end()
+  Report.of(simulation).piers[0].waits.mean_journey
 }
 
 test "an empty boat shuttles, and turns at each end" {
@@ -234,10 +242,36 @@ test "the relief needs room beside the riders that it already has" {
   expect calls_of(canal, 0, turn_back)[1].turned_early == (already_aboard == 1)
 }
 
-test "riders who started earlier can take the relief's room from those put ashore" {
-  canal = wide_canal([boat(0), boat(30, limit: 3)], [party(0, 2, 5, 3), party(1, 2, 0, 3)])
-  expect calls_of(canal, 0, turn_back)[1].put_ashore == 3
-  expect calls_of(canal, 1, turn_back)[1].left_behind == 3
+const turn_within_a_minute = Rule {
+  early_turn: EarlyTurn { relief_within: 60, min_gap: 60, max_put_ashore: 10 },
+}
+
+// The first boat brings three riders who started at 5 to a queue at the middle pier.
+fn canal_with_queue(queuing: Int, since: Int) -> Scenario {
+  wide_canal([boat(10), boat(40)], [party(0, 2, 5, 3), party(1, 2, since, queuing)])
+}
+
+test "a boat carries on if the queue ahead of its riders would leave them no room on the relief" {
+  (queuing, since) = each((10, 0), (8, 0), (8, 5))
+  canal = canal_with_queue(queuing, since)
+  expect mean_journey(canal, turn_within_a_minute) == 245.0
+
+  calls = calls_of(canal, 0, turn_within_a_minute)
+  expect not calls[1].turned_early and calls[1].left_at == 150 and calls[2].arrived_at == 250
+}
+
+test "a boat turns if the relief has room for the queue ahead of its riders, whoever is behind" {
+  (queuing, since) = each((7, 0), (10, 6))
+  canal = canal_with_queue(queuing, since)
+  expect calls_of(canal, 0, turn_within_a_minute)[1].put_ashore == 3
+  expect calls_of(canal, 1, turn_within_a_minute)[2].arrived_at == 5 + 275
+  expect mean_journey(canal, turn_within_a_minute) == 275.0
+}
+
+test "no queue stops an empty boat from turning" {
+  canal = wide_canal([boat(10), boat(40)], [party(1, 2, 0, 20)])
+  call = calls_of(canal, 0, turn_within_a_minute)[1]
+  expect call.turned_early and call.put_ashore == 0 and call.left_at == 160
 }
 
 test "a relief counts as due even if a flood will stop it on the way" {
