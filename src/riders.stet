@@ -14,6 +14,11 @@ pub fn Rider.heading(self) -> Heading {
   if @origin < @destination { :outbound } else { :inbound }
 }
 
+// Whether someone in a queue would stay ahead of one or more of these riders, if they joined it.
+pub spec fn Rider.is_ahead_of_any(self, joining: [Rider]) -> Bool {
+  any rider in joining { @started_at <= rider.started_at }
+}
+
 // Each is numbered by their place in the list, and the earliest come first.
 pub spec fn are_in_order(riders: [Rider]) -> Bool {
   every id, rider in riders {

@@ -552,15 +552,17 @@ fn Simulation.finish_unloading(edit self, boat: Size) {
 
 fn Simulation.should_turn_early(self, boat: Size) -> Bool {
   // Another boat is at this pier or bound for it, the same way, with room for all of this one's
-  // riders.
+  // riders, and for everyone in the queue who would be ahead of any of them.
   claim if result {
+    aboard = @vessels[boat].cabin.riders
+    queue = @platforms[@platform_of(boat)].queue.riders
+    ahead = queue.count(waiting => waiting.is_ahead_of_any(aboard))
     any id, other in @vessels {
       id != boat
         and other.activity is not :laid_up
         and other.pier == @vessels[boat].pier
         and @traffic.water.boats[id].heading == @traffic.water.boats[boat].heading
-        and other.cabin.riders.size + @vessels[boat].cabin.riders.size
-          <= @scenario.boats[id].passenger_limit
+        and other.cabin.riders.size + ahead + aboard.size <= @scenario.boats[id].passenger_limit
     }
   }
 

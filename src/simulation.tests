@@ -430,6 +430,20 @@ fn Simulation.expect_fair_holds(self, held_before: [Int]) {
   }
 }
 
+// Rehearses each early turn that the dispatcher would allow now. If the relief then took riders
+// from the queue, it would get to all who were put ashore.
+fn Simulation.expect_nobody_stranded(self) {
+  for id, vessel in @vessels {
+    if vessel.activity is not :unloading or not @should_turn_early(id) { continue }
+    due = @next_due(id, @heading(id)) else panic("a turn has a relief")
+    var cabin = copy vessel.cabin, relief = copy @vessels[due.boat].cabin
+    var queue = copy @platforms[@platform_of(id)].queue
+    cabin.put_ashore(edit queue)
+    while relief.board(edit queue) is not none {}
+    expect vessel.cabin.riders.all(rider => relief.riders.has(rider))
+  }
+}
+
 // How far a boat has to go to call at a pier going one way, found by following it from end to end.
 fn Simulation.plain_route(self, boat: Size, pier: Int, heading: Heading) -> Int {
   piers = @scenario.piers
@@ -534,6 +548,7 @@ fn watch(canal: Scenario, rule: Rule) -> List<Call> {
 
     run.expect_riders_intact()
     run.expect_fair_holds(held_before)
+    run.expect_nobody_stranded()
     run.expect_true_gaps()
   }
 
