@@ -4,7 +4,6 @@
 - **Where does the wait of a rider who was put ashore count?** Once, at the pier where they started. It is all the time since their original start that they weren't on a boat.
 - **What is "too close"?** The operator says, in seconds: another boat left the same pier, the same way, less than the rule's minimum headway ago.
 - **Does the timetable fix every trip?** Only each boat's start. Waiting for a later timetabled departure would be a hold with no boat too close ahead.
-- **Should riders who are put ashore be sure of a place on the next boat?** They aren't. Its room is counted without those who already queue at the pier, and they board first if they started earlier. Counting them would mean fewer early turns.
 - **Should a boat that a flood will stop count as due?** It does, so riders can be put ashore for a boat that won't come until the water falls. The dispatcher could check the bridges between the two instead.
 - **Which side of a pier is a bridge at exactly the same place?** Whichever side the boat leaves by, even if it has turned there, so it can trap a boat that never went under it. Such a boat could be let off instead. Placing the bridge a meter to its real side avoids the question.
 - **Should a run have a limit on memory or time?** It has none, and can't be canceled. One flow may ask for a billion riders, or some 170 GB, and the system may then kill the Go program before it gets an error. A cap would refuse such runs, but needs a figure.
@@ -16,6 +15,7 @@
 4. A boat is held only when the one ahead is too close.
 5. No rider is lost or counted twice.
 6. A boat never goes under a bridge that it doesn't fit under.
+7. Riders are put ashore only if, at that moment, the relief has room for them and for everyone queuing ahead of them.
 
 ## Other rules
 - A passing place, and a pier in one, has room for any number of boats. A boat at a pier in a narrow blocks those behind it.
@@ -27,7 +27,8 @@
 - A journey ends when the boat reaches the rider's pier.
 - A boat is never held at a pier in a narrow, or if it was itself the last to leave that pier that way.
 - When another boat is due is reckoned at full speed with no stops. A boat that hasn't started yet isn't due.
-- The boat that takes over from an early turn is the next one due, or the first listed of those due together. It has to be at that pier or on its way from the one before, with room for everyone put ashore. No other boat going that way is turned back there until one has carried on.
-- Riders put ashore queue ahead of everyone who started after them, and behind anyone who started earlier.
+- The boat that takes over from an early turn is the next one due, or the first listed of those due together. It has to be at that pier or on its way from the one before. No other boat going that way is turned back there until one has carried on.
+- The relief's room is its limit, less those aboard when the turn is decided. Those who would queue behind everyone put ashore don't count against it, so no queue stops an empty boat from turning.
+- Riders put ashore queue ahead of everyone who started after them, and behind anyone who started earlier or in the same second.
 - A boat that would exactly touch a bridge doesn't fit. It stops to lower its canopy at each tight bridge, and raises it under way.
 - A boat that can't fit with its canopy down waits at the bridge, with its riders, until the water falls. It isn't turned back for that, and it gives up its place if it was in line for a narrow.

@@ -71,6 +71,19 @@ pub fn Queue.join(edit self, rider: Rider) {
   @riders.insert(place, rider)
 }
 
+// How many would be ahead of the last of these riders, if they all joined.
+pub fn Queue.count_ahead_of(self, joining: [Rider]) -> Int {
+  claim result == @riders.count(waiting => waiting.is_ahead_of_any(joining))
+
+  last = joining.max_by(rider => rider.started_at) else return 0
+  ahead = @riders.size.partition_point(place => @riders[place].started_at <= last.started_at)
+  spec queued = @riders.into_list()
+  prove every place in ahead..queued.size { queued[place].started_at > last.started_at }
+  prove every place, waiting in queued { waiting.is_ahead_of_any(joining) == (place < ahead) }
+  proof count_join(queued[..ahead], queued[ahead..], waiting => waiting.is_ahead_of_any(joining))
+  ahead
+}
+
 pub spec fn Queue.count_of(self, rider: Rider) -> Int { @riders.count(each => each == rider) }
 
 // Those who are aboard one boat.

@@ -38,3 +38,10 @@ test "riders put ashore queue by their original starting time" {
   expect cabin.room() == 2
   expect queue.riders.into_list() == [rider(10), rider(20), rider(30, 7), rider(30), rider(40)]
 }
+
+test "those ahead of any rider put ashore are all who started no later than the last of them" {
+  queue = queue_of([rider(20), rider(30, 7), rider(40)])
+  expect queue.count_ahead_of([rider(10), rider(30), rider(15)]) == 2
+  expect [19, 29, 40].map(start => queue.count_ahead_of([rider(start)])) == [0, 1, 3]
+  expect queue.count_ahead_of([]) == 0 and Queue().count_ahead_of([rider(10)]) == 0
+}

@@ -11,7 +11,8 @@ pub type Holding =
 
 // When to take a boat out of a bunch, and send it back to fill a gap the other way.
 pub data EarlyTurn {
-  // A boat with room for this one's riders has to be due at the pier within this time.
+  // A boat with room for this one's riders, and for the queue ahead of them, has to be due at the
+  // pier within this time.
   relief_within: Seconds,
   // The other way, no boat may have left in the last `min_gap`, or be due in the next.
   min_gap: Seconds,
@@ -52,7 +53,11 @@ pub fn Rule.should_hold(self, gaps: Gaps, held: Int) -> Bool {
 }
 
 // The next boat to call at a pier, which would take on the riders who are put ashore there.
-pub data Relief { due_in: Int, room: Int }
+pub data Relief {
+  due_in: Int,
+  // Its free places, less one for everyone in the queue who would be ahead of any of those riders.
+  room: Int,
+}
 
 pub fn EarlyTurn.allows(self, aboard: Int, relief: Relief, other_way: Gaps) -> Bool {
   if aboard > @max_put_ashore or aboard > relief.room { return false }

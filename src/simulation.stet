@@ -587,9 +587,11 @@ fn Simulation.should_turn_early(self, boat: Size) -> Bool {
   next = @next_due(boat, @heading(boat)) else return false
   if @platform_of(next.boat) != platform { return false }
 
-  relief = Relief { due_in: next.seconds, room: @vessels[next.boat].cabin.room() }
+  riders = @vessels[boat].cabin.riders
+  room = @vessels[next.boat].cabin.room() - @platforms[platform].queue.count_ahead_of(riders)
+  relief = Relief { due_in: next.seconds, room }
   other_way = @gaps(boat, @heading(boat).opposite())
-  early_turn.allows(@vessels[boat].cabin.riders.size, relief, other_way)
+  early_turn.allows(riders.size, relief, other_way)
 }
 
 fn Simulation.turn_early(edit self, boat: Size) {
