@@ -41,3 +41,12 @@ test "a turning pier needs a passing place" {
   canal.passing_places = [PassingPlace { from: 501, to: 600 }]
   expect canal.check() fails :no_room_to_turn(1)
 }
+
+fn with_bridges(places: [Meters]) -> Scenario {
+  Scenario { ..wide_canal([]), bridges: places.map(at => Bridge { at, clearance: 300 }) }
+}
+
+test "a bridge has to be to one side of a pier, even with no flood" {
+  with_bridges([499, 1001]).check()
+  expect with_bridges([each(0, 500, 1000)]).check() fails _
+}

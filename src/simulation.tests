@@ -132,10 +132,10 @@ test "a boat that a flood stops at a narrow's mouth doesn't keep others out of t
   expect calls_of(canal, 2).get(1)?.arrived_at == 410
 }
 
-test "a bridge exactly at a pier stops a boat that leaves there, even the way that it came" {
-  bridge = Bridge { at: each(1000, 1001), clearance: 100 }
+test "a bridge just beyond the last pier doesn't stop a boat that turns there" {
+  bridge = Bridge { at: 1001, clearance: 100 }
   calls = calls_of(Scenario { ..wide_canal([boat(0)]), bridges: [bridge], canopy }, 0)
-  expect calls.get(3)?.arrived_at == if bridge.at == 1000 { none } else { 360 }
+  expect calls.get(3)?.arrived_at == 360
 }
 
 const keep_a_minute = Rule { holding: :keep_headway, min_headway: 60, max_hold: 1000 }
