@@ -85,6 +85,9 @@ pub spec fn Scenario.makes_sense(self) -> Bool {
     and (every mooring in @moorings { mooring.from <= mooring.to and mooring.start <= mooring.end })
     and (every i in 1..@water_levels.size { @water_levels[i - 1].start < @water_levels[i].start })
     and @canopy.lowered <= @canopy.raised
+    and (every bridge in @bridges {
+      every pier in @piers { bridge.at != pier.at }
+    })
 }
 
 spec fn Scenario.can_serve(self, flow: Flow) -> Bool {
