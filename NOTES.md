@@ -5,7 +5,6 @@
 - **What is "too close"?** The operator says, in seconds: another boat left the same pier, the same way, less than the rule's minimum headway ago.
 - **Does the timetable fix every trip?** Only each boat's start. Waiting for a later timetabled departure would be a hold with no boat too close ahead.
 - **Should a boat that a flood will stop count as due?** It does, so riders can be put ashore for a boat that won't come until the water falls. The dispatcher could check the bridges between the two instead.
-- **Which side of a pier is a bridge at exactly the same place?** Whichever side the boat leaves by, even if it has turned there, so it can trap a boat that never went under it. Such a boat could be let off instead. Placing the bridge a meter to its real side avoids the question.
 - **Should a run have a limit on memory or time?** It has none, and can't be canceled. One flow may ask for a billion riders, or some 170 GB, and the system may then kill the Go program before it gets an error. A cap would refuse such runs, but needs a figure.
 
 ## Rules that must always hold
@@ -16,6 +15,7 @@
 5. No rider is lost or counted twice.
 6. A boat never goes under a bridge that it doesn't fit under.
 7. Riders are put ashore only if, at that moment, the relief has room for them and for everyone queuing ahead of them.
+8. Run and Compare refuse a bridge at a pier, with an error and no report.
 
 ## Other rules
 - A passing place, and a pier in one, has room for any number of boats. A boat at a pier in a narrow blocks those behind it.

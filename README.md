@@ -56,6 +56,8 @@ func main() {
 
 `Compare` gives every rule the same riders, and picks the one with the shortest mean journey. `Run` tries just one. Bunching magnifies a second's difference, so try several values of `Seed` before you trust a figure. [hosts/go/types.go](hosts/go/types.go) describes each field and its unit. Times, lengths and counts go from 0 to a billion, and bad input is an error.
 
+A scenario is refused if it has a bridge at the same place as a pier, whatever the water does. The error gives both indexes. Place the bridge a meter to the side that it's really on.
+
 | Rule | What it does |
 |-|-|
 | `KeepHeadway` | Holds a boat until the one ahead has been gone from the pier for `MinHeadway`, for at most `MaxHold`. |

@@ -1,5 +1,5 @@
-// Short, crowded canals. Places fall on a coarse grid, so that piers, bridges and mouths often
-// coincide, and delays are often zero.
+// Short, crowded canals. Places fall on a coarse grid, so that piers and bridges are often at a
+// narrow's mouth, and delays are often zero.
 
 import random { Rng }
 import ./narrows { PassingPlace }
@@ -10,6 +10,12 @@ import ./scenario { Boat, Handling, Pier, Scenario }
 import ./units { Heading }
 
 fn one_of(edit rng: Rng, choices: [Int]) -> Int { choices[rng.below(choices.size)] }
+
+// A bridge can't be at a pier, so one that lands there goes a meter to one side or the other.
+fn beside_any_pier(piers: [Pier], at: Int) -> Int {
+  if not piers.any(pier => pier.at == at) { return at }
+  if at % 20 == 0 { at - 1 } else { at + 1 }
+}
 
 // Everyone has turned up, and the water is low enough for every bridge, by 600 seconds.
 pub fn random_canal(edit rng: Rng) -> Scenario {
@@ -48,7 +54,7 @@ pub fn random_canal(edit rng: Rng) -> Scenario {
     passing_places,
     moorings,
     bridges: List.filled_by(rng.below(4), _ => Bridge {
-      at: 10 * rng.below(grid),
+      at: beside_any_pier(piers, 10 * rng.below(grid)),
       clearance: one_of(edit rng, [200, 250, 300]),
     }),
     water_levels: List.filled_by(7, i => WaterLevel {

@@ -57,6 +57,8 @@ pub type Problem =
   | mooring_reversed(Int)
   | water_level_out_of_order(Int)
   | canopy_reversed
+  // The bridge, and then the pier.
+  | bridge_at_pier(Int, Int)
   | no_rules
 
 Problem is Shown {
@@ -71,6 +73,8 @@ Problem is Shown {
       :mooring_reversed(i) => "mooring {i} ends before it starts, in place or in time"
       :water_level_out_of_order(i) => "water level {i} isn't later than the one before it"
       :canopy_reversed => "the canopy is higher when it's lowered than when it's raised"
+      :bridge_at_pier(bridge, pier) =>
+        "bridge {bridge} is at the same place as pier {pier}: place the bridge to one side"
       :no_rules => "there are no rules to compare"
     }
   }
@@ -140,6 +144,19 @@ pub fn Scenario.check(self) fails Problem {
   }
 
   if @canopy.lowered > @canopy.raised { fail :canopy_reversed }
+
+  // Nothing says which side of the pier such a bridge is on, and so which boats go under it.
+  for i, bridge in @bridges {
+    if find_pier(@piers, bridge.at) is some(pier) { fail :bridge_at_pier(i, pier) }
+  }
+}
+
+fn find_pier(piers: [Pier], at: Meters) -> Int? {
+  proved require every i in 1..piers.size { piers[i - 1].at < piers[i].at }
+  claim result == piers.find_where(pier => pier.at == at)
+
+  index = piers.partition_point(pier => pier.at < at)
+  if piers.get(index)?.at == at { index } else { none }
 }
 
 pub fn Scenario.has_pier(self, pier: Int) -> Bool { 0 <= pier < @piers.size }

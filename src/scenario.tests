@@ -48,5 +48,8 @@ fn with_bridges(places: [Meters]) -> Scenario {
 
 test "a bridge has to be to one side of a pier, even with no flood" {
   with_bridges([499, 1001]).check()
-  expect with_bridges([each(0, 500, 1000)]).check() fails _
+  expect with_bridges([0]).check() fails :bridge_at_pier(0, 0)
+  expect with_bridges([500]).check() fails :bridge_at_pier(0, 1)
+  expect with_bridges([1000]).check() fails :bridge_at_pier(0, 2)
+  expect with_bridges([200, 1001, 500, 0]).check() fails :bridge_at_pier(2, 1)
 }

@@ -201,11 +201,11 @@ test "a boat that hasn't started isn't due, so it doesn't cut a hold short" {
 }
 
 test "a boat that has cast off isn't due until it comes round again, even if it hasn't moved" {
-  // The first boat casts off at 10, and lowers its canopy beside the pier until 35.
-  var canal = wide_canal([boat(0), boat(5)])
-  canal.bridges = [Bridge { at: 0, clearance: 250 }]
-  canal.canopy = canopy
-  expect calls_of(canal, 1, split_a_minute)[0].left_at == 70
+  // The first boat casts off from the middle pier at 160, and waits beside it for the third until
+  // 230. The second is ready there at 180.
+  var canal = wide_canal([boat(0, limit: 20), boat(60), boat(120, :inbound)], [party(1, 2, 0, 20)])
+  canal.passing_places = [PassingPlace { from: 0, to: 500 }]
+  expect calls_of(canal, 1, split_a_minute)[1].left_at == 220
 }
 
 test "one of a bunch turns back, and the next takes its riders on and doesn't turn too" {

@@ -1,6 +1,7 @@
 package canalboats
 
 import (
+	"errors"
 	"reflect"
 	"strings"
 	"sync"
@@ -177,6 +178,27 @@ func TestBadInputIsAnError(t *testing.T) {
 			t.Errorf("got %v, want an error about %q", err, want)
 		}
 	}
+}
+
+// Run and Compare both give this error, and no report.
+func expectRefusal(t *testing.T, scenario Scenario, want string) {
+	t.Helper()
+	report, err := Run(scenario, Rule{})
+	expect(t, report, Report{})
+	expect(t, err, errors.New("canalboats: "+want))
+
+	comparison, err := Compare(scenario, []Rule{{}})
+	expect(t, comparison, Comparison{})
+	expect(t, err, errors.New("canalboats: "+want))
+}
+
+func TestABridgeAtAPierIsRefused(t *testing.T) {
+	scenario := smallCanal()
+	scenario.Bridges = []Bridge{{At: 499, Clearance: 300}, {At: 1001, Clearance: 300}}
+	mustRun(t, scenario, Rule{})
+
+	scenario.Bridges[0].At = 500
+	expectRefusal(t, scenario, "bridge 0 is at the same place as pier 1: place the bridge to one side")
 }
 
 func TestGoroutinesGetTheSameReport(t *testing.T) {

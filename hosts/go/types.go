@@ -63,7 +63,7 @@ type Mooring struct {
 }
 
 type Bridge struct {
-	At        Meters
+	At        Meters      // It can't be a pier's place. Put it to one side.
 	Clearance Centimeters // The height of its underside above a water level of 0.
 }
 
