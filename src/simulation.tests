@@ -274,13 +274,48 @@ test "no queue stops an empty boat from turning" {
   expect call.turned_early and call.put_ashore == 0 and call.left_at == 160
 }
 
-test "a relief counts as due even if a flood will stop it on the way" {
-  var canal = wide_canal([boat(0), boat(30)], [party(0, 2, 5, 3)])
-  canal.bridges = [Bridge { at: 450, clearance: 300 }]
-  canal.canopy = canopy
-  canal.water_levels = [WaterLevel { start: 110, level: 130 }]
-  expect calls_of(canal, 0, turn_back)[1].put_ashore == 3
-  expect calls_of(canal, 1, turn_back).size == 1
+// A canal with one bridge, and high water from `start` until 7200.
+fn flooded(canal: Scenario, bridge_at: Int, start: Int, level: Int = 130) -> Scenario {
+  Scenario {
+    ..canal,
+    bridges: [Bridge { at: bridge_at, clearance: 300 }],
+    canopy: Canopy { ..canopy, lowering_time: 20 },
+    water_levels: [WaterLevel { start, level }, WaterLevel { start: 7200, level: 0 }],
+    end: 8000,
+  }
+}
+
+// The first boat decides at 126, with three riders aboard.
+const close_pair = wide_canal([boat(0), boat(30)], [party(0, 2, 0, 3)])
+
+test "riders aren't put ashore for a boat that a flood has stopped" {
+  canal = flooded(close_pair, bridge_at: 400, start: 105, level: each(130, 120))
+  expect mean_journey(canal, turn_within_a_minute) == 226.0
+  expect not calls_of(canal, 0, turn_within_a_minute)[1].turned_early
+}
+
+test "a relief is still due if it only has to lower its canopy" {
+  canal = flooded(close_pair, bridge_at: 400, start: 105, level: 119)
+  expect calls_of(canal, 0, turn_within_a_minute)[1].turned_early
+  expect mean_journey(canal, turn_within_a_minute) == 276.0
+}
+
+test "a turn goes by the water level in its own second, with no forecast" {
+  start = each(126, 127)
+  canal = flooded(close_pair, bridge_at: 450, start: start)
+  expect calls_of(canal, 0, turn_within_a_minute)[1].turned_early == (start == 127)
+}
+
+test "a boat that a flood has stopped doesn't fill the gap the other way" {
+  canal = flooded(wide_canal([boat(0), boat(30), boat(0, :inbound)]), bridge_at: 600, start: 0)
+  call = calls_of(canal, 0, turn_within_a_minute)[1]
+  expect call.turned_early and call.left_at == 150
+}
+
+test "a boat that a flood has stopped doesn't cut a hold short" {
+  canal = flooded(wide_canal([boat(0), boat(20), boat(40)]), bridge_at: 400, start: 125)
+  call = calls_of(canal, 1, Rule { ..split_a_minute, max_hold: 100 })[1]
+  expect call.left_at == 180 and call.held == 30
 }
 
 test "of two boats that are due together, the one that's listed first is the relief" {
