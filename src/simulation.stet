@@ -551,15 +551,17 @@ fn Simulation.finish_unloading(edit self, boat: Size) {
 }
 
 fn Simulation.should_turn_early(self, boat: Size) -> Bool {
-  // Another boat is at this pier or bound for it, the same way, with room for all of this one's
-  // riders, and for everyone in the queue who would be ahead of any of them.
+  proved require @vessels[boat].is_at_pier()
+
+  // Another boat is at this pier or bound for it, the same way, with no bridge to stop it. It has
+  // room for all of this one's riders, and for everyone in the queue who would be ahead of any.
   claim if result {
     aboard = @vessels[boat].cabin.riders
     queue = @platforms[@platform_of(boat)].queue.riders
     ahead = queue.count(waiting => waiting.is_ahead_of_any(aboard))
     any id, other in @vessels {
       id != boat
-        and other.activity is not :laid_up
+        and @can_reach(id, @vessels[boat].pier, @traffic.water.boats[boat].heading)
         and other.pier == @vessels[boat].pier
         and @traffic.water.boats[id].heading == @traffic.water.boats[boat].heading
         and other.cabin.riders.size + ahead + aboard.size <= @scenario.boats[id].passenger_limit
@@ -701,6 +703,8 @@ fn Simulation.depart(edit self, boat: Size) {
 
 // The gaps that a boat would have if it left its pier now, going this way.
 fn Simulation.gaps(self, boat: Size, heading: Heading) -> Gaps {
+  proved require @vessels[boat].is_at_pier()
+
   last = @platforms[platform_index(@vessels[boat].pier, heading)].last_departure
   Gaps {
     ahead: last.map(departure => @now - departure.at),
@@ -713,8 +717,13 @@ type Due { boat: Size, seconds: Int }
 // The next other boat in service to reach this one's pier going this way, and its time at full
 // speed.
 fn Simulation.next_due(self, boat: Size, heading: Heading) -> Due? {
+  proved require @vessels[boat].is_at_pier()
+  spec pier = @vessels[boat].pier
+
   claim if result is some(due) {
-    due.boat != boat and @vessels[due.boat].activity is not :laid_up
+    due.boat != boat and @can_reach(due.boat, pier, heading)
+  } else {
+    every other in 0..@vessels.size { other == boat or not @can_reach(other, pier, heading) }
   }
 
   first = centimeters(@scenario.piers[0].at)
@@ -738,6 +747,37 @@ fn Simulation.next_due(self, boat: Size, heading: Heading) -> Due? {
   }
 
   next
+}
+
+// Whether a boat is in service, and with its canopy down would now fit under every bridge that it
+// has to pass to call at a pier going this way.
+spec fn Simulation.can_reach(self, boat: Int, pier: Int, heading: Heading) -> Bool {
+  vessel = @vessels.get(boat) else return false
+  top = latest_level(@scenario.water_levels, @now) + @scenario.canopy.lowered
+  vessel.activity is not :laid_up and every bridge in @scenario.bridges {
+    if @has_to_pass(boat, bridge.at * 100, pier, heading) { top < bridge.clearance }
+  }
+}
+
+// Whether a point is on a boat's way to that call, or is where the boat has stopped.
+spec fn Simulation.has_to_pass(self, boat: Int, at: Int, pier: Int, heading: Heading) -> Bool {
+  from = @traffic.water.boats.get(boat) else return true
+  if not 0 <= pier < @scenario.piers.size { return true }
+  goal = @scenario.piers[pier].at * 100
+  (first, last) = (@scenario.piers[0].at * 100, @scenario.piers[@scenario.piers.size - 1].at * 100)
+  if not first < at < last { return false }
+
+  // It's there already, unless it has cast off. An end pier's call serves both ways.
+  if from.at == goal and (from.heading == heading or goal == first or goal == last) {
+    return @vessels[boat].pier != pier
+  }
+
+  // One that's going the other way turns at the end, and one that has gone by turns at both.
+  is_ahead = if from.heading is :outbound { from.at <= at } else { at <= from.at }
+  is_short_of_pier = if heading is :outbound { at < goal } else { goal < at }
+  has_gone_by = if heading is :outbound { goal < from.at } else { from.at < goal }
+  if from.heading != heading { return is_ahead or is_short_of_pier }
+  has_gone_by or (is_ahead and is_short_of_pier)
 }
 
 fn Simulation.heading(self, boat: Size) -> Heading { @traffic.position(boat).heading }

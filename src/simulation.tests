@@ -479,8 +479,18 @@ fn Simulation.expect_nobody_stranded(self) {
   }
 }
 
+// Whether a boat could go this far straight ahead with its canopy down, as the water is now.
+fn Simulation.fits_all_along(self, from: Position, distance: Int) -> Bool {
+  level = @scenario.water_levels.last_where(reading => reading.start <= @now)?.level else 0
+  @scenario.bridges.all(bridge => {
+    is_on_the_way = 0 <= from.distance_to(bridge.at * 100) <= distance
+    not is_on_the_way or level + @scenario.canopy.lowered < bridge.clearance
+  })
+}
+
 // How far a boat has to go to call at a pier going one way, found by following it from end to end.
-fn Simulation.plain_route(self, boat: Size, pier: Int, heading: Heading) -> Int {
+// It's none if a bridge would stop the boat.
+fn Simulation.plain_route(self, boat: Size, pier: Int, heading: Heading) -> Int? {
   piers = @scenario.piers
   is_end = pier == 0 or pier == piers.size - 1
   var position = @traffic.position(boat), gone = 0
@@ -488,10 +498,11 @@ fn Simulation.plain_route(self, boat: Size, pier: Int, heading: Heading) -> Int 
     ahead = position.distance_to(piers[pier].at * 100)
     has_cast_off = gone + ahead == 0 and @vessels[boat].pier != pier
     if ahead >= 0 and (is_end or position.heading == heading) and not has_cast_off {
-      return gone + ahead
+      return if @fits_all_along(position, ahead) { gone + ahead } else { none }
     }
 
     end = piers[if position.heading is :outbound { piers.size - 1 } else { 0 }].at * 100
+    if not @fits_all_along(position, position.distance_to(end)) { return none }
     gone += position.distance_to(end)
     position = Position { at: end, heading: position.heading.opposite() }
   }
@@ -502,8 +513,10 @@ fn Simulation.plain_gaps(self, boat: Size, heading: Heading) -> Gaps {
   pier = @vessels[boat].pier
   var due = List<Int>()
   for other, planned in @scenario.boats {
-    if other != boat and planned.start < @now {
-      due.push(@plain_route(other, pier, heading).ceil_div(@scenario.handling.speed))
+    if other != boat
+        and planned.start < @now
+        and @plain_route(other, pier, heading) is some(route) {
+      due.push(route.ceil_div(@scenario.handling.speed))
     }
   }
 
