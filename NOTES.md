@@ -4,7 +4,6 @@
 - **Where does the wait of a rider who was put ashore count?** Once, at the pier where they started. It is all the time since their original start that they weren't on a boat.
 - **What is "too close"?** The operator says, in seconds: another boat left the same pier, the same way, less than the rule's minimum headway ago.
 - **Does the timetable fix every trip?** Only each boat's start. Waiting for a later timetabled departure would be a hold with no boat too close ahead.
-- **Should a boat that a flood will stop count as due?** It does, so riders can be put ashore for a boat that won't come until the water falls. The dispatcher could check the bridges between the two instead.
 - **Should a run have a limit on memory or time?** It has none, and can't be canceled. One flow may ask for a billion riders, or some 170 GB, and the system may then kill the Go program before it gets an error. A cap would refuse such runs, but needs a figure.
 
 ## Rules that must always hold
@@ -15,7 +14,8 @@
 5. No rider is lost or counted twice.
 6. A boat never goes under a bridge that it doesn't fit under.
 7. Riders are put ashore only if, at that moment, the relief has room for them and for everyone queuing ahead of them.
-8. Run and Compare refuse a bridge at a pier, with an error and no report.
+8. No boat counts as due beyond a bridge that it can't fit under at that moment.
+9. Run and Compare refuse a bridge at a pier, with an error and no report.
 
 ## Other rules
 - A passing place, and a pier in one, has room for any number of boats. A boat at a pier in a narrow blocks those behind it.
@@ -27,6 +27,7 @@
 - A journey ends when the boat reaches the rider's pier.
 - A boat is never held at a pier in a narrow, or if it was itself the last to leave that pier that way.
 - When another boat is due is reckoned at full speed with no stops. A boat that hasn't started yet isn't due.
+- A boat's way to a pier goes round the canal's ends if it has to, and includes a bridge where it has stopped. A bridge beyond the end piers is on no boat's way.
 - The boat that takes over from an early turn is the next one due, or the first listed of those due together. It has to be at that pier or on its way from the one before. No other boat going that way is turned back there until one has carried on.
 - The relief's room is its limit, less those aboard when the turn is decided. Those who would queue behind everyone put ashore don't count against it, so no queue stops an empty boat from turning.
 - Riders put ashore queue ahead of everyone who started after them, and behind anyone who started earlier or in the same second.

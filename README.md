@@ -64,6 +64,8 @@ A scenario is refused if it has a bridge at the same place as a pier, whatever t
 | `SplitGap` | The same, but lets it go once the boat behind is as close as the one ahead. |
 | `EarlyTurn` | Turns a boat back at a pier marked `CanTurn`, if another is close behind to take its riders and there's a long gap the other way. It can be used with either. |
 
+A boat isn't due at a pier if it has to pass a bridge that it can't fit under with its canopy down. That goes for the boat that takes over from an early turn, for the gap the other way, and for the boat behind under `SplitGap`. Each decision goes by the water level in that second, with no forecast, so water that rises afterwards can still strand riders who were put ashore.
+
 On a canal with 40 piers, a day with 100 boats and 312,000 riders takes about 3 seconds and 60 MB. Memory grows by about 170 bytes a rider and 350 a call, with no cap.
 
 ## What's proved
@@ -75,7 +77,8 @@ These hold for every scenario and rule, from the scenario that the library is gi
 - **A wait runs from the rider's original start.** It grows by one for each second that they spend in a queue, and nothing else changes it. A pier's counts of riders, longest wait and 95th percentile are those of the riders who started there, and its mean wait and journey are taken over those riders' times. The arithmetic of a mean is only tested.
 - **A boat that's ready to leave is held only if another left that pier, the same way, less than `MinHeadway` ago.** That departure is in the log, and the log shows one only when its boat casts off from that pier. That's asked again after each second of a hold, and the log counts each. No call shows a hold longer than `MaxHold`, or any under `NoHolding`. Docking, unloading, turning and boarding each take just the time that you gave. That the loop which runs those steps adds no delay of its own is only tested.
 - **No move takes a boat under a bridge that it doesn't fit under,** at that second's water level and with its canopy as it is. Lowering the canopy costs it the whole `LoweringTime`. A boat that has stopped at a bridge isn't yet under it. That the loop which runs each second never lowers a canopy any sooner is only tested.
-- **A boat is turned back early only if another is at that pier or bound for it,** going the same way, with room at that moment for everyone aboard, and for everyone in that pier's queue, going that way, who started no later than the last of them. Nor has any boat in the log, even this one, left that pier the other way in the last `MinGap`.
+- **A boat is turned back early only if another is at that pier or bound for it,** going the same way, with no bridge between that would stop it. That boat has room at that moment for everyone aboard, and for everyone in that pier's queue, going that way, who started no later than the last of them. Nor has any boat in the log, even this one, left that pier the other way in the last `MinGap`.
+- **No boat counts as due beyond a bridge that it can't fit under,** with its canopy down, at that second's water level. If any other boat in service has a clear way, one is due. That it's the nearest, and how soon it's due, are only tested.
 - **`Compare` gives each rule the report that `Run` would.** Which it picks as best is only tested.
 - **A scenario is refused just when it makes no sense,** as `makes_sense` in [src/scenario.stet](src/scenario.stet) spells out.
 - **Every run comes to an end,** even if docking, boarding and turning take no time.
@@ -86,9 +89,9 @@ The other proofs are about runs that return. They don't show that a run never pa
 Each number's range, and that a passing place isn't back to front, are checked as a call comes in. Any index or sum that the compiler couldn't prove safe is checked as the run goes. Go gets an error if one fails.
 
 ## What's only tested
-Everything else: speeds and moorings, raising the canopy again, that riders queue at the pier where they start, who goes first at a narrow, when another boat is due, the other conditions for an early turn, the figures for crowding and service, and the Go package.
+Everything else: speeds and moorings, raising the canopy again, that riders queue at the pier where they start, who goes first at a narrow, how soon another boat is due, the other conditions for an early turn, the figures for crowding and service, and the Go package.
 
-- 1,500 random canals are watched at every second for overloading, passing, spacing, speeding, bridge strikes, canopies, lost riders, needless holds and boats that stand still with nothing in their way. The gaps that the dispatcher sees are worked out a second way.
+- 1,500 random canals are watched at every second for overloading, passing, spacing, speeding, bridge strikes, canopies, lost riders, needless holds and boats that stand still with nothing in their way. The gaps that the dispatcher sees are worked out a second way, and each early turn that it would allow is rehearsed, to see that the next boat could take everyone.
 - 400 are run until every rider has arrived, to look for jams.
 - On others, every figure in a report is checked against a stopwatch on each rider, or against the log.
 

@@ -4,6 +4,7 @@ import ./narrows { Narrow, PassingPlace, find_narrows, is_narrow, is_passing_pla
 import ./obstacles { Bridge, Canopy, Mooring, WaterLevel }
 import ./riders { Flow }
 import ./units { Count, Heading, Meters, Milliseconds, Seconds, Speed, centimeters }
+import ./waterway { Position }
 
 pub data Pier {
   at: Meters,
@@ -160,6 +161,19 @@ fn find_pier(piers: [Pier], at: Meters) -> Int? {
 }
 
 pub fn Scenario.has_pier(self, pier: Int) -> Bool { 0 <= pier < @piers.size }
+
+// The canal's two ends, in centimeters.
+pub fn Scenario.first_end(self) -> Int { centimeters(@piers[0].at) }
+
+pub fn Scenario.last_end(self) -> Int { centimeters(@piers[@piers.size - 1].at) }
+
+pub fn Scenario.round_trip(self) -> Int { 2 * (@last_end() - @first_end()) }
+
+// How far a boat goes from one position to another, if it turns only at the canal's ends.
+pub fn Scenario.sailing_distance(self, from: Position, to: Position) -> Int {
+  // The distance to the last pier falls all through a round trip, being negative on the way back.
+  (from.distance_to(@last_end()) - to.distance_to(@last_end())).floor_mod(@round_trip())
+}
 
 // Whether these are exactly the stretches that are too narrow for passing, each in one piece.
 pub spec fn Scenario.has_narrows(self, narrows: [Narrow]) -> Bool {

@@ -3,7 +3,9 @@
 part proofs/simulation
 
 import ./narrows { is_narrow }
-import ./obstacles { headroom_at, latest_level, level_at, slow_for_moorings, stop_for_bridges }
+import ./obstacles {
+  Bridge, headroom_at, latest_level, level_at, slow_for_moorings, stop_for_bridges,
+}
 import ./riders { Cabin, Queue, Rider, are_in_order, draw }
 import ./rule { Gaps, Relief, Rule }
 import ./scenario { Scenario }
@@ -129,6 +131,14 @@ pub type Simulation {
       @scenario.piers.get(vessel.pier) is some(pier)
         and @traffic.water.boats[id].at == pier.at * 100
     }
+  }
+
+  // No pier or boat is beyond the canal's ends.
+  claim every pier in @scenario.piers {
+    @scenario.first_end() <= pier.at * 100 <= @scenario.last_end()
+  }
+  claim every boat in @traffic.water.boats {
+    @scenario.first_end() <= boat.at <= @scenario.last_end()
   }
 
   // Only `sail` moves a boat or its canopy. The other exceptions are its callers.
@@ -715,7 +725,7 @@ fn Simulation.gaps(self, boat: Size, heading: Heading) -> Gaps {
 type Due { boat: Size, seconds: Int }
 
 // The next other boat in service to reach this one's pier going this way, and its time at full
-// speed.
+// speed. One that a bridge would stop, as the water is now, doesn't count.
 fn Simulation.next_due(self, boat: Size, heading: Heading) -> Due? {
   proved require @vessels[boat].is_at_pier()
   spec pier = @vessels[boat].pier
@@ -726,27 +736,62 @@ fn Simulation.next_due(self, boat: Size, heading: Heading) -> Due? {
     every other in 0..@vessels.size { other == boat or not @can_reach(other, pier, heading) }
   }
 
-  first = centimeters(@scenario.piers[0].at)
-  last = centimeters(@scenario.piers[@scenario.piers.size - 1].at)
-  round_trip = 2 * (last - first)
   here = Position { at: @traffic.position(boat).at, heading }
+  blocked_at = @distance_from_blockage(here)
 
   var next: Due? = none
   for other, vessel in @vessels {
-    if other == boat or vessel.activity is :laid_up { continue }
-    there = @traffic.position(other)
+    invariant if next is some(due) {
+      due.boat != boat and @can_reach(due.boat, pier, heading)
+    } else {
+      every id in 0..other { id == boat or not @can_reach(id, pier, heading) }
+    }
 
-    // The distance to the last pier falls all through a round trip, being negative on the way back.
-    var distance = (there.distance_to(last) - here.distance_to(last)).floor_mod(round_trip)
+    if other == boat or vessel.activity is :laid_up { continue }
+    var distance = @scenario.sailing_distance(@traffic.position(other), here)
 
     // One that has cast off from here, even if it hasn't moved yet, has the whole way to go.
-    if distance == 0 and vessel.pier != @vessels[boat].pier { distance = round_trip }
+    if distance == 0 and vessel.pier != @vessels[boat].pier { distance = @scenario.round_trip() }
+    proof passes_nearer_bridges(self, other, pier, here, distance)
+    if blocked_at is some(bridge) and distance >= bridge { continue }
     seconds = distance.ceil_div(@scenario.handling.speed)
     if next is some(nearest) and nearest.seconds <= seconds { continue }
     next = Due { boat: other, seconds }
   }
 
   next
+}
+
+// How far boats sail to get here from the last bridge on their way that they can't now fit under.
+fn Simulation.distance_from_blockage(self, here: Position) -> Int? {
+  claim every bridge in @scenario.bridges {
+    if @is_blocked_by(bridge) {
+      result is some(least) and least <= @distance_from(bridge, here)
+    }
+  }
+
+  claim if result is some(least) {
+    any bridge in @scenario.bridges {
+      @is_blocked_by(bridge) and least == @distance_from(bridge, here)
+    }
+  }
+
+  blocking = @scenario.bridges.filter(bridge => @is_blocked_by(bridge))
+  blocking.map(bridge => @distance_from(bridge, here)).min()
+}
+
+fn Simulation.is_blocked_by(self, bridge: Bridge) -> Bool {
+  @scenario.first_end() < centimeters(bridge.at) < @scenario.last_end()
+    and bridge.headroom(@scenario.canopy, level_at(@scenario.water_levels, @now)) is :blocked
+}
+
+// A round trip passes a bridge twice. This is from the later time.
+fn Simulation.distance_from(self, bridge: Bridge, here: Position) -> Int {
+  at = centimeters(bridge.at)
+  min(
+    @scenario.sailing_distance(Position { at, heading: :outbound }, here),
+    @scenario.sailing_distance(Position { at, heading: :inbound }, here),
+  )
 }
 
 // Whether a boat is in service, and with its canopy down would now fit under every bridge that it

@@ -318,6 +318,15 @@ test "a boat that a flood has stopped doesn't cut a hold short" {
   expect call.left_at == 180 and call.held == 30
 }
 
+test "only a bridge on a boat's way stops it being due, even on a way that goes round an end" {
+  // The third boat is 150 meters past the middle pier as the first decides, and is due back from
+  // the far end in 170 seconds.
+  rule = Rule { early_turn: EarlyTurn { relief_within: 10, min_gap: 200, max_put_ashore: 0 } }
+  at = each(400, 600, 900, 1001)
+  canal = flooded(wide_canal([boat(30), boat(50), boat(0)]), bridge_at: at, start: 150)
+  expect calls_of(canal, 0, rule)[1].turned_early == (500 < at < 1000)
+}
+
 test "of two boats that are due together, the one that's listed first is the relief" {
   (first, second) = each((3, 2), (2, 3))
   canal =

@@ -1,5 +1,5 @@
-// Steps in the proofs that riders who get off a boat are all accounted for, and that boats fit
-// under bridges.
+// Steps in the proofs that riders who get off a boat are all accounted for, that boats fit under
+// bridges, and that none is due beyond one that would stop it.
 
 part of simulation
 
@@ -44,4 +44,27 @@ spec fn Simulation.has_moved_safely(self, before: Simulation, boat: Int) -> Bool
     } else {
       true
     }
+}
+
+// A boat has to pass just those bridges that are no farther from the pier than it is.
+proof fn passes_nearer_bridges(
+  run: Simulation,
+  boat: Size,
+  pier: Int,
+  here: Position,
+  distance: Int,
+) {
+  spec canal = run.scenario
+  spec direct = canal.sailing_distance(run.traffic.water.boats[boat], here)
+
+  require boat < run.vessels.size, 0 <= pier < canal.piers.size
+  require here.at == canal.piers[pier].at * 100
+  require distance
+    == if direct == 0 and run.vessels[boat].pier != pier { canal.round_trip() } else { direct }
+
+  claim every bridge in canal.bridges {
+    run.has_to_pass(boat, bridge.at * 100, pier, here.heading)
+      == (canal.first_end() < bridge.at * 100 < canal.last_end()
+        and run.distance_from(bridge, here) <= distance)
+  }
 }
