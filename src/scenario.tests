@@ -1,4 +1,4 @@
-import ./samples { party, wide_canal }
+import ./samples { boat, party, wide_canal }
 
 test "a canal needs two piers or more, in order" {
   var canal = wide_canal([])
@@ -52,4 +52,13 @@ test "a bridge has to be to one side of a pier, even with no flood" {
   expect with_bridges([500]).check() fails :bridge_at_pier(0, 1)
   expect with_bridges([1000]).check() fails :bridge_at_pier(0, 2)
   expect with_bridges([200, 1001, 500, 0]).check() fails :bridge_at_pier(2, 1)
+}
+
+test "the flows may add up to ten million riders and no more, whenever they turn up" {
+  half = party(0, 2, 0, 5_000_000)
+  wide_canal([boat(0)], [half, half]).check()
+
+  // The run ends at 1000.
+  expect wide_canal([boat(0)], [half, party(0, 2, each(0, 9000), 5_000_001)]).check() fails _
+  expect wide_canal([boat(0)], [party(0, 2, 0, 1_000_000_000)]).check() fails _
 }
