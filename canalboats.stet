@@ -16,6 +16,9 @@ export fn run(scenario: Scenario, rule: Rule) -> Report fails Problem {
     }
   }
 
+  // No memory is used for riders unless there are few enough.
+  claim before draw(demand, _) { demand.sum(flow => flow.riders) <= 10_000_000 }
+
   // The report is of this very run, at its end, so the claims on Simulation and `Report.of` apply.
   claim if succeeds { last Report.of returned report and identical(report, result) }
   claim before Report.of(finished) {

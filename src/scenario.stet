@@ -87,6 +87,7 @@ pub spec fn Scenario.makes_sense(self) -> Bool {
     and (every pier in @piers { not (pier.can_turn and @is_too_narrow(pier.at * 100)) })
     and @handling.spacing > 0
     and (every flow in @demand { @can_serve(flow) })
+    and @demand.sum(flow => flow.riders) <= 10_000_000
     and (every mooring in @moorings { mooring.from <= mooring.to and mooring.start <= mooring.end })
     and (every i in 1..@water_levels.size { @water_levels[i - 1].start < @water_levels[i].start })
     and @canopy.lowered <= @canopy.raised
