@@ -4,7 +4,6 @@
 - **Where does the wait of a rider who was put ashore count?** Once, at the pier where they started. It is all the time since their original start that they weren't on a boat.
 - **What is "too close"?** The operator says, in seconds: another boat left the same pier, the same way, less than the rule's minimum headway ago.
 - **Does the timetable fix every trip?** Only each boat's start. Waiting for a later timetabled departure would be a hold with no boat too close ahead.
-- **Should a run have a limit on memory or time?** It has none, and can't be canceled. One flow may ask for a billion riders, or some 170 GB, and the system may then kill the Go program before it gets an error. A cap would refuse such runs, but needs a figure.
 
 ## Rules that must always hold
 1. A boat never carries more than its passenger limit.
@@ -15,7 +14,7 @@
 6. A boat never goes under a bridge that it doesn't fit under.
 7. Riders are put ashore only if, at that moment, the relief has room for them and for everyone queuing ahead of them.
 8. No boat counts as due beyond a bridge that it can't fit under at that moment.
-9. Run and Compare refuse a bridge at a pier, with an error and no report.
+9. Run and Compare refuse a bridge at a pier, or too many riders, with an error and no report.
 
 ## Other rules
 - A passing place, and a pier in one, has room for any number of boats. A boat at a pier in a narrow blocks those behind it.

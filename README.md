@@ -56,7 +56,10 @@ func main() {
 
 `Compare` gives every rule the same riders, and picks the one with the shortest mean journey. `Run` tries just one. Bunching magnifies a second's difference, so try several values of `Seed` before you trust a figure. [hosts/go/types.go](hosts/go/types.go) describes each field and its unit. Times, lengths and counts go from 0 to a billion, and bad input is an error.
 
-A scenario is refused if it has a bridge at the same place as a pier, whatever the water does. The error gives both indexes. Place the bridge a meter to the side that it's really on.
+`Run` and `Compare` also refuse a scenario, with an error and no report, if:
+
+- **A bridge is at the same place as a pier,** whatever the water does. The error gives both indexes. Place the bridge a meter to the side that it's really on.
+- **The flows add up to more than 10,000,000 riders,** even if some turn up after the run ends.
 
 | Rule | What it does |
 |-|-|
@@ -66,7 +69,7 @@ A scenario is refused if it has a bridge at the same place as a pier, whatever t
 
 A boat isn't due at a pier if it has to pass a bridge that it can't fit under with its canopy down. That goes for the boat that takes over from an early turn, for the gap the other way, and for the boat behind under `SplitGap`. Each decision goes by the water level in that second, with no forecast, so water that rises afterwards can still strand riders who were put ashore.
 
-On a canal with 40 piers, a day with 100 boats and 312,000 riders takes about 3 seconds and 60 MB. Memory grows by about 170 bytes a rider and 350 a call, with no cap.
+On a canal with 40 piers, a day with 100 boats and 312,000 riders takes about 3 seconds and 60 MB. Memory grows by about 170 bytes a rider and 350 a call. Only the riders are capped, and a run can't be canceled.
 
 ## What's proved
 These hold for every scenario and rule, from the scenario that the library is given to the report that it returns.
@@ -80,7 +83,7 @@ These hold for every scenario and rule, from the scenario that the library is gi
 - **A boat is turned back early only if another is at that pier or bound for it,** going the same way, with no bridge between that would stop it. That boat has room at that moment for everyone aboard, and for everyone in that pier's queue, going that way, who started no later than the last of them. Nor has any boat in the log, even this one, left that pier the other way in the last `MinGap`.
 - **No boat counts as due beyond a bridge that it can't fit under,** with its canopy down, at that second's water level. If any other boat in service has a clear way, one is due. That it's the nearest, and how soon it's due, are only tested.
 - **`Compare` gives each rule the report that `Run` would.** Which it picks as best is only tested.
-- **A scenario is refused just when it makes no sense,** as `makes_sense` in [src/scenario.stet](src/scenario.stet) spells out.
+- **A scenario is refused just when it makes no sense,** as `makes_sense` in [src/scenario.stet](src/scenario.stet) spells out. That covers a bridge at a pier, and too many riders, who are refused before any is put in memory.
 - **Every run comes to an end,** even if docking, boarding and turning take no time.
 
 The other proofs are about runs that return. They don't show that a run never panics, or that boats get anywhere, and they don't reach into the Go package.

@@ -47,6 +47,9 @@ pub data Scenario {
   seed: Int = 0,
 }
 
+// A run keeps every rider in memory, so without this a mistyped count could take all the caller's.
+const max_riders = 10_000_000
+
 // Where there's a number, it's the faulty item's index in its list.
 pub type Problem =
   | too_few_piers
@@ -60,6 +63,7 @@ pub type Problem =
   | canopy_reversed
   // The bridge, and then the pier.
   | bridge_at_pier(Int, Int)
+  | too_many_riders
   | no_rules
 
 Problem is Shown {
@@ -76,6 +80,7 @@ Problem is Shown {
       :canopy_reversed => "the canopy is higher when it's lowered than when it's raised"
       :bridge_at_pier(bridge, pier) =>
         "bridge {bridge} is at the same place as pier {pier}: place the bridge to one side"
+      :too_many_riders => "the flows add up to more than {max_riders.with_commas()} riders"
       :no_rules => "there are no rules to compare"
     }
   }
@@ -151,6 +156,8 @@ pub fn Scenario.check(self) fails Problem {
   for i, bridge in @bridges {
     if find_pier(@piers, bridge.at) is some(pier) { fail :bridge_at_pier(i, pier) }
   }
+
+  if @demand.sum(flow => flow.riders) > max_riders { fail :too_many_riders }
 }
 
 fn find_pier(piers: [Pier], at: Meters) -> Int? {

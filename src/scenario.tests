@@ -59,6 +59,7 @@ test "the flows may add up to ten million riders and no more, whenever they turn
   wide_canal([boat(0)], [half, half]).check()
 
   // The run ends at 1000.
-  expect wide_canal([boat(0)], [half, party(0, 2, each(0, 9000), 5_000_001)]).check() fails _
-  expect wide_canal([boat(0)], [party(0, 2, 0, 1_000_000_000)]).check() fails _
+  expect wide_canal([boat(0)], [half, party(0, 2, each(0, 9000), 5_000_001)])
+    .check() fails :too_many_riders
+  expect wide_canal([boat(0)], [party(0, 2, 0, 1_000_000_000)]).check() fails :too_many_riders
 }

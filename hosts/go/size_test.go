@@ -37,6 +37,27 @@ func TestAVeryBusyDay(t *testing.T) {
 	expect(t, got.Crowding.PeakLoad, 300)
 }
 
+func TestTheMostRiders(t *testing.T) {
+	scenario := smallCanal()
+	half := Flow{Origin: 0, Destination: 2, Riders: 5_000_000}
+	scenario.Demand = []Flow{half, half}
+	expect(t, mustRun(t, scenario, Rule{}).Overall.Waits.Riders, 10_000_000)
+
+	const tooMany = "the flows add up to more than 10,000,000 riders"
+	scenario.Demand[1].Riders++
+	expectRefusal(t, scenario, tooMany)
+
+	// This is after the run ends.
+	scenario.Demand[1].Start, scenario.Demand[1].End = Hour, Hour
+	expectRefusal(t, scenario, tooMany)
+
+	if t.Failed() {
+		t.Fatal("it isn't safe to try a billion")
+	}
+	scenario.Demand = []Flow{{Origin: 0, Destination: 2, Riders: 1_000_000_000}}
+	expectRefusal(t, scenario, tooMany)
+}
+
 func TestTheLargestNumbers(t *testing.T) {
 	const most = 1_000_000_000
 	scenario := Scenario{

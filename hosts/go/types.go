@@ -41,7 +41,7 @@ type Scenario struct {
 	Boats         []Boat
 	Handling      Handling
 	Canopy        Canopy
-	Demand        []Flow
+	Demand        []Flow  // With at most 10,000,000 riders in all.
 	End           Seconds // The run covers the times from 0 up to this one.
 	Seed          int64   // Decides when each rider turns up.
 }
