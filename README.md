@@ -76,6 +76,7 @@ These hold for every scenario and rule, from the scenario that the library is gi
 
 - **A boat never has more riders aboard than the limit that you gave it,** and no call in the log shows more.
 - **No move takes a boat level with, or past, one that's in a narrow.** The narrows are exactly the water between your end piers that none of your passing places covers. The boats in one narrow all head the same way, at least your `Spacing` apart, and none turns there. Two boats that use the same narrow water during one second are going the same way, and end that second at least `Spacing` apart.
+- **A boat that a bridge blocks gives up only its own place in line for a narrow.** The others stay in the same order. How boats join a line and go in from it is only tested.
 - **No rider is lost, counted twice or given a new starting time,** even by an early turn. Everyone who has turned up and not yet arrived is in exactly one queue or on exactly one boat, and each queue is in order of starting time.
 - **A wait runs from the rider's original start.** It grows by one for each second that they spend in a queue, and nothing else changes it. A pier's counts of riders, longest wait and 95th percentile are those of the riders who started there, and its mean wait and journey are taken over those riders' times. The arithmetic of a mean is only tested.
 - **A boat that's ready to leave is held only if another left that pier, the same way, less than `MinHeadway` ago.** That departure is in the log, and the log shows one only when its boat casts off from that pier. That's asked again after each second of a hold, and the log counts each. No call shows a hold longer than `MaxHold`, or any under `NoHolding`. Docking, unloading, turning and boarding each take just the time that you gave. That the loop which runs those steps adds no delay of its own is only tested.

@@ -474,6 +474,14 @@ fn Simulation.sail(edit self, boat: Size) {
     }
   }
 
+  // No boat is made to give up its place at a narrow, unless it's this one and a bridge blocks it.
+  claim before Traffic.give_way(_, stopped) {
+    top = latest_level((old @scenario).water_levels, old @now) + (old @scenario).canopy.lowered
+    stopped == boat and any bridge in (old @scenario).bridges {
+      bridge.at * 100 == from and top >= bridge.clearance
+    }
+  }
+
   // Lowering the canopy keeps it from moving for the whole lowering time.
   claim if @vessels[boat].is_canopy_down and not was_down {
     @traffic.water.boats[boat].at == from

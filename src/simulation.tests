@@ -327,6 +327,16 @@ test "only a bridge on a boat's way stops it being due, even on a way that goes 
   expect calls_of(canal, 0, rule)[1].turned_early == (500 < at < 1000)
 }
 
+test "boats keep their places at a narrow while a flood stops another boat elsewhere" {
+  // The first boat passes the bridge before the flood, and waits from 140 for the second to clear
+  // the narrow. The third is stopped at the bridge, and the fourth comes to the other mouth at 150.
+  var canal = wide_canal([boat(0, :inbound), boat(100), boat(115, :inbound), boat(120)])
+  canal.passing_places = [PassingPlace { from: 0, to: 100 }, PassingPlace { from: 400, to: 1000 }]
+  canal = flooded(canal, bridge_at: 900, start: 100)
+  expect calls_of(canal, 0)[2].arrived_at == 270
+  expect calls_of(canal, 3)[1].arrived_at == 330
+}
+
 test "of two boats that are due together, the one that's listed first is the relief" {
   (first, second) = each((3, 2), (2, 3))
   canal =

@@ -50,6 +50,9 @@ pub fn Traffic.sail(edit self, boat: Size, wanted: Int) {
 
 // A boat that can't go on gives up its place in line, so that it keeps no other boat out.
 pub fn Traffic.give_way(edit self, boat: Size) {
+  // Every other boat keeps its place.
+  claim @lines == (old @lines).map(line => line.filter(other => other != boat))
+
   for edit line in @lines { line.retain(other => other != boat) }
 }
 
