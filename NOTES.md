@@ -1,9 +1,6 @@
 # Notes
 ## Open questions
-- **Does "pass" cover meeting an oncoming boat, as well as overtaking?** Taken as both. The canal is one boat wide except at its two ends and its passing places. A wide reach is a long passing place.
-- **Where does the wait of a rider who was put ashore count?** Once, at the pier where they started. It is all the time since their original start that they weren't on a boat.
-- **What is "too close"?** The operator says, in seconds: another boat left the same pier, the same way, less than the rule's minimum headway ago.
-- **Does the timetable fix every trip?** Only each boat's start. Waiting for a later timetabled departure would be a hold with no boat too close ahead.
+None.
 
 ## Rules that must always hold
 1. A boat never carries more than its passenger limit.
@@ -17,6 +14,10 @@
 9. Run and Compare refuse a bridge at a pier, or too many riders, with an error and no report.
 
 ## Other rules
+- The canal is one boat wide except at its two ends and its passing places. A wide reach is a long passing place.
+- The wait of a rider who was put ashore counts once, at the pier where they started. It is all the time since their original start that they weren't on a boat.
+- The boat ahead is too close if it left the same pier, the same way, less than the rule's minimum headway ago.
+- The timetable fixes only each boat's start. A boat never waits for a later timetabled departure.
 - A passing place, and a pier in one, has room for any number of boats. A boat at a pier in a narrow blocks those behind it.
 - At a narrow, the side that came first goes first, and a boat that joins others still waiting on its side goes with them.
 - A boat that comes out of a narrow has the use of it for the rest of that second.
