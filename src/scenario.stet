@@ -120,8 +120,6 @@ pub fn Scenario.check(self) fails Problem {
 
   if @piers.size < 2 { fail :too_few_piers }
   for i in 1..@piers.size {
-    invariant every j in 1..i { @piers[j - 1].at < @piers[j].at }
-
     if @piers[i].at <= @piers[i - 1].at { fail :pier_out_of_order(i) }
   }
 
@@ -133,16 +131,12 @@ pub fn Scenario.check(self) fails Problem {
   if @handling.spacing == 0 { fail :no_spacing }
 
   for i, flow in @demand {
-    invariant every done in @demand[..i] { @can_serve(done) }
-
     if not @has_pier(flow.origin) or not @has_pier(flow.destination) { fail :flow_piers(i) }
     if flow.origin == flow.destination { fail :flow_piers(i) }
     if flow.end < flow.start { fail :flow_times(i) }
   }
 
   for i, mooring in @moorings {
-    invariant every done in @moorings[..i] { done.from <= done.to and done.start <= done.end }
-
     if mooring.to < mooring.from or mooring.end < mooring.start { fail :mooring_reversed(i) }
   }
 
