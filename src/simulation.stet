@@ -10,7 +10,7 @@ import ./riders { Cabin, Queue, Rider, are_in_order, draw }
 import ./rule { Gaps, Relief, Rule }
 import ./scenario { Scenario }
 import ./traffic { Traffic }
-import ./units { Heading, centimeters }
+import ./units { Heading, WaterHeight, centimeters }
 import ./waterway { Position, Waterway, is_between }
 
 // One boat's stop at one pier.
@@ -745,7 +745,7 @@ fn Simulation.next_due(self, boat: Size, heading: Heading) -> Due? {
   }
 
   here = Position { at: @traffic.position(boat).at, heading }
-  blocked_at = @distance_from_blockage(here)
+  blocked_at = @distance_from_blockage(here, level_at(@scenario.water_levels, @now))
 
   var next: Due? = none
   for other, vessel in @vessels {
@@ -770,27 +770,28 @@ fn Simulation.next_due(self, boat: Size, heading: Heading) -> Due? {
   next
 }
 
-// How far boats sail to get here from the last bridge on their way that they can't now fit under.
-fn Simulation.distance_from_blockage(self, here: Position) -> Int? {
+// How far boats sail to get here from the last bridge on their way that they can't fit under.
+fn Simulation.distance_from_blockage(self, here: Position, level: WaterHeight) -> Int? {
   claim every bridge in @scenario.bridges {
-    if @is_blocked_by(bridge) {
+    if @is_blocked_by(bridge, level) {
       result is some(least) and least <= @distance_from(bridge, here)
     }
   }
 
   claim if result is some(least) {
     any bridge in @scenario.bridges {
-      @is_blocked_by(bridge) and least == @distance_from(bridge, here)
+      @is_blocked_by(bridge, level) and least == @distance_from(bridge, here)
     }
   }
 
-  blocking = @scenario.bridges.filter(bridge => @is_blocked_by(bridge))
+  blocking = @scenario.bridges.filter(bridge => @is_blocked_by(bridge, level))
   blocking.map(bridge => @distance_from(bridge, here)).min()
 }
 
-fn Simulation.is_blocked_by(self, bridge: Bridge) -> Bool {
+// A bridge beyond the canal's ends is in no boat's way.
+fn Simulation.is_blocked_by(self, bridge: Bridge, level: WaterHeight) -> Bool {
   @scenario.first_end() < centimeters(bridge.at) < @scenario.last_end()
-    and bridge.headroom(@scenario.canopy, level_at(@scenario.water_levels, @now)) is :blocked
+    and bridge.headroom(@scenario.canopy, level) is :blocked
 }
 
 // A round trip passes a bridge twice. This is from the later time.
