@@ -23,7 +23,7 @@ None.
 - A boat that comes out of a narrow has the use of it for the rest of that second.
 - Boats have no length and don't accelerate. Each calls at every pier, and stays until its queue is empty or it's full.
 - Riders board the first boat going their way that has room, even while it's held, and never give up. Of two boats at a pier, both take riders, and the earlier has first pick.
-- A boat has left once it casts off. It takes no more riders, even if it then waits beside the pier for a narrow or a bridge.
+- A boat has left once it casts off. It takes no more riders, even if it then waits beside the pier for a narrow.
 - A journey ends when the boat reaches the rider's pier.
 - A boat is never held at a pier in a narrow, or if it was itself the last to leave that pier that way.
 - When another boat is due is reckoned at full speed with no stops. A boat that hasn't started yet isn't due.

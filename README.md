@@ -82,7 +82,7 @@ These hold for every scenario and rule, from the scenario that the library is gi
 - **A boat that's ready to leave is held only if another left that pier, the same way, less than `MinHeadway` ago.** That departure is in the log, and the log shows one only when its boat casts off from that pier. That's asked again after each second of a hold, and the log counts each. No call shows a hold longer than `MaxHold`, or any under `NoHolding`. Docking, unloading, turning and boarding each take just the time that you gave. That the loop which runs those steps adds no delay of its own is only tested.
 - **No move takes a boat under a bridge that it doesn't fit under,** at that second's water level and with its canopy as it is. Lowering the canopy costs it the whole `LoweringTime`. A boat that has stopped at a bridge isn't yet under it. That the loop which runs each second never lowers a canopy any sooner is only tested.
 - **A boat is turned back early only if another is at that pier or bound for it,** going the same way, with no bridge between that would stop it. That boat has room at that moment for everyone aboard, and for everyone in that pier's queue, going that way, who started no later than the last of them. Nor has any boat in the log, even this one, left that pier the other way in the last `MinGap`.
-- **No boat counts as due beyond a bridge that it can't fit under,** with its canopy down, at that second's water level. If any other boat in service has a clear way, one is due. That it's the nearest, and how soon it's due, are only tested.
+- **The boat that's found to be due next is never beyond a bridge that it can't fit under,** with its canopy down, at that second's water level. If any other boat in service has a clear way, one is found. That it's the nearest, how soon it's due, and that `SplitGap` and the gap the other way go by that boat, are only tested.
 - **`Compare` gives each rule the report that `Run` would.** Which it picks as best is only tested.
 - **A scenario is refused just when it makes no sense,** as `makes_sense` in [src/scenario.stet](src/scenario.stet) spells out. That covers a bridge at a pier, and too many riders, who are refused before any is put in memory.
 - **Every run comes to an end,** even if docking, boarding and turning take no time.
