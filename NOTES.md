@@ -1,17 +1,20 @@
 # Notes
 ## Open questions
-None.
+- **Should a boat think again if the water changes while it's putting riders ashore?** For now it doesn't. It looks at the section behind in the second that it finds the way ahead closed, and if that's open it turns, as with an early turn.
+- **Is a boat due beyond a pier where it would wait for water?** The ticket names only the piers where it would be turned. For now it isn't due, even at a pier short of the bridge, since it wouldn't cast off.
 
 ## Rules that must always hold
 1. A boat never carries more than its passenger limit.
 2. A boat never overtakes or meets another where the canal is too narrow.
-3. Riders put ashore by an early turn keep their original starting time.
+3. Riders keep their original starting time, even if they're put ashore or walk.
 4. A boat is held only when the one ahead is too close.
-5. No rider is lost or counted twice.
+5. No rider is lost or counted twice. Everyone who has turned up is in exactly one queue, on one boat, on foot or arrived.
 6. A boat never goes under a bridge that it doesn't fit under.
-7. Riders are put ashore only if, at that moment, the relief has room for them and for everyone queuing ahead of them.
+7. An early turn puts riders ashore only if, at that moment, the relief has room for them and for everyone queuing ahead of them.
 8. No boat counts as due beyond a bridge that it can't fit under at that moment.
 9. Run and Compare refuse a bridge at a pier, or too many riders, with an error and no report.
+10. With Shuttle, no boat casts off from a turning pier into a closed section.
+11. Nobody sets off on foot unless their way is closed.
 
 ## Other rules
 - The canal is one boat wide except at its two ends and its passing places. A wide reach is a long passing place.
@@ -27,9 +30,14 @@ None.
 - A journey ends when the boat reaches the rider's pier.
 - A boat is never held at a pier in a narrow, or if it was itself the last to leave that pier that way.
 - When another boat is due is reckoned at full speed with no stops. A boat that hasn't started yet isn't due.
-- A boat's way to a pier goes round the canal's ends if it has to, and includes a bridge where it has stopped. A bridge beyond the end piers is on no boat's way.
-- The boat that takes over from an early turn is the next one due, or the first listed of those due together. It has to be at that pier or on its way from the one before. No other boat going that way is turned back there until one has carried on.
+- A boat's way to a pier goes round the canal's ends if it has to, and with Shuttle round any pier where it would now be turned for water. It includes a bridge where the boat has stopped. A bridge beyond the end piers is on no boat's way, and closes no section.
+- The boat that takes over from an early turn is the next one due, or the first listed of those due together. It has to be at that pier or on its way from the one before. No other boat going that way is turned early there until one has carried on. A turn for water neither starts nor ends that wait.
 - The relief's room is its limit, less those aboard when the turn is decided. Those who would queue behind everyone put ashore don't count against it, so no queue stops an empty boat from turning.
-- Riders put ashore queue ahead of everyone who started after them, and behind anyone who started earlier or in the same second.
+- Riders who are put ashore, or who walk to a pier, queue ahead of everyone who started after them, and behind anyone who started earlier or in the same second.
 - A boat that would exactly touch a bridge doesn't fit. It stops to lower its canopy at each tight bridge, and raises it under way.
 - A boat that can't fit with its canopy down waits at the bridge, with its riders, until the water falls. It isn't turned back for that, and it gives up its place if it was in line for a narrow.
+- An end pier has no section behind it, so a boat there waits for water and is never turned for it.
+- A boat is considered for an early turn once in a call, when it has unloaded, and so not after a wait for water.
+- A boat that was turned early can be turned again for water in the same call. The call shows both, and the boat leaves the way that it was first going.
+- Riders put ashore are in the queue from the second of that decision, and can set off on foot in the next.
+- Riders in a closed section walk even if a boat is at their pier, or their next pier is short of the bridge. Those aboard stay aboard until a turning pier.
