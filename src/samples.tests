@@ -1,6 +1,7 @@
 // Small canals with round numbers, whose times can be worked out by hand.
 
 import ./narrows { PassingPlace }
+import ./obstacles { Bridge, Canopy, WaterLevel }
 import ./riders { Flow }
 import ./rule { EarlyTurn, Rule }
 import ./scenario { Boat, Handling, Pier, Scenario }
@@ -37,6 +38,20 @@ pub fn wide_canal(boats: [Boat], demand: [Flow] = []) -> Scenario {
 // The same, with a passing place only at the middle pier.
 pub fn narrow_canal(boats: [Boat], demand: [Flow] = []) -> Scenario {
   Scenario { ..wide_canal(boats, demand), passing_places: [PassingPlace { from: 450, to: 550 }] }
+}
+
+// Five piers, 100 seconds apart, where boats can turn at all but the middle one. From `flood` until
+// 2000, no boat fits under a bridge between the second and the third.
+pub fn long_canal(boats: [Boat], demand: [Flow] = [], flood: Seconds = 0) -> Scenario {
+  Scenario {
+    ..wide_canal(boats, demand),
+    piers: List.filled_by(5, i => Pier { at: i * 500, can_turn: i % 2 == 1 }),
+    passing_places: [PassingPlace { from: 0, to: 2000 }],
+    bridges: [Bridge { at: 700, clearance: 300 }],
+    water_levels: [WaterLevel { start: flood, level: 130 }, WaterLevel { start: 2000, level: 0 }],
+    canopy: Canopy { raised: 250, lowered: 180, lowering_time: 20 },
+    end: 3000,
+  }
 }
 
 pub const turn_back = Rule {

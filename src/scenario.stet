@@ -164,6 +164,10 @@ fn find_pier(piers: [Pier], at: Meters) -> Int? {
 
 pub fn Scenario.has_pier(self, pier: Int) -> Bool { 0 <= pier < @piers.size }
 
+pub fn Scenario.is_turning_pier(self, pier: Int) -> Bool {
+  @has_pier(pier) and (pier == 0 or pier == @piers.size - 1 or @piers[pier].can_turn)
+}
+
 // The canal's two ends, in centimeters.
 pub fn Scenario.first_end(self) -> Int { centimeters(@piers[0].at) }
 
