@@ -59,6 +59,9 @@ pub data Service {
   holds: Int,
   time_held: Int,
   early_turns: Int,
+  // The calls at which a boat was turned for water, and how long boats waited at piers for it.
+  water_turns: Int,
+  waited_for_water: Int,
   put_ashore: Int,
 }
 
@@ -165,6 +168,8 @@ fn service(calls: [Call]) -> Service {
     holds: calls.count(call => call.held > 0),
     time_held: calls.sum(call => call.held),
     early_turns: calls.count(call => call.turned_early),
+    water_turns: calls.count(call => call.turned_for_water),
+    waited_for_water: calls.sum(call => call.waited_for_water),
     put_ashore: calls.sum(call => call.put_ashore),
   }
 }

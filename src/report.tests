@@ -1,15 +1,8 @@
 import ./random_canals { random_day }
-import ./rule { Rule }
-import ./samples { boat, party, turn_back, wide_canal }
+import ./samples { boat, party, report_on, turn_back, wide_canal }
 import ./scenario { Scenario }
 import ./simulation { Timing, time_riders }
 import ./units { Heading }
-
-fn report_on(scenario: Scenario, rule: Rule = Rule {}) -> Report {
-  var run = Simulation(scenario, rule)
-  run.run_to_end()
-  Report.of(run)
-}
 
 test "a wait counts at the pier where its rider started" {
   // They board at 120, 122 and 124, and arrive at 226.
@@ -127,6 +120,8 @@ fn expect_service(found: Service, calls: [Call]) {
   expect found.holds == calls.size - calls.count(call => call.held == 0)
   expect found.time_held == calls.sum(call => call.held)
   expect found.early_turns == calls.count(call => call.turned_early)
+  expect found.water_turns == calls.count(call => call.turned_for_water)
+  expect found.waited_for_water == calls.sum(call => call.waited_for_water)
   expect found.put_ashore == calls.sum(call => call.put_ashore)
 }
 

@@ -120,7 +120,7 @@ pub fn Cabin.alight(edit self, pier: Int) -> List<Rider> {
   arrived
 }
 
-// Empties the boat for an early turn. Its riders go ahead of everyone who started after them.
+// Empties the boat short of its riders' piers. They go ahead of everyone who started after them.
 pub fn Cabin.put_ashore(edit self, edit queue: Queue) {
   claim @riders.is_empty()
   claim are_same_riders(self, queue, old self, old queue)

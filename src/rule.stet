@@ -26,6 +26,8 @@ pub data Rule {
   // The longest that a boat is held at one call.
   max_hold: Seconds = 0,
   early_turn: EarlyTurn? = none,
+  // Whether boats turn back short of a section that high water has closed.
+  shuttle: Bool = false,
 }
 
 // The seconds since a boat last left a pier going one way, and until another could be there.

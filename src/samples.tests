@@ -2,9 +2,11 @@
 
 import ./narrows { PassingPlace }
 import ./obstacles { Bridge, Canopy, WaterLevel }
+import ./report { Report }
 import ./riders { Flow }
 import ./rule { EarlyTurn, Rule }
 import ./scenario { Boat, Handling, Pier, Scenario }
+import ./simulation { Call, Simulation }
 import ./units { Count, Heading, Seconds }
 
 pub fn boat(start: Seconds, heading: Heading = :outbound, limit: Count = 10) -> Boat {
@@ -54,6 +56,21 @@ pub fn long_canal(boats: [Boat], demand: [Flow] = [], flood: Seconds = 0) -> Sce
   }
 }
 
+// A boat on each side of the flood, and three of five riders who have to get past it.
+pub const two_sides =
+  long_canal([boat(0), boat(0, :inbound)], [party(0, 1, 0, 2), party(0, 4, 0, 3)])
+
 pub const turn_back = Rule {
   early_turn: EarlyTurn { relief_within: 30, min_gap: 100, max_put_ashore: 5 },
+}
+
+pub fn report_on(scenario: Scenario, rule: Rule = Rule {}) -> Report {
+  var run = Simulation(scenario, rule)
+  run.run_to_end()
+  Report.of(run)
+}
+
+pub fn first_call(report: Report, boat: Int, pier: Int) -> Call {
+  report.calls.first_where(call => call.boat == boat and call.pier == pier)
+    else panic("the boat calls at that pier")
 }

@@ -8,7 +8,7 @@ import ./waterway { Position }
 
 pub data Pier {
   at: Meters,
-  // Whether a boat may be turned back early here, which needs a passing place.
+  // Whether a boat may be turned back here, early or for water, which needs a passing place.
   can_turn: Bool = false,
 }
 

@@ -1,6 +1,6 @@
 // Runs a scenario, one second at a time.
 
-part proofs/simulation
+part shuttle, proofs/simulation
 
 import ./narrows { is_narrow }
 import ./obstacles {
@@ -9,6 +9,7 @@ import ./obstacles {
 import ./riders { Cabin, Queue, Rider, are_in_order, draw }
 import ./rule { Gaps, Relief, Rule }
 import ./scenario { Scenario }
+import ./sections { Section, find_sections, leg_ahead }
 import ./traffic { Traffic }
 import ./units { Heading, WaterHeight, centimeters }
 import ./waterway { Position, Waterway, is_between }
@@ -32,6 +33,10 @@ pub data Call {
   // The seconds that it was kept back when it was ready to leave.
   held: Int = 0,
   turned_early: Bool = false,
+  turned_for_water: Bool = false,
+  // The seconds that it lay empty, with no open section to go into.
+  waited_for_water: Int = 0,
+  // For either kind of turn, or to wait for water.
   put_ashore: Int = 0,
 }
 
@@ -40,13 +45,13 @@ pub spec fn Call.is_within_limit(self, scenario: Scenario) -> Bool {
 }
 
 // If the boat was held, another had left the same pier the same way, too recently for this one to
-// have gone any sooner.
+// have gone any sooner. One that was turned for water may have been held before that.
 pub spec fn Call.is_fairly_held(self, log: [Call], rule: Rule) -> Bool {
   @held == 0
     or (rule.holding is not :no_holding and 0 < @held <= rule.max_hold and any ahead in log {
       ahead.boat != @boat
         and ahead.pier == @pier
-        and ahead.heading == @heading
+        and (ahead.heading == @heading or (rule.shuttle and @turned_for_water))
         and ahead.left_at is some(left)
         and left <= (@left_at else left)
         and @arrived_at + @held <= left + rule.min_headway
@@ -111,6 +116,8 @@ pub type Simulation {
   traffic: Traffic,
   vessels: List<Vessel>,
   platforms: List<Platform>,
+  // The one that each leg is part of. Without Shuttle there are none.
+  sections: List<Section>,
 }
   claim every method {
     @scenario == old @scenario and @rule == old @rule and @riders == old @riders
@@ -295,6 +302,7 @@ pub fn Simulation.new(scenario: Scenario, rule: Rule) -> Simulation {
     traffic: Traffic(water),
     vessels,
     platforms: List.filled_by(scenario.piers.size * 2, _ => Platform {}),
+    sections: if rule.shuttle { find_sections(scenario) } else { [] },
   }
 }
 
@@ -447,6 +455,7 @@ fn Simulation.act(edit self, boat: Size) {
   match @vessels[boat].activity {
     :laid_up | :sailing => @sail(boat)
     :unloading => @finish_unloading(boat)
+    :boarding if @must_stop_for_water(boat) => @stop_for_water(boat)
     :boarding => if not @board_one(boat) { @hold_or_depart(boat) }
   }
 }
@@ -624,6 +633,15 @@ fn Simulation.turn_early(edit self, boat: Size) {
     @platforms[(old self).platform_of(boat)].queue.count_of(rider) > 0
   }
 
+  @put_ashore(boat)
+  @platforms[@platform_of(boat)].awaits_relief = true
+  @calls[@vessels[boat].call].turned_early = true
+  @turn(boat)
+}
+
+fn Simulation.put_ashore(edit self, boat: Size) {
+  proved require @vessels[boat].is_at_pier()
+
   proof cabin_is_as_drawn(self, boat)
   edit platform = @platforms[@platform_of(boat)]
   edit vessel = @vessels[boat]
@@ -636,14 +654,11 @@ fn Simulation.turn_early(edit self, boat: Size) {
 
   vessel.cabin.put_ashore(edit platform.queue)
   vessel.busy_until_ms += aboard * @scenario.handling.alight_time
-  platform.awaits_relief = true
-  @calls[vessel.call].turned_early = true
-  @calls[vessel.call].put_ashore = aboard
-  @turn(boat)
+  @calls[vessel.call].put_ashore += aboard
 }
 
 fn Simulation.turn(edit self, boat: Size) {
-  proved require @vessels[boat].activity is :unloading
+  proved require @vessels[boat].is_at_pier()
   proved require not @scenario.is_too_narrow(@traffic.water.boats[boat].at)
 
   @traffic.turn(boat)

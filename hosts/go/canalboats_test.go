@@ -133,6 +133,33 @@ func TestAnEarlyTurnNeedsAGapTheOtherWay(t *testing.T) {
 	}
 }
 
+// Five piers, and one boat that takes three riders toward a bridge that's flooded from 100 to 2000.
+func floodedCanal() Scenario {
+	scenario := smallCanal()
+	scenario.Piers = []Pier{{At: 0}, {At: 500, CanTurn: true}, {At: 1000}, {At: 1500, CanTurn: true}, {At: 2000}}
+	scenario.PassingPlaces = []PassingPlace{{From: 0, To: 2000}}
+	scenario.Bridges = []Bridge{{At: 700, Clearance: 300}}
+	scenario.Canopy = Canopy{Raised: 250, Lowered: 180, LoweringTime: 20}
+	scenario.WaterLevels = []WaterLevel{{Start: 100, Level: 130}, {Start: 2000}}
+	scenario.Demand = []Flow{{Origin: 0, Destination: 4, Riders: 3}}
+	scenario.End = 3000
+	return scenario
+}
+
+func TestABoatWaitsForWaterAndThenTurns(t *testing.T) {
+	scenario := floodedCanal()
+	scenario.Bridges = append(scenario.Bridges, Bridge{At: 200, Clearance: 310})
+	scenario.WaterLevels[1] = WaterLevel{Start: 1000, Level: 125}
+	scenario.End = 1100
+
+	report := mustRun(t, scenario, Rule{Shuttle: true})
+	expect(t, report.Calls[1], Call{
+		Pier: 1, Heading: Inbound, ArrivedAt: 116, LeftAt: some(1030),
+		TurnedForWater: true, WaitedForWater: 871, PutAshore: 3,
+	})
+	expect(t, report.Piers[1].Service, Service{WaterTurns: 1, WaitedForWater: 871, PutAshore: 3})
+}
+
 func TestThreeUnevenBoatsThatTakeNobody(t *testing.T) {
 	scenario := smallCanal()
 	scenario.Boats = []Boat{{}, {Start: 10}, {Start: 40}}

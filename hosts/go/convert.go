@@ -133,6 +133,7 @@ func (r Rule) toC() C.canalboats_Rule {
 		holding:     holdings[r.Holding],
 		min_headway: i64(r.MinHeadway),
 		max_hold:    i64(r.MaxHold),
+		shuttle:     C.bool(r.Shuttle),
 	}
 	if turn := r.EarlyTurn; turn != nil {
 		rule.early_turn.is_some = true
@@ -180,31 +181,35 @@ func readSummary(s C.canalboats_Summary) Summary {
 			LeftBehind:     int(s.crowding.left_behind),
 		},
 		Service: Service{
-			MeanHeadway: float64(s.service.mean_headway),
-			Bunching:    float64(s.service.bunching),
-			Holds:       int(s.service.holds),
-			TimeHeld:    Seconds(s.service.time_held),
-			EarlyTurns:  int(s.service.early_turns),
-			PutAshore:   int(s.service.put_ashore),
+			MeanHeadway:    float64(s.service.mean_headway),
+			Bunching:       float64(s.service.bunching),
+			Holds:          int(s.service.holds),
+			TimeHeld:       Seconds(s.service.time_held),
+			EarlyTurns:     int(s.service.early_turns),
+			WaterTurns:     int(s.service.water_turns),
+			WaitedForWater: Seconds(s.service.waited_for_water),
+			PutAshore:      int(s.service.put_ashore),
 		},
 	}
 }
 
 func readCall(c C.canalboats_Call) Call {
 	return Call{
-		Boat:        int(c.boat),
-		Pier:        int(c.pier),
-		Heading:     Heading(c.heading == C.canalboats_Heading_inbound),
-		ArrivedAt:   Seconds(c.arrived_at),
-		LeftAt:      readOptionalSeconds(c.left_at),
-		Headway:     readOptionalSeconds(c.headway),
-		Alighted:    int(c.alighted),
-		Boarded:     int(c.boarded),
-		Load:        int(c.load),
-		LeftBehind:  int(c.left_behind),
-		Held:        Seconds(c.held),
-		TurnedEarly: bool(c.turned_early),
-		PutAshore:   int(c.put_ashore),
+		Boat:           int(c.boat),
+		Pier:           int(c.pier),
+		Heading:        Heading(c.heading == C.canalboats_Heading_inbound),
+		ArrivedAt:      Seconds(c.arrived_at),
+		LeftAt:         readOptionalSeconds(c.left_at),
+		Headway:        readOptionalSeconds(c.headway),
+		Alighted:       int(c.alighted),
+		Boarded:        int(c.boarded),
+		Load:           int(c.load),
+		LeftBehind:     int(c.left_behind),
+		Held:           Seconds(c.held),
+		TurnedEarly:    bool(c.turned_early),
+		TurnedForWater: bool(c.turned_for_water),
+		WaitedForWater: Seconds(c.waited_for_water),
+		PutAshore:      int(c.put_ashore),
 	}
 }
 

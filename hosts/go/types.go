@@ -48,7 +48,7 @@ type Scenario struct {
 
 type Pier struct {
 	At      Meters
-	CanTurn bool // Whether a boat may be turned back early here, which needs a passing place.
+	CanTurn bool // Whether a boat may be turned back here, early or for water, which needs a passing place.
 }
 
 // PassingPlace is a stretch where boats can meet, overtake and lie side by side. Everywhere else,
@@ -109,7 +109,8 @@ type Rule struct {
 	Holding    Holding
 	MinHeadway Seconds    // The boat ahead is too close if it left this pier less than this long ago.
 	MaxHold    Seconds    // The longest that a boat is held at one call. With 0, none is held.
-	EarlyTurn  *EarlyTurn // With nil, boats always go on to the end.
+	EarlyTurn  *EarlyTurn // With nil, no boat is turned early.
+	Shuttle    bool       // Whether boats turn back short of a section that high water has closed.
 }
 
 // EarlyTurn says when to take a boat out of a bunch, and send it back to fill a gap the other way.
@@ -166,26 +167,30 @@ type Crowding struct {
 
 // Service is about how evenly the boats left a pier, and what was done about it.
 type Service struct {
-	MeanHeadway float64
-	Bunching    float64 // The headways' standard deviation over their mean: 0 is even, 1 is pairs.
-	Holds       int     // The calls at which a boat was held.
-	TimeHeld    Seconds
-	EarlyTurns  int
-	PutAshore   int
+	MeanHeadway    float64
+	Bunching       float64 // The headways' standard deviation over their mean: 0 is even, 1 is pairs.
+	Holds          int     // The calls at which a boat was held.
+	TimeHeld       Seconds
+	EarlyTurns     int
+	WaterTurns     int     // The calls at which a boat was turned for water.
+	WaitedForWater Seconds // At piers. A wait at a bridge isn't counted.
+	PutAshore      int
 }
 
 // Call is one boat's stop at one pier.
 type Call struct {
-	Boat, Pier  int     // Indexes in the Scenario.
-	Heading     Heading // The way that it leaves.
-	ArrivedAt   Seconds
-	LeftAt      *Seconds // Nil if it was still there when the run ended.
-	Headway     *Seconds // Since the departure before it, from this pier and this way, if any.
-	Alighted    int
-	Boarded     int
-	Load        int     // The riders aboard as it left.
-	LeftBehind  int     // Those for whom it had no room.
-	Held        Seconds // How long it was kept back when it was ready to leave.
-	TurnedEarly bool
-	PutAshore   int
+	Boat, Pier     int     // Indexes in the Scenario.
+	Heading        Heading // The way that it leaves.
+	ArrivedAt      Seconds
+	LeftAt         *Seconds // Nil if it was still there when the run ended.
+	Headway        *Seconds // Since the departure before it, from this pier and this way, if any.
+	Alighted       int
+	Boarded        int
+	Load           int     // The riders aboard as it left.
+	LeftBehind     int     // Those for whom it had no room.
+	Held           Seconds // How long it was kept back when it was ready to leave.
+	TurnedEarly    bool
+	TurnedForWater bool
+	WaitedForWater Seconds // How long it lay empty, with no open section to go into.
+	PutAshore      int     // For either kind of turn, or to wait for water.
 }

@@ -1,0 +1,112 @@
+import ./obstacles { Bridge, WaterLevel }
+import ./rule { Rule }
+import ./samples { boat, first_call, long_canal, party, report_on, two_sides }
+import ./scenario { Pier, Scenario }
+
+const shuttle = Rule { shuttle: true }
+
+test "boats turn on each side of a closed section, and put their riders ashore" {
+  var canal = two_sides
+  canal.water_levels[0].level = each(130, 120)
+  report = report_on(canal, shuttle)
+  call = first_call(report, boat: 0, pier: 1)
+  expect (call.arrived_at, call.put_ashore, call.left_at) == (120, 3, 165)
+  expect call.heading == :inbound and call.turned_for_water and not call.turned_early
+
+  other = first_call(report, boat: 1, pier: 3)
+  expect other.turned_for_water and other.left_at == 150
+  expect report.piers[0].waits.mean_journey == 1500.6
+}
+
+test "no boat is turned for a bridge that it fits under with its canopy down" {
+  var canal = two_sides
+  canal.water_levels[0].level = 119
+  report = report_on(canal, shuttle)
+  expect report.overall.service.water_turns == 0
+  expect report.piers[0].waits.mean_journey == 331.2
+}
+
+test "without Shuttle, boats wait at the bridge" {
+  report = report_on(two_sides)
+  expect report.overall.service.water_turns == 0 and report.overall.service.waited_for_water == 0
+  expect report.piers[0].waits.mean_journey == 1416.0
+}
+
+test "a boat checks the water before each rider boards, and before it casts off" {
+  (flood, boarded, left_at) = each((123, 2, 156), (130, 5, 165))
+  canal = long_canal([boat(0)], [party(1, 4, 0, 5)], flood)
+  call = first_call(report_on(canal, shuttle), boat: 0, pier: 1)
+  expect (call.boarded, call.put_ashore, call.left_at) == (boarded, boarded, left_at)
+  expect call.heading == :inbound
+}
+
+test "a boat that has cast off carries on, and waits at the bridge" {
+  report = report_on(long_canal([boat(0)], [party(1, 4, 0, 5)], flood: 131), shuttle)
+  call = first_call(report, boat: 0, pier: 1)
+  expect call.heading == :outbound and call.left_at == 130
+  expect first_call(report, boat: 0, pier: 2).arrived_at == 2060
+}
+
+test "a boat doesn't stop for water between turning piers" {
+  report = report_on(long_canal([boat(0, :inbound)], [party(4, 0, 0, 1)], flood: 150), shuttle)
+  call = first_call(report, boat: 0, pier: 2)
+  expect call.heading == :inbound and call.left_at == 232 and call.load == 1
+}
+
+const shuttle_apart = Rule { ..shuttle, holding: :keep_headway, min_headway: 60, max_hold: 30 }
+
+test "a boat checks the water in each second that it's held" {
+  report = report_on(long_canal([boat(0), boat(20)], flood: 175), shuttle_apart)
+  call = first_call(report, boat: 1, pier: 1)
+  expect call.held == 5 and call.turned_for_water
+  expect call.heading == :inbound and call.left_at == 205
+}
+
+test "the limit on a hold covers both sides of a turn for water" {
+  // The third boat leaves the pier inbound at 180, so the second has 25 seconds more to be held.
+  var canal = long_canal([boat(0), boat(20), boat(100, :inbound)], flood: 175)
+  canal.piers = [canal.piers[0], canal.piers[1], Pier { at: 800 }]
+  call = first_call(report_on(canal, shuttle_apart), boat: 1, pier: 1)
+  expect call.held == 30 and call.turned_for_water and call.left_at == 230
+}
+
+fn lone_boat(bridges: [(Int, Int)], flood: Int) -> Scenario {
+  var canal = long_canal([boat(0)], [party(0, 4, 0, 3)], flood)
+  canal.bridges = bridges.map(((at, clearance)) => Bridge { at, clearance })
+  canal
+}
+
+test "a boat waits for water at an end, and that isn't a hold" {
+  report = report_on(lone_boat([(200, 300)], flood: 0), shuttle)
+  call = first_call(report, boat: 0, pier: 0)
+  expect (call.waited_for_water, call.held, call.left_at) == (1990, 0, 2006)
+  expect not call.turned_for_water and report.piers[0].service.waited_for_water == 1990
+}
+
+test "a boat turns at the far end before it looks at the water" {
+  call = first_call(report_on(lone_boat([(1600, 300)], flood: 400), shuttle), boat: 0, pier: 4)
+  expect call.arrived_at == 446 and call.waited_for_water == 2000 - (446 + 10 + 3 + 30)
+  expect not call.turned_for_water and call.heading == :inbound and call.left_at == 2000
+}
+
+test "a boat between two closed sections waits empty, and carries on when both open" {
+  canal = lone_boat([(200, 300), (700, 300)], flood: 100)
+  call = first_call(report_on(canal, shuttle), boat: 0, pier: 1)
+  expect (call.put_ashore, call.waited_for_water, call.boarded) == (3, 1871, 3)
+  expect not call.turned_for_water and call.heading == :outbound and call.left_at == 2006
+}
+
+test "a waiting boat turns if only the way behind opens" {
+  var canal = lone_boat([(200, 310), (700, 300)], flood: 100)
+  canal.water_levels.insert(1, WaterLevel { start: 1000, level: 125 })
+  call = first_call(report_on(canal, shuttle), boat: 0, pier: 1)
+  expect call.waited_for_water == 871 and call.turned_for_water
+  expect call.heading == :inbound and call.left_at == 1030
+}
+
+test "a boat goes through with a turn for water, even if it falls while riders are getting off" {
+  var canal = lone_boat([(700, 300)], flood: 0)
+  canal.water_levels[1].start = 127
+  call = first_call(report_on(canal, shuttle), boat: 0, pier: 1)
+  expect call.turned_for_water and call.left_at == 126 + 3 + 30
+}
