@@ -177,8 +177,7 @@ pub fn Scenario.round_trip(self) -> Int { 2 * (@last_end() - @first_end()) }
 
 // How far a boat goes from one position to another, if it turns only at the canal's ends.
 pub fn Scenario.sailing_distance(self, from: Position, to: Position) -> Int {
-  // The distance to the last pier falls all through a round trip, being negative on the way back.
-  (from.distance_to(@last_end()) - to.distance_to(@last_end())).floor_mod(@round_trip())
+  from.distance_round(to, @first_end(), @last_end())
 }
 
 // Whether these are exactly the stretches that are too narrow for passing, each in one piece.

@@ -2,7 +2,7 @@
 
 import ./obstacles { Canopy }
 import ./scenario { Scenario }
-import ./units { Centimeters, Heading, WaterHeight }
+import ./units { Centimeters, Heading, WaterHeight, centimeters }
 
 // The water from one turning pier to the next.
 pub data Section {
@@ -40,4 +40,36 @@ pub fn find_sections(canal: Scenario) -> List<Section> {
 fn lowest_clearance(canal: Scenario, first_pier: Int, last_pier: Int) -> Centimeters? {
   (from, to) = (canal.piers[first_pier].at, canal.piers[last_pier].at)
   canal.bridges.filter(bridge => from < bridge.at < to).map(bridge => bridge.clearance).min()
+}
+
+// The water round a pier, as far as the nearest bridge each way that no boat fits under.
+pub data Reach {
+  // In centimeters. Both are just outside it.
+  from: Int,
+  to: Int,
+  // Its outermost turning piers, which boats shuttle between. If it has none, these are reversed.
+  first_pier: Int,
+  last_pier: Int,
+}
+
+pub fn find_reach(canal: Scenario, pier: Int, level: WaterHeight) -> Reach {
+  proved require canal.makes_sense() and canal.has_pier(pier)
+
+  var from = canal.first_end() - 1, to = canal.last_end() + 1
+  for bridge in canal.bridges {
+    if bridge.headroom(canal.canopy, level) is not :blocked { continue }
+    at = centimeters(bridge.at)
+    if bridge.at < canal.piers[pier].at { from = max(from, at) } else { to = min(to, at) }
+  }
+
+  var first_pier = 0, last_pier = canal.piers.size - 1
+  while centimeters(canal.piers[first_pier].at) <= from or not canal.is_turning_pier(first_pier) {
+    first_pier += 1
+  }
+
+  while centimeters(canal.piers[last_pier].at) >= to or not canal.is_turning_pier(last_pier) {
+    last_pier -= 1
+  }
+
+  Reach { from, to, first_pier, last_pier }
 }

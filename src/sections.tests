@@ -23,3 +23,13 @@ test "a section is closed once a boat with its canopy down would touch a bridge"
   expect find_sections(canal).map(section => section.is_closed(canal.canopy, level))
     == [false, level >= 120, level >= 120, false]
 }
+
+test "a pier's reach ends at the nearest bridges that stop boats" {
+  var canal = long_canal([])
+  canal.bridges.push(Bridge { at: 1200, clearance: 310 })
+  expect find_reach(canal, 0, 125) == Reach { from: -1, to: 70_000, first_pier: 0, last_pier: 1 }
+  expect find_reach(canal, 2, 125)
+    == Reach { from: 70_000, to: 200_001, first_pier: 3, last_pier: 4 }
+  expect find_reach(canal, 2, 130)
+    == Reach { from: 70_000, to: 120_000, first_pier: 3, last_pier: 1 }
+}

@@ -32,3 +32,37 @@ fn Simulation.stop_for_water(edit self, boat: Size) {
     @vessels[boat].busy_until_ms += 1000
   }
 }
+
+// How far a boat has to go to leave a pier this way, if it's turned for water as it would be now.
+// It's none if the boat would never get there. `reach` is the pier's.
+fn Simulation.shuttle_distance(
+  self,
+  boat: Size,
+  pier: Int,
+  heading: Heading,
+  reach: Reach,
+) -> Int? {
+  (from, next_call) = (@traffic.position(boat), @vessels[boat].pier)
+  goal = Position { at: centimeters(@scenario.piers[pier].at), heading }
+  if not reach.from < from.at < reach.to { return none }
+
+  // Only a boat that's already in a closed section goes along it.
+  leg = leg_ahead(pier, heading)
+  if not reach.first_pier <= leg < reach.last_pier {
+    section = try @sections.get(leg)
+    is_coming = from.heading == heading and heading.distance(next_call, pier) >= 0
+    if not is_coming or not section.first_pier < next_call < section.last_pier { return none }
+    return from.distance_to(goal.at)
+  }
+
+  // One that has cast off from the last turning pier on its way will stop at the bridge.
+  turns_at = if from.heading is :outbound { reach.last_pier } else { reach.first_pier }
+  if from.heading.distance(next_call, turns_at) < 0 { return none }
+
+  // One that's coming out of a closed section joins the round trip at its nearer end.
+  first = centimeters(@scenario.piers[reach.first_pier].at)
+  last = centimeters(@scenario.piers[reach.last_pier].at)
+  entry = Position { ..from, at: from.at.clamp(first, last) }
+  distance = from.distance_to(entry.at) + entry.distance_round(goal, first, last)
+  if distance == 0 and next_call != pier { 2 * (last - first) } else { distance }
+}

@@ -1,5 +1,5 @@
 import ./obstacles { Bridge, WaterLevel }
-import ./rule { Rule }
+import ./rule { EarlyTurn, Rule }
 import ./samples { boat, first_call, long_canal, party, report_on, two_sides }
 import ./scenario { Pier, Scenario }
 
@@ -109,4 +109,68 @@ test "a boat goes through with a turn for water, even if it falls while riders a
   canal.water_levels[1].start = 127
   call = first_call(report_on(canal, shuttle), boat: 0, pier: 1)
   expect call.turned_for_water and call.left_at == 126 + 3 + 30
+}
+
+const shuttle_and_split = Rule { ..shuttle, holding: :split_gap, min_headway: 300, max_hold: 300 }
+
+test "a boat is due back by way of the pier where it would be turned for water" {
+  report = report_on(long_canal([boat(0), boat(20)]), shuttle_and_split)
+  call = first_call(report, boat: 1, pier: 0)
+  expect call.held == 80 and call.left_at == 110
+}
+
+test "a boat that has cast off toward a flooded bridge isn't due back" {
+  // The first boat leaves at 120, and the second is held at the first pier from 130.
+  flood = each(120, 121)
+  report = report_on(long_canal([boat(0), boat(120)], flood: flood), shuttle_and_split)
+  expect first_call(report, boat: 1, pier: 0).held == if flood == 120 { 0 } else { 180 }
+}
+
+test "a boat that's waiting for water isn't due, even at a pier short of the bridge" {
+  // The first two boats cast off at 10 and 45, and the third waits at the end from 55. The second
+  // is ready at the next pier at 75, when the third is 20 seconds away.
+  var canal = long_canal([boat(0), boat(0), boat(45)], flood: 55)
+  canal.piers[1] = Pier { at: 100 }
+  report = report_on(canal, Rule { ..shuttle_and_split, max_hold: 40 })
+  expect first_call(report, boat: 2, pier: 0).waited_for_water == 2000 - 55
+  call = first_call(report, boat: 1, pier: 1)
+  expect call.arrived_at == 65 and call.held == 40
+}
+
+const turn_too = Rule {
+  ..shuttle,
+  early_turn: EarlyTurn { relief_within: 60, min_gap: 60, max_put_ashore: 10 },
+}
+
+fn close_pair(bridge_at: Int, flood: Int) -> Scenario {
+  var canal = long_canal([boat(0), boat(30)], [party(0, 4, 0, 3)], flood)
+  canal.bridges[0].at = bridge_at
+  canal
+}
+
+test "only with Shuttle does a closed section behind stop an early turn" {
+  canal = close_pair(bridge_at: 100, flood: 100)
+  call = first_call(report_on(canal, turn_too), boat: 0, pier: 1)
+  expect not call.turned_early and call.heading == :outbound and call.left_at == 126
+
+  before = first_call(report_on(canal, Rule { ..turn_too, shuttle: false }), boat: 0, pier: 1)
+  expect before.turned_early and before.left_at == 159
+}
+
+test "a turn at a closed section is for water, even if an early turn was due" {
+  call = first_call(report_on(close_pair(bridge_at: 700, flood: 0), turn_too), boat: 0, pier: 1)
+  expect call.turned_for_water and not call.turned_early
+}
+
+test "the relief for an early turn can itself be turned for water" {
+  report = report_on(close_pair(bridge_at: 700, flood: 130), turn_too)
+  expect first_call(report, boat: 0, pier: 1).turned_early
+  relief = first_call(report, boat: 1, pier: 1)
+  expect relief.turned_for_water and relief.left_at == 180
+}
+
+test "a boat that was turned early is turned again if its new way closes" {
+  call = first_call(report_on(close_pair(bridge_at: 100, flood: 140), turn_too), boat: 0, pier: 1)
+  expect call.turned_early and call.turned_for_water and call.put_ashore == 3
+  expect call.heading == :outbound and call.left_at == 159 + 30
 }

@@ -9,7 +9,7 @@ import ./obstacles {
 import ./riders { Cabin, Queue, Rider, are_in_order, draw }
 import ./rule { Gaps, Relief, Rule }
 import ./scenario { Scenario }
-import ./sections { Section, find_sections, leg_ahead }
+import ./sections { Reach, Section, find_reach, find_sections, leg_ahead }
 import ./traffic { Traffic }
 import ./units { Heading, WaterHeight, centimeters }
 import ./waterway { Position, Waterway, is_between }
@@ -611,6 +611,7 @@ fn Simulation.should_turn_early(self, boat: Size) -> Bool {
   platform = @platform_of(boat)
   if not 0 < pier < @scenario.piers.size - 1 or not @scenario.piers[pier].can_turn { return false }
   if @platforms[platform].awaits_relief { return false }
+  if @is_way_closed(pier, :outbound) or @is_way_closed(pier, :inbound) { return false }
 
   // A boat with another call to make first might turn back or fill up there.
   next = @next_due(boat, @heading(boat)) else return false
@@ -751,16 +752,19 @@ type Due { boat: Size, seconds: Int }
 // speed. One that a bridge would stop, as the water is now, doesn't count.
 fn Simulation.next_due(self, boat: Size, heading: Heading) -> Due? {
   proved require @vessels[boat].is_at_pier()
-  spec pier = @vessels[boat].pier
+  spec goal = @vessels[boat].pier
 
   claim if result is some(due) {
-    due.boat != boat and @can_reach(due.boat, pier, heading)
+    due.boat != boat and @can_reach(due.boat, goal, heading)
   } else {
-    every other in 0..@vessels.size { other == boat or not @can_reach(other, pier, heading) }
+    every other in 0..@vessels.size { other == boat or not @can_reach(other, goal, heading) }
   }
 
+  pier = @vessels[boat].pier
   here = Position { at: @traffic.position(boat).at, heading }
-  blocked_at = @distance_from_blockage(here, level_at(@scenario.water_levels, @now))
+  level = level_at(@scenario.water_levels, @now)
+  blocked_at = @distance_from_blockage(here, level)
+  reach = if @rule.shuttle { some(find_reach(@scenario, pier, level)) } else { none }
 
   var next: Due? = none
   for other, vessel in @vessels {
@@ -771,18 +775,35 @@ fn Simulation.next_due(self, boat: Size, heading: Heading) -> Due? {
     }
 
     if other == boat or vessel.activity is :laid_up { continue }
-    var distance = @scenario.sailing_distance(@traffic.position(other), here)
+    way = match reach {
+      some(water) => @shuttle_distance(other, pier, heading, water)
+      none => @through_distance(other, pier, here, blocked_at)
+    }
 
-    // One that has cast off from here, even if it hasn't moved yet, has the whole way to go.
-    if distance == 0 and vessel.pier != @vessels[boat].pier { distance = @scenario.round_trip() }
-    proof passes_nearer_bridges(self, other, pier, here, distance)
-    if blocked_at is some(bridge) and distance >= bridge { continue }
+    distance = way else continue
     seconds = distance.ceil_div(@scenario.handling.speed)
     if next is some(nearest) and nearest.seconds <= seconds { continue }
     next = Due { boat: other, seconds }
   }
 
   next
+}
+
+// How far a boat has to go to a pier, if it turns only at the canal's ends. It's none if it would
+// come to a blockage first.
+fn Simulation.through_distance(
+  self,
+  boat: Size,
+  pier: Int,
+  here: Position,
+  blocked_at: Int?,
+) -> Int? {
+  var distance = @scenario.sailing_distance(@traffic.position(boat), here)
+
+  // One that has cast off from here, even if it hasn't moved yet, has the whole way to go.
+  if distance == 0 and @vessels[boat].pier != pier { distance = @scenario.round_trip() }
+  proof passes_nearer_bridges(self, boat, pier, here, distance)
+  if blocked_at is some(bridge) and distance >= bridge { none } else { distance }
 }
 
 // How far boats sail to get here from the last bridge on their way that they can't fit under.

@@ -141,3 +141,9 @@ spec fn Waterway.keeps_clear(self, boat: Int, distance: Int, narrow: Narrow) -> 
 
 // How far a point lies ahead of the boat. It's negative if the point is behind.
 pub fn Position.distance_to(self, point: Int) -> Int { @heading.distance(@at, point) }
+
+// How far a boat goes to get to another position, if it turns only at these two points.
+pub fn Position.distance_round(self, to: Position, first: Int, last: Int) -> Int {
+  // The distance to the last point falls all through a round trip, being negative on the way back.
+  (@distance_to(last) - to.distance_to(last)).floor_mod(2 * (last - first))
+}
