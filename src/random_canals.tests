@@ -99,11 +99,12 @@ pub fn random_rule(edit rng: Rng) -> Rule {
 pub const turn_at_any_chance = EarlyTurn { relief_within: 600, min_gap: 0, max_put_ashore: 8 }
 
 // A canal and a rule. The run may be cut short at any second, and a boat may take no passengers.
-pub fn random_day(seed: Int) -> (Scenario, Rule) {
+pub fn random_day(seed: Int, shuttle: Bool = false) -> (Scenario, Rule) {
   var rng = random.new(seed)
   var canal = random_canal(edit rng), rule = random_rule(edit rng)
   canal.end = rng.below(800)
   if rng.chance(0.2) { canal.boats[0].passenger_limit = 0 }
   if rng.chance(0.5) { rule.early_turn = turn_at_any_chance }
+  rule.shuttle = shuttle
   (canal, rule)
 }

@@ -132,7 +132,7 @@ fn expect_summary(found: Summary, canal: Scenario, timings: [Timing], calls: [Ca
 }
 
 test "a report's figures agree with a stopwatch on each rider, and with its log" (seed: Int) {
-  (canal, rule) = random_day(seed)
+  (canal, rule) = random_day(seed, shuttle: each(false, true))
   report = report_on(canal, rule)
   timings = time_riders(canal, rule)
   expect_summary(report.overall, canal, timings, report.calls)
@@ -147,7 +147,7 @@ test "a report's figures agree with a stopwatch on each rider, and with its log"
 }
 
 test "each boat's calls go from pier to pier, and account for its load" (seed: Int) {
-  (canal, rule) = random_day(seed)
+  (canal, rule) = random_day(seed, shuttle: each(false, true))
   calls = report_on(canal, rule).calls
   last_pier = canal.piers.size - 1
   for id, planned in canal.boats {
@@ -159,9 +159,20 @@ test "each boat's calls go from pier to pier, and account for its load" (seed: I
     for call in trip {
       is_at_end = pier == if heading is :outbound { last_pier } else { 0 }
       if is_at_end or call.turned_early { heading = heading.opposite() }
+      if call.turned_for_water { heading = heading.opposite() }
       expect (call.pier, call.heading) == (pier, heading)
-      expect not call.turned_early or (canal.piers[pier].can_turn and 0 < pier < last_pier)
-      expect call.put_ashore == if call.turned_early { load - call.alighted } else { 0 }
+      if call.turned_early or call.turned_for_water {
+        expect canal.piers[pier].can_turn and 0 < pier < last_pier
+      }
+
+      // A stop for water also puts ashore anyone who had boarded here.
+      through = load - call.alighted
+      is_emptied = call.turned_for_water or call.waited_for_water > 0 or call.put_ashore > 0
+      if rule.shuttle and is_emptied {
+        expect canal.is_turning_pier(pier) and call.put_ashore >= through
+      } else {
+        expect call.put_ashore == if call.turned_early { through } else { 0 }
+      }
 
       load += call.boarded - call.alighted - call.put_ashore
       expect call.left_at is none or call.load == load
@@ -172,7 +183,7 @@ test "each boat's calls go from pier to pier, and account for its load" (seed: I
 }
 
 test "the log is in order of arrival, and a headway is the gap between departures" (seed: Int) {
-  (canal, rule) = random_day(seed)
+  (canal, rule) = random_day(seed, shuttle: each(false, true))
   calls = report_on(canal, rule).calls
   expect calls.map(call => call.arrived_at).is_sorted()
 

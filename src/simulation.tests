@@ -527,16 +527,63 @@ fn Simulation.plain_route(self, boat: Size, pier: Int, heading: Heading) -> Int?
   }
 }
 
+// Whether a bridge that no boat fits under lies between the turning piers on each side of the water
+// that's ahead of a pier. Beyond an end there's no section.
+fn is_closed_ahead(canal: Scenario, pier: Int, heading: Heading, now: Int) -> Bool {
+  var low = if heading is :outbound { pier } else { pier - 1 }
+  var high = low + 1
+  if low < 0 or high == canal.piers.size { return false }
+  while low > 0 and not canal.piers[low].can_turn { low -= 1 }
+  while high < canal.piers.size - 1 and not canal.piers[high].can_turn { high += 1 }
+
+  level = canal.water_levels.last_where(reading => reading.start <= now)?.level else 0
+  canal.bridges.any(
+    bridge => canal.piers[low].at < bridge.at < canal.piers[high].at
+      and level + canal.canopy.lowered >= bridge.clearance
+  )
+}
+
+// The way that a shuttling boat would leave a pier, or none if it would wait there for water.
+fn way_out(canal: Scenario, pier: Int, arriving: Heading, now: Int) -> Heading? {
+  if pier == 0 or pier == canal.piers.size - 1 {
+    inward = if pier == 0 { Heading.outbound } else { Heading.inbound }
+    return if is_closed_ahead(canal, pier, inward, now) { none } else { inward }
+  }
+
+  if not canal.piers[pier].can_turn { return arriving }
+  [arriving, arriving.opposite()].first_where(way => not is_closed_ahead(canal, pier, way, now))
+}
+
+// Like `plain_route`, but with Shuttle, and found by following the boat from call to call.
+fn Simulation.plain_shuttle_route(self, boat: Size, pier: Int, heading: Heading) -> Int? {
+  var position = @traffic.position(boat), next = @vessels[boat].pier, gone = 0
+
+  // That's enough calls to make every one that it ever would.
+  for _ in 0..=2 * @scenario.piers.size {
+    at = @scenario.piers[next].at * 100
+    if not @fits_all_along(position, position.distance_to(at)) { return none }
+    gone += position.distance_to(at)
+    position = Position { at, heading: try way_out(@scenario, next, position.heading, @now) }
+    if (next, position.heading) == (pier, heading) { return gone }
+    next += if position.heading is :outbound { 1 } else { -1 }
+  }
+
+  none
+}
+
 // What the dispatcher should see from a boat's pier, going by the log and the boats' places.
 fn Simulation.plain_gaps(self, boat: Size, heading: Heading) -> Gaps {
   pier = @vessels[boat].pier
   var due = List<Int>()
   for other, planned in @scenario.boats {
-    if other != boat
-        and planned.start < @now
-        and @plain_route(other, pier, heading) is some(route) {
-      due.push(route.ceil_div(@scenario.handling.speed))
+    if other == boat or planned.start >= @now { continue }
+    route = if @rule.shuttle {
+      @plain_shuttle_route(other, pier, heading)
+    } else {
+      @plain_route(other, pier, heading)
     }
+
+    if route is some(distance) { due.push(distance.ceil_div(@scenario.handling.speed)) }
   }
 
   var ahead: Int? = none, latest = 0
@@ -582,13 +629,47 @@ fn Simulation.has_idled(self, boat: Size, before: [Position]) -> Bool {
   true
 }
 
+// Judges what each boat did at a pier in the last second, by that second's water.
+fn Simulation.expect_water_heeded(self, before: [Call]) {
+  now = @now - 1
+  for index, call in @calls {
+    was = before.get(index)
+      else Call { boat: call.boat, pier: call.pier, heading: call.heading, arrived_at: now }
+    if call == was { continue }
+
+    has_turned = call.turned_for_water and not was.turned_for_water
+    has_waited = call.waited_for_water > was.waited_for_water
+    if not @rule.shuttle {
+      expect not has_turned and not has_waited
+      continue
+    }
+
+    way = way_out(@scenario, call.pier, call.heading, now)
+    is_closed_behind = is_closed_ahead(@scenario, call.pier, call.heading.opposite(), now)
+    if call.left_at is not none or call.boarded > was.boarded or call.held > was.held {
+      expect way == call.heading
+    }
+
+    if has_turned { expect way == call.heading and is_closed_behind }
+    if has_waited {
+      expect way is none and @vessels[call.boat].cabin.riders.is_empty()
+    }
+
+    if call.turned_early and not was.turned_early {
+      expect way == call.heading and not is_closed_behind
+    } else if call.put_ashore > was.put_ashore {
+      expect has_turned or way is none
+    }
+  }
+}
+
 fn watch(canal: Scenario, rule: Rule) -> List<Call> {
   var run = Simulation(canal, rule)
   var lowered_for = List.filled(canal.boats.size, 0)
   var was_idle = List.filled(canal.boats.size, false)
   for now in 0..canal.end {
     before = copy run.traffic.water.boats
-    held_before = run.calls.map(call => call.held)
+    calls_before = copy run.calls
     run.tick()
 
     after = run.traffic.water.boats
@@ -614,7 +695,8 @@ fn watch(canal: Scenario, rule: Rule) -> List<Call> {
     }
 
     run.expect_riders_intact()
-    run.expect_fair_holds(held_before)
+    run.expect_fair_holds(calls_before.map(call => call.held))
+    run.expect_water_heeded(calls_before)
     run.expect_nobody_stranded()
     run.expect_true_gaps()
   }
@@ -641,10 +723,28 @@ test "the rules hold at every second on random canals" {
   expect calls.count(call => call.left_behind > 0) > 100
 }
 
+test "the rules hold at every second on random canals with Shuttle" {
+  set_time_limit(120s)
+  var calls = List<Call>()
+  for seed in 0..1000 {
+    var rng = random.new(seed)
+    canal = random_canal(edit rng)
+    var rule = Rule { ..random_rule(edit rng), shuttle: true }
+    if seed >= 500 { rule.early_turn = turn_at_any_chance }
+    calls.append(watch(canal, rule))
+  }
+
+  expect calls.count(call => call.turned_for_water and call.put_ashore > 0) > 100
+  expect calls.count(call => call.turned_for_water and call.held > 0) > 100
+  expect calls.count(call => call.waited_for_water > 0) > 100
+  expect calls.count(call => call.turned_early) > 100
+}
+
 test "random canals never jam: every rider arrives, and every boat keeps calling" {
   set_time_limit(120s)
   var rng = random.new(each(0..400))
-  var run = Simulation(random_canal(edit rng), random_rule(edit rng))
+  canal = random_canal(edit rng)
+  var run = Simulation(canal, Rule { ..random_rule(edit rng), shuttle: each(false, true) })
   while run.now < 600 or run.journeys.any(journey => journey.arrived_at is none) {
     expect run.now < 50_000
     run.tick()
