@@ -71,6 +71,34 @@ pub fn Queue.join(edit self, rider: Rider) {
   @riders.insert(place, rider)
 }
 
+// The same as joining one by one, but quick even when one crowd has to go ahead of another.
+pub fn Queue.join_all(edit self, joining: [Rider]) {
+  claim every someone: Rider {
+    @count_of(someone) == (old self).count_of(someone) + joining.count_of(someone)
+  }
+
+  in_order = joining.sorted_by(rider => rider.started_at)
+  first = in_order.first() else return
+
+  // Those who started later step aside, so that everyone can join at the back.
+  var aside = List<Rider>()
+  while @riders.last() is some(last) and last.started_at > first.started_at {
+    aside.push(last)
+    @riders.pop_back()
+  }
+
+  for rider in in_order {
+    while aside.last() is some(next) and next.started_at <= rider.started_at {
+      @join(next)
+      aside.pop()
+    }
+
+    @join(rider)
+  }
+
+  for _, rider in reverse aside { @join(rider) }
+}
+
 // How many would be ahead of the last of these riders, if they all joined.
 pub fn Queue.count_ahead_of(self, joining: [Rider]) -> Int {
   claim result == @riders.count(waiting => waiting.is_ahead_of_any(joining))
@@ -125,7 +153,7 @@ pub fn Cabin.put_ashore(edit self, edit queue: Queue) {
   claim @riders.is_empty()
   claim are_same_riders(self, queue, old self, old queue)
 
-  for rider in @riders { queue.join(rider) }
+  queue.join_all(@riders)
   @riders.clear()
 }
 

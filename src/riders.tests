@@ -45,3 +45,24 @@ test "those ahead of any rider put ashore are all who started no later than the 
   expect [19, 29, 40].map(start => queue.count_ahead_of([rider(start)])) == [0, 1, 3]
   expect queue.count_ahead_of([]) == 0 and Queue().count_ahead_of([rider(10)]) == 0
 }
+
+type Start = Int where 0 <= it <= 5
+
+test "a group joins a queue just as its riders would one by one" (
+  queued: List<Start>,
+  joining: List<Start>,
+) {
+  riders = List.filled_by(queued.size + joining.size, id => {
+    Rider { id, origin: 0, destination: 1, started_at: (queued + joining)[id] }
+  })
+
+  var queue = queue_of(riders[..queued.size])
+  queue.join_all(riders[queued.size..])
+  expect queue.riders.into_list() == queue_of(riders).riders.into_list()
+}
+
+test "one crowd goes ahead of another without a search for each rider" {
+  var queue = queue_of(List.filled(200_000, rider(2)))
+  queue.join_all(List.filled(200_000, rider(1)))
+  expect queue.riders[199_999] == rider(1) and queue.riders[200_000] == rider(2)
+}
