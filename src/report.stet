@@ -10,6 +10,9 @@ pub data Waits {
   delivered: Int,
   still_aboard: Int,
   still_waiting: Int,
+  still_walking: Int,
+  // Those who ever set off on foot.
+  walked: Int,
   // A wait is all the time since a rider's original start that they weren't on a boat.
   mean: F64,
   percentile_95: Int,
@@ -23,7 +26,9 @@ spec fn Waits.describe(self, run: Simulation, ids: [Int]) -> Bool {
   @riders == ids.size
     and @delivered == ids.count(id => run.journeys.get(id)?.arrived_at is not none)
     and @still_aboard == ids.count(id => run.journeys.get(id)?.aboard_since is not none)
-    and @delivered + @still_aboard + @still_waiting == @riders
+    and @still_walking == ids.count(id => run.journeys.get(id)?.is_walking == true)
+    and @walked == ids.count(id => run.journeys.get(id)?.has_walked == true)
+    and @delivered + @still_aboard + @still_walking + @still_waiting == @riders
     and (any times: List<Int> {
       is_permutation(times, ids.map(id => run.wait_of(id))) and @sum_up(times)
     })
@@ -129,11 +134,14 @@ fn waits(run: Simulation, rider_ids: [Int]) -> Waits {
   waited.sort()
   delivered = rider_ids.count(id => run.journeys[id].arrived_at is not none)
   still_aboard = rider_ids.count(id => run.journeys[id].aboard_since is not none)
+  still_walking = rider_ids.count(id => run.journeys[id].is_walking)
   Waits {
     riders: rider_ids.size,
     delivered,
     still_aboard,
-    still_waiting: rider_ids.size - delivered - still_aboard,
+    still_waiting: rider_ids.size - delivered - still_aboard - still_walking,
+    still_walking,
+    walked: rider_ids.count(id => run.journeys[id].has_walked),
     mean: mean_time(waited),
     percentile_95: percentile(waited, 95),
     longest: percentile(waited, 100),

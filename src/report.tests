@@ -12,6 +12,8 @@ test "a wait counts at the pier where its rider started" {
     delivered: 3,
     still_aboard: 0,
     still_waiting: 0,
+    still_walking: 0,
+    walked: 0,
     mean: 102.0,
     percentile_95: 104,
     longest: 104,

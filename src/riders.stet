@@ -1,4 +1,4 @@
-// Riders, and their only two moves short of arriving: from a pier onto a boat, and back ashore.
+// Riders, and the queues and cabins that they move between.
 
 import random
 import ./units { Count, Heading, Seconds }
@@ -97,6 +97,14 @@ pub fn Queue.join_all(edit self, joining: [Rider]) {
   }
 
   for _, rider in reverse aside { @join(rider) }
+}
+
+// Empties the queue, which keeps none of its memory, since a crowd may pass through many.
+pub fn Queue.leave_all(edit self) -> List<Rider> {
+  claim @riders.is_empty()
+  claim every rider: Rider { result.count_of(rider) == (old self).count_of(rider) }
+
+  replace(edit @riders, Deque()).into_list()
 }
 
 // How many would be ahead of the last of these riders, if they all joined.

@@ -1,6 +1,6 @@
 // The dispatcher's decisions, as functions of what can be seen from one pier.
 
-import ./units { Count, Seconds }
+import ./units { Count, Seconds, WalkSpeed }
 
 pub type Holding =
   | no_holding
@@ -28,6 +28,8 @@ pub data Rule {
   early_turn: EarlyTurn? = none,
   // Whether boats turn back short of a section that high water has closed.
   shuttle: Bool = false,
+  // With `shuttle`, riders walk along a closed section at this speed. With 0, nobody walks.
+  walk_speed: WalkSpeed = 0,
 }
 
 // The seconds since a boat last left a pier going one way, and until another could be there.

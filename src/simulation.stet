@@ -1,7 +1,8 @@
 // Runs a scenario, one second at a time.
 
-part shuttle, proofs/simulation
+part shuttle, walking, proofs/simulation
 
+import ./footpath { Footpath }
 import ./narrows { is_narrow }
 import ./obstacles {
   Bridge, headroom_at, latest_level, level_at, slow_for_moorings, stop_for_bridges,
@@ -64,9 +65,13 @@ pub data Journey {
   time_aboard: Int = 0,
   aboard_since: Int? = none,
   arrived_at: Int? = none,
+  is_walking: Bool = false,
+  has_walked: Bool = false,
 }
 
-spec fn Journey.is_waiting(self) -> Bool { @aboard_since is none and @arrived_at is none }
+spec fn Journey.is_waiting(self) -> Bool {
+  @aboard_since is none and @arrived_at is none and not @is_walking
+}
 
 spec fn Journey.time_ridden(self, now: Int) -> Int { @time_aboard + now - (@aboard_since else now) }
 
@@ -116,6 +121,8 @@ pub type Simulation {
   traffic: Traffic,
   vessels: List<Vessel>,
   platforms: List<Platform>,
+  // One from each platform to the next pier.
+  footpaths: List<Footpath>,
   // The one that each leg is part of. Without Shuttle there are none.
   sections: List<Section>,
 }
@@ -203,11 +210,14 @@ pub type Simulation {
     }
   }
 
-  // Whoever has turned up and hasn't arrived is in one queue or one cabin, exactly as they were
-  // drawn, and nobody else is in any.
+  // Whoever has turned up and hasn't arrived is in one queue, in one cabin or on one footpath,
+  // exactly as they were drawn, and nobody else is in any.
   claim are_in_order(@riders) and @journeys.size <= @riders.size
   claim every rider in @riders[@journeys.size..] { rider.started_at >= @now }
   claim every journey in @journeys { journey.aboard_since is none or journey.arrived_at is none }
+  claim every journey in @journeys {
+    if journey.is_walking { journey.aboard_since is none and journey.arrived_at is none }
+  }
   claim every rider: Rider {
     is_aboard =
       journey_of(rider, @riders, @journeys) is some(journey) and journey.aboard_since is not none
@@ -216,6 +226,10 @@ pub type Simulation {
   claim every rider: Rider {
     is_waiting = journey_of(rider, @riders, @journeys) is some(journey) and journey.is_waiting()
     count_queued(@platforms, rider) == if is_waiting { 1 } else { 0 }
+  }
+  claim every rider: Rider {
+    is_walking = journey_of(rider, @riders, @journeys) is some(journey) and journey.is_walking
+    count_walking(@footpaths, rider) == if is_walking { 1 } else { 0 }
   }
 
   // Only the clock changes a wait. Nothing that a boat does resets one, not even an early turn.
@@ -245,6 +259,10 @@ spec fn count_aboard(vessels: [Vessel], rider: Rider) -> Int {
 
 spec fn count_queued(platforms: [Platform], rider: Rider) -> Int {
   platforms.sum(platform => platform.queue.count_of(rider))
+}
+
+spec fn count_walking(footpaths: [Footpath], rider: Rider) -> Int {
+  footpaths.sum(footpath => footpath.count_of(rider))
 }
 
 spec fn has_open_call(calls: [Call], boat: Int, vessel: Vessel) -> Bool {
@@ -302,6 +320,7 @@ pub fn Simulation.new(scenario: Scenario, rule: Rule) -> Simulation {
     traffic: Traffic(water),
     vessels,
     platforms: List.filled_by(scenario.piers.size * 2, _ => Platform {}),
+    footpaths: List.filled_by(scenario.piers.size * 2, _ => Footpath()),
     sections: if rule.shuttle { find_sections(scenario) } else { [] },
   }
 }
@@ -317,9 +336,10 @@ fn Simulation.tick(edit self) {
 
   claim @now == old @now + 1
 
-  // A wait is the number of seconds that its rider has spent in queues.
+  // A wait is the number of seconds that its rider has spent in queues or on foot.
   claim every id, rider in @riders {
-    @wait_of(id) == (old self).wait_of(id) + count_queued(@platforms, rider)
+    @wait_of(id)
+      == (old self).wait_of(id) + count_queued(@platforms, rider) + count_walking(@footpaths, rider)
   }
 
   // A second's moves happen together, so no two boats use the same narrow water in one, unless
@@ -348,6 +368,7 @@ fn Simulation.tick(edit self) {
 
   @traffic.begin_second()
   @admit_riders()
+  if @rule.shuttle and @rule.walk_speed > 0 { @move_walkers() }
 
   // Of two boats at a pier, the one that came first boards first and leaves first.
   var order = List.filled_by(@vessels.size, boat => Size(boat))
@@ -876,9 +897,7 @@ fn Simulation.platform_of(self, boat: Size) -> Int {
   platform_index(@vessels[boat].pier, @heading(boat))
 }
 
-fn Simulation.next_pier(self, boat: Size) -> Int {
-  @vessels[boat].pier + if @heading(boat) is :outbound { 1 } else { -1 }
-}
+fn Simulation.next_pier(self, boat: Size) -> Int { @vessels[boat].pier + @heading(boat).step() }
 
 fn Simulation.is_at_far_end(self, boat: Size) -> Bool { not @scenario.has_pier(@next_pier(boat)) }
 

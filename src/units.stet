@@ -16,6 +16,8 @@ pub type WaterHeight = Int where -1_000_000_000 <= it <= 1_000_000_000
 
 // Centimeters a second.
 pub type Speed = Int where 1 <= it <= 1_000_000_000
+pub type WalkSpeed = Int where 0 <= it <= 1_000_000_000
+
 pub type Count = Int where 0 <= it <= 1_000_000_000
 
 // Boats are placed to the centimeter, so a second's travel is a whole number.
@@ -26,6 +28,11 @@ pub type Heading = outbound | inbound
 
 pub fn Heading.opposite(self) -> Heading {
   if self is :outbound { :inbound } else { :outbound }
+}
+
+// What to add to a pier's index to get the next one's.
+pub fn Heading.step(self) -> Int {
+  if self is :outbound { 1 } else { -1 }
 }
 
 // How far `to` lies ahead of `from`. It's negative if `to` is behind.

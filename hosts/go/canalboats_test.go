@@ -160,6 +160,29 @@ func TestABoatWaitsForWaterAndThenTurns(t *testing.T) {
 	expect(t, report.Piers[1].Service, Service{WaterTurns: 1, WaitedForWater: 871, PutAshore: 3})
 }
 
+func TestRidersWalkRoundAFlood(t *testing.T) {
+	// Three are put ashore at 126 and are still on foot. A fourth walks from 200 to 600.
+	scenario := floodedCanal()
+	scenario.Demand = append(scenario.Demand, Flow{Origin: 2, Destination: 3, Start: 200, End: 200, Riders: 1})
+	scenario.End = 700
+
+	got := mustRun(t, scenario, Rule{Shuttle: true, WalkSpeed: 125}).Overall.Waits
+	expect(t, []int{got.Walked, got.StillWalking, got.StillWaiting, got.Delivered}, []int{4, 3, 0, 1})
+	expect(t, mustRun(t, scenario, Rule{WalkSpeed: 125}), mustRun(t, scenario, Rule{}))
+}
+
+func TestAWalkSpeedOutOfRangeIsAnError(t *testing.T) {
+	for _, rule := range []Rule{{WalkSpeed: -1}, {Shuttle: true, WalkSpeed: -1}, {WalkSpeed: 1_000_000_001}} {
+		_, runErr := Run(floodedCanal(), rule)
+		_, compareErr := Compare(floodedCanal(), []Rule{rule})
+		for _, err := range []error{runErr, compareErr} {
+			if err == nil || !strings.Contains(err.Error(), "isn't a valid WalkSpeed") {
+				t.Errorf("got %v for %+v", err, rule)
+			}
+		}
+	}
+}
+
 func TestThreeUnevenBoatsThatTakeNobody(t *testing.T) {
 	scenario := smallCanal()
 	scenario.Boats = []Boat{{}, {Start: 10}, {Start: 40}}

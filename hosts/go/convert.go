@@ -134,6 +134,7 @@ func (r Rule) toC() C.canalboats_Rule {
 		min_headway: i64(r.MinHeadway),
 		max_hold:    i64(r.MaxHold),
 		shuttle:     C.bool(r.Shuttle),
+		walk_speed:  i64(r.WalkSpeed),
 	}
 	if turn := r.EarlyTurn; turn != nil {
 		rule.early_turn.is_some = true
@@ -168,6 +169,8 @@ func readSummary(s C.canalboats_Summary) Summary {
 			Delivered:    int(s.waits.delivered),
 			StillAboard:  int(s.waits.still_aboard),
 			StillWaiting: int(s.waits.still_waiting),
+			StillWalking: int(s.waits.still_walking),
+			Walked:       int(s.waits.walked),
 			Mean:         float64(s.waits.mean),
 			Percentile95: Seconds(s.waits.percentile_95),
 			Longest:      Seconds(s.waits.longest),

@@ -110,7 +110,9 @@ type Rule struct {
 	MinHeadway Seconds    // The boat ahead is too close if it left this pier less than this long ago.
 	MaxHold    Seconds    // The longest that a boat is held at one call. With 0, none is held.
 	EarlyTurn  *EarlyTurn // With nil, no boat is turned early.
-	Shuttle    bool       // Whether boats turn back short of a section that high water has closed.
+
+	Shuttle   bool                 // Whether boats turn back short of a section that high water has closed.
+	WalkSpeed CentimetersPerSecond // With Shuttle, for riders along a closed section. With 0, nobody walks.
 }
 
 // EarlyTurn says when to take a boat out of a bunch, and send it back to fill a gap the other way.
@@ -149,7 +151,9 @@ type Summary struct {
 // Waits is about the riders who started at a pier. A wait is all the time since a rider's original
 // start that they weren't on a boat. One who hasn't arrived is counted up to the end of the run.
 type Waits struct {
-	Riders, Delivered, StillAboard, StillWaiting int
+	Riders, Delivered, StillAboard, StillWaiting, StillWalking int
+
+	Walked int // Those who ever set off on foot.
 
 	Mean                  float64
 	Percentile95, Longest Seconds
