@@ -96,6 +96,11 @@ pub fn random_rule(edit rng: Rng) -> Rule {
   }
 }
 
+// A walk between piers may take one second, or outlast a flood.
+pub fn with_shuttle(edit rng: Rng, rule: Rule) -> Rule {
+  Rule { ..rule, shuttle: true, walk_speed: one_of(edit rng, [0, 0, 30, 125, 9000]) }
+}
+
 pub const turn_at_any_chance = EarlyTurn { relief_within: 600, min_gap: 0, max_put_ashore: 8 }
 
 // A canal and a rule. The run may be cut short at any second, and a boat may take no passengers.
@@ -105,6 +110,6 @@ pub fn random_day(seed: Int, shuttle: Bool = false) -> (Scenario, Rule) {
   canal.end = rng.below(800)
   if rng.chance(0.2) { canal.boats[0].passenger_limit = 0 }
   if rng.chance(0.5) { rule.early_turn = turn_at_any_chance }
-  rule.shuttle = shuttle
+  if shuttle { rule = with_shuttle(edit rng, rule) }
   (canal, rule)
 }

@@ -84,14 +84,16 @@ fn expect_waits(found: Waits, timings: [Timing]) {
   expect found.delivered == timings.count(timing => timing.last_seen is :gone)
   expect found.still_aboard == timings.count(timing => timing.last_seen is :aboard)
   expect found.still_waiting == timings.count(timing => timing.last_seen is :queued)
+  expect found.still_walking == timings.count(timing => timing.last_seen is :on_foot)
+  expect found.walked == timings.count(timing => timing.seconds_on_foot > 0)
 
-  queued = timings.map(timing => timing.seconds_queued)
+  waited = timings.map(timing => timing.seconds_queued + timing.seconds_on_foot)
   time_aboard = timings.sum(timing => timing.seconds_aboard)
-  expect_mean(found.mean, F64(queued.sum()), timings.size)
-  expect_mean(found.mean_journey, F64(queued.sum() + time_aboard), timings.size)
-  expect found.longest == (queued.max() else 0)
+  expect_mean(found.mean, F64(waited.sum()), timings.size)
+  expect_mean(found.mean_journey, F64(waited.sum() + time_aboard), timings.size)
+  expect found.longest == (waited.max() else 0)
 
-  high = queued.filter(wait => queued.count(other => other <= wait) * 100 >= queued.size * 95)
+  high = waited.filter(wait => waited.count(other => other <= wait) * 100 >= waited.size * 95)
   expect found.percentile_95 == (high.min() else 0)
 }
 
@@ -144,7 +146,7 @@ test "a report's figures agree with a stopwatch on each rider, and with its log"
     calls = report.calls.filter(call => call.pier == pier)
     expect_summary(summary, canal, timings.filter(timing => timing.rider.origin == pier), calls)
     expect calls.sum(call => call.alighted)
-      == timings.count(timing => timing.rider.destination == pier and timing.last_seen is :gone)
+      == timings.count(timing => timing.rider.destination == pier and timing.came_by_boat())
   }
 }
 

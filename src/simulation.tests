@@ -1,7 +1,7 @@
 import random
 import ./narrows { Narrow, PassingPlace }
 import ./obstacles { Bridge, Canopy, Mooring, WaterLevel }
-import ./random_canals { random_canal, random_rule, turn_at_any_chance }
+import ./random_canals { random_canal, random_rule, turn_at_any_chance, with_shuttle }
 import ./report { Report }
 import ./rule { EarlyTurn }
 import ./samples { boat, narrow_canal, party, turn_back, wide_canal }
@@ -466,6 +466,15 @@ fn Simulation.expect_riders_intact(self) {
     }
   }
 
+  for footpath in @footpaths {
+    for party in footpath.parties {
+      for rider in party.riders {
+        expect rider == @riders[rider.id] and @journeys[rider.id].is_walking
+        seen[rider.id] += 1
+      }
+    }
+  }
+
   expect seen.size == @riders.count(rider => rider.started_at < @now)
   expect seen.all(times => times == 1)
 }
@@ -663,13 +672,65 @@ fn Simulation.expect_water_heeded(self, before: [Call]) {
   }
 }
 
+// Where a rider is. One who's on foot has the pier that they set off from.
+type Place = queue(Int) | boat | path(Int) | elsewhere
+
+fn Simulation.places(self) -> List<Place> {
+  var places = List.filled(@riders.size, Place.elsewhere)
+  for vessel in @vessels {
+    for rider in vessel.cabin.riders { places[rider.id] = :boat }
+  }
+
+  for index, platform in @platforms {
+    for rider in platform.queue.riders { places[rider.id] = :queue(index / 2) }
+    for party in @footpaths[index].parties {
+      for rider in party.riders { places[rider.id] = :path(index / 2) }
+    }
+  }
+
+  places
+}
+
+// Follows each rider through the last second. `strides` has how far each has gone since a pier.
+fn Simulation.expect_true_walks(self, before: [Place], edit strides: List<Int>) {
+  (canal, now) = (@scenario, @now - 1)
+  for id, place in @places() {
+    rider = @riders[id]
+    var expected = if rider.started_at == now { Place.queue(rider.origin) } else { before[id] }
+    if expected is :path(pier) {
+      next = if pier < rider.destination { pier + 1 } else { pier - 1 }
+      strides[id] += @rule.walk_speed
+      if strides[id] >= (canal.piers[next].at - canal.piers[pier].at).abs() * 100 {
+        expected = if next == rider.destination { :elsewhere } else { :queue(next) }
+      }
+    }
+
+    if expected is :queue(pier)
+        and @rule.shuttle
+        and @rule.walk_speed > 0
+        and is_closed_ahead(canal, pier, rider.heading(), now) {
+      expected = :path(pier)
+      strides[id] = 0
+    }
+
+    // Then the boats act, which does nothing to those on foot.
+    match expected {
+      :path(_) | :elsewhere => expect place == expected
+      :queue(_) => expect place == expected or place == :boat
+      :boat => expect place is not :path(_)
+    }
+  }
+}
+
 fn watch(canal: Scenario, rule: Rule) -> List<Call> {
   var run = Simulation(canal, rule)
   var lowered_for = List.filled(canal.boats.size, 0)
   var was_idle = List.filled(canal.boats.size, false)
+  var strides = List.filled(run.riders.size, 0)
   for now in 0..canal.end {
     before = copy run.traffic.water.boats
     calls_before = copy run.calls
+    places_before = run.places()
     run.tick()
 
     after = run.traffic.water.boats
@@ -697,6 +758,7 @@ fn watch(canal: Scenario, rule: Rule) -> List<Call> {
     run.expect_riders_intact()
     run.expect_fair_holds(calls_before.map(call => call.held))
     run.expect_water_heeded(calls_before)
+    run.expect_true_walks(places_before, edit strides)
     run.expect_nobody_stranded()
     run.expect_true_gaps()
   }
@@ -729,7 +791,7 @@ test "the rules hold at every second on random canals with Shuttle" {
   for seed in 0..1000 {
     var rng = random.new(seed)
     canal = random_canal(edit rng)
-    var rule = Rule { ..random_rule(edit rng), shuttle: true }
+    var rule = with_shuttle(edit rng, random_rule(edit rng))
     if seed >= 500 { rule.early_turn = turn_at_any_chance }
     calls.append(watch(canal, rule))
   }
@@ -744,7 +806,8 @@ test "random canals never jam: every rider arrives, and every boat keeps calling
   set_time_limit(120s)
   var rng = random.new(each(0..400))
   canal = random_canal(edit rng)
-  var run = Simulation(canal, Rule { ..random_rule(edit rng), shuttle: each(false, true) })
+  rule = random_rule(edit rng)
+  var run = Simulation(canal, if each(false, true) { with_shuttle(edit rng, rule) } else { rule })
   while run.now < 600 or run.journeys.any(journey => journey.arrived_at is none) {
     expect run.now < 50_000
     run.tick()
@@ -762,12 +825,17 @@ pub data Timing {
   rider: Rider,
   seconds_queued: Int = 0,
   seconds_aboard: Int = 0,
+  seconds_on_foot: Int = 0,
   last_seen: Whereabouts = :gone,
+  // Whether they were on foot the last time that they were seen anywhere.
+  ended_on_foot: Bool = false,
 }
 
-pub type Whereabouts = queued | aboard | gone
+pub fn Timing.came_by_boat(self) -> Bool { @last_seen is :gone and not @ended_on_foot }
 
-// Times everyone by looking in the queues and cabins after each second, and not at their journeys.
+pub type Whereabouts = queued | aboard | on_foot | gone
+
+// Times everyone by looking in the queues, cabins and footpaths each second, not at their journeys.
 pub fn time_riders(canal: Scenario, rule: Rule) -> List<Timing> {
   var timings = draw(canal.demand, canal.seed).map(rider => Timing { rider })
   timings.retain(timing => timing.rider.started_at < canal.end)
@@ -775,7 +843,11 @@ pub fn time_riders(canal: Scenario, rule: Rule) -> List<Timing> {
   var run = Simulation(canal, rule)
   for _ in 0..canal.end {
     run.tick()
-    for edit timing in timings { timing.last_seen = :gone }
+    for edit timing in timings {
+      if timing.last_seen is not :gone { timing.ended_on_foot = timing.last_seen is :on_foot }
+      timing.last_seen = :gone
+    }
+
     for platform in run.platforms {
       for rider in platform.queue.riders {
         timings[rider.id].seconds_queued += 1
@@ -787,6 +859,13 @@ pub fn time_riders(canal: Scenario, rule: Rule) -> List<Timing> {
       for rider in vessel.cabin.riders {
         timings[rider.id].seconds_aboard += 1
         timings[rider.id].last_seen = :aboard
+      }
+    }
+
+    for footpath in run.footpaths {
+      for rider in footpath.parties.into_list().flat_map(party => party.riders) {
+        timings[rider.id].seconds_on_foot += 1
+        timings[rider.id].last_seen = :on_foot
       }
     }
   }
