@@ -54,6 +54,14 @@ func morning() boats.Scenario {
 	return scenario
 }
 
+// floodedMorning is the same, but from seven to nine no boat fits under the lowest bridge, which
+// is between Chit Lom and Nana Nuea.
+func floodedMorning() boats.Scenario {
+	scenario := morning()
+	scenario.WaterLevels[1].Level = 105
+	return scenario
+}
+
 // timetable starts eight boats from each end, evenly spaced.
 func timetable() []boats.Boat {
 	var fleet []boats.Boat

@@ -24,3 +24,13 @@ func TestEachRuleBeatsLeavingTheBoatsAlone(t *testing.T) {
 		}
 	}
 }
+
+func TestShuttlingAndThenWalkingShortenJourneysInAFlood(t *testing.T) {
+	reports := compare(floodedMorning(), floodTrials).Reports
+	for i := 1; i < len(reports); i++ {
+		got, before := reports[i].Overall.Waits, reports[i-1].Overall.Waits
+		if got.Delivered != got.Riders || got.MeanJourney >= before.MeanJourney {
+			t.Errorf("%s: %+v is no better than %+v", floodTrials[i].name, got, before)
+		}
+	}
+}
