@@ -12,7 +12,9 @@ export fn run(scenario: Scenario, rule: Rule) -> Report fails Problem {
   claim succeeds == scenario.makes_sense()
   claim if succeeds {
     every call in result.calls {
-      call.is_within_limit(scenario) and call.is_fairly_held(result.calls, rule)
+      call.is_within_limit(scenario)
+        and call.is_fairly_held(result.calls, rule)
+        and call.heeds_water(scenario, rule)
     }
   }
 

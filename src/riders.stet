@@ -83,12 +83,26 @@ pub fn Queue.join_all(edit self, joining: [Rider]) {
   // Those who started later step aside, so that everyone can join at the back.
   var aside = List<Rider>()
   while @riders.last() is some(last) and last.started_at > first.started_at {
+    invariant every someone: Rider {
+      @count_of(someone) + aside.count_of(someone) == (old self).count_of(someone)
+    }
+
     aside.push(last)
     @riders.pop_back()
   }
 
-  for rider in in_order {
+  for done, rider in in_order {
+    invariant every someone: Rider {
+      @count_of(someone) + aside.count_of(someone)
+        == (old self).count_of(someone) + in_order[..done].count_of(someone)
+    }
+
     while aside.last() is some(next) and next.started_at <= rider.started_at {
+      invariant every someone: Rider {
+        @count_of(someone) + aside.count_of(someone)
+          == (old self).count_of(someone) + in_order[..done].count_of(someone)
+      }
+
       @join(next)
       aside.pop()
     }
@@ -96,7 +110,14 @@ pub fn Queue.join_all(edit self, joining: [Rider]) {
     @join(rider)
   }
 
-  for _, rider in reverse aside { @join(rider) }
+  while aside.pop() is some(rider) {
+    invariant every someone: Rider {
+      @count_of(someone) + aside.count_of(someone)
+        == (old self).count_of(someone) + joining.count_of(someone)
+    }
+
+    @join(rider)
+  }
 }
 
 // Empties the queue, which keeps none of its memory, since a crowd may pass through many.

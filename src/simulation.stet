@@ -10,7 +10,10 @@ import ./obstacles {
 import ./riders { Cabin, Queue, Rider, are_in_order, draw }
 import ./rule { Gaps, Relief, Rule }
 import ./scenario { Scenario }
-import ./sections { Reach, Section, find_reach, find_sections, leg_ahead }
+import ./sections {
+  Reach, Section, are_sections_of, ends_section, find_reach, find_sections, is_clear,
+  leads_into_flood, leg_ahead,
+}
 import ./traffic { Traffic }
 import ./units { Heading, WaterHeight, centimeters }
 import ./waterway { Position, Waterway, is_between }
@@ -57,6 +60,14 @@ pub spec fn Call.is_fairly_held(self, log: [Call], rule: Rule) -> Bool {
         and left <= (@left_at else left)
         and @arrived_at + @held <= left + rule.min_headway
     })
+}
+
+// With Shuttle, the boat didn't cast off from a turning pier into a section that was closed then.
+pub spec fn Call.heeds_water(self, scenario: Scenario, rule: Rule) -> Bool {
+  left = @left_at else return true
+  not (rule.shuttle
+    and ends_section(scenario, @pier)
+    and leads_into_flood(scenario, @pier, @heading, left))
 }
 
 // What has become of one rider.
@@ -147,6 +158,10 @@ pub type Simulation {
     }
   }
 
+  // The sections are the scenario's too, and no boat has cast off into one that was closed.
+  claim if @rule.shuttle { are_sections_of(@sections, @scenario) } else { @sections.is_empty() }
+  claim every call in @calls { call.heeds_water(@scenario, @rule) }
+
   // No pier or boat is beyond the canal's ends.
   claim every pier in @scenario.piers {
     @scenario.first_end() <= pier.at * 100 <= @scenario.last_end()
@@ -212,6 +227,7 @@ pub type Simulation {
 
   // Whoever has turned up and hasn't arrived is in one queue, in one cabin or on one footpath,
   // exactly as they were drawn, and nobody else is in any.
+  claim @platforms.size == @scenario.piers.size * 2
   claim are_in_order(@riders) and @journeys.size <= @riders.size
   claim every rider in @riders[@journeys.size..] { rider.started_at >= @now }
   claim every journey in @journeys { journey.aboard_since is none or journey.arrived_at is none }
@@ -232,7 +248,7 @@ pub type Simulation {
     count_walking(@footpaths, rider) == if is_walking { 1 } else { 0 }
   }
 
-  // Only the clock changes a wait. Nothing that a boat does resets one, not even an early turn.
+  // Only the clock changes a wait. Nothing that a boat does resets one, not even a turn.
   claim every method except [tick, run_to_end] {
     every id in 0..@riders.size { @wait_of(id) == (old self).wait_of(id) }
   }
@@ -361,7 +377,10 @@ fn Simulation.tick(edit self) {
   // Whatever moves a boat in this second, it fits under each bridge on its way.
   claim every id in 0..@vessels.size { @has_cleared_bridges(old self, id, old @now) }
 
-  // No boat is turned back without the dispatcher's say.
+  // Nobody takes to a footpath unless the rule lets them, and its section is closed in this second.
+  claim @has_fair_walks(old self)
+
+  // No boat is turned early without the dispatcher's say.
   claim before Simulation.turn_early(_, boat) {
     last Simulation.should_turn_early(_, boat) returned true
   }
@@ -446,8 +465,14 @@ fn Simulation.use_second(edit self, boat: Size) {
 spec fn Simulation.steps_left(self, boat: Int) -> Int {
   vessel = @vessels.get(boat) else return 0
   if vessel.busy_until_ms >= (@now + 1) * 1000 { return 0 }
+  heading = @traffic.water.boats[boat].heading
+  is_stopped = @rule.shuttle
+    and ends_section(@scenario, vessel.pier)
+    and leads_into_flood(@scenario, vessel.pier, heading, @now)
   match vessel.activity {
-    :unloading => vessel.cabin.limit + 4
+    :unloading => vessel.cabin.limit + 6
+    :boarding if is_stopped => vessel.cabin.limit
+      + if vessel.cabin.riders.is_empty() { 4 } else { 5 }
     :boarding => vessel.cabin.limit - vessel.cabin.riders.size + 3
     :laid_up | :sailing => if vessel.is_canopy_down { 1 } else { 2 }
   }
@@ -627,6 +652,13 @@ fn Simulation.should_turn_early(self, boat: Size) -> Bool {
     }
   }
 
+  // With Shuttle, the sections on both sides are open.
+  claim if result and @rule.shuttle {
+    every heading: Heading {
+      not leads_into_flood(@scenario, @vessels[boat].pier, heading, @now)
+    }
+  }
+
   early_turn = @rule.early_turn else return false
   pier = @vessels[boat].pier
   platform = @platform_of(boat)
@@ -649,6 +681,10 @@ fn Simulation.turn_early(edit self, boat: Size) {
   proved require @vessels[boat].activity is :unloading
   proved require not @scenario.is_too_narrow(@traffic.water.boats[boat].at)
   claim @leaves_others_alone(old self, boat)
+  claim @heading(boat) != (old self).heading(boat) and @vessels[boat].cabin.riders.is_empty()
+  claim @delay_since(old self, boat)
+    == @scenario.handling.turn_time * 1000
+      + old @vessels[boat].cabin.riders.size * @scenario.handling.alight_time
 
   // Its riders wait at this pier, for a boat that's going their way.
   claim every rider in old @vessels[boat].cabin.riders {
@@ -680,7 +716,10 @@ fn Simulation.put_ashore(edit self, boat: Size) {
 }
 
 fn Simulation.turn(edit self, boat: Size) {
-  proved require @vessels[boat].is_at_pier()
+  proved require @vessels[boat].activity is :unloading
+    or (@vessels[boat].is_at_pier()
+      and @rule.shuttle
+      and @calls[@vessels[boat].call].turned_for_water)
   proved require not @scenario.is_too_narrow(@traffic.water.boats[boat].at)
 
   @traffic.turn(boat)
@@ -705,6 +744,7 @@ fn Simulation.board_one(edit self, boat: Size) -> Bool {
 
 fn Simulation.hold_or_depart(edit self, boat: Size) {
   proved require @is_free(boat) and @vessels[boat].activity is :boarding
+  proved require not @must_stop_for_water(boat)
   spec last = (old @platforms)[(old self).platform_of(boat)].last_departure
 
   // A boat that's ready leaves, unless another has only just gone this way from this pier.
@@ -733,7 +773,7 @@ fn Simulation.hold_or_depart(edit self, boat: Size) {
 }
 
 fn Simulation.depart(edit self, boat: Size) {
-  proved require @vessels[boat].activity is :boarding
+  proved require @vessels[boat].activity is :boarding and not @must_stop_for_water(boat)
 
   // The log and the pier both record it as of now, and the boat is free to sail at once.
   claim @calls[@vessels[boat].call].left_at == @now
@@ -796,6 +836,7 @@ fn Simulation.next_due(self, boat: Size, heading: Heading) -> Due? {
     }
 
     if other == boat or vessel.activity is :laid_up { continue }
+    proof passes_nearer_bridges(self, other, pier, here)
     way = match reach {
       some(water) => @shuttle_distance(other, pier, heading, water)
       none => @through_distance(other, pier, here, blocked_at)
@@ -823,7 +864,6 @@ fn Simulation.through_distance(
 
   // One that has cast off from here, even if it hasn't moved yet, has the whole way to go.
   if distance == 0 and @vessels[boat].pier != pier { distance = @scenario.round_trip() }
-  proof passes_nearer_bridges(self, boat, pier, here, distance)
   if blocked_at is some(bridge) and distance >= bridge { none } else { distance }
 }
 
@@ -861,11 +901,13 @@ fn Simulation.distance_from(self, bridge: Bridge, here: Position) -> Int {
 }
 
 // Whether a boat is in service, and with its canopy down would now fit under every bridge that it
-// has to pass to call at a pier going this way.
+// has to pass to call at a pier going this way. With Shuttle, its way depends on the water too.
 spec fn Simulation.can_reach(self, boat: Int, pier: Int, heading: Heading) -> Bool {
   vessel = @vessels.get(boat) else return false
   top = latest_level(@scenario.water_levels, @now) + @scenario.canopy.lowered
-  vessel.activity is not :laid_up and every bridge in @scenario.bridges {
+  if vessel.activity is :laid_up { return false }
+  if @rule.shuttle { return @can_shuttle_to(boat, pier, heading) }
+  every bridge in @scenario.bridges {
     if @has_to_pass(boat, bridge.at * 100, pier, heading) { top < bridge.clearance }
   }
 }
