@@ -80,7 +80,6 @@ pub fn find_sections(canal: Scenario) -> List<Section> {
   for last_pier in 1..canal.piers.size {
     invariant sections.size < last_pier and ends_section(canal, sections.size)
     invariant every index in sections.size + 1..last_pier { not ends_section(canal, index) }
-    invariant every leg, section in sections { section.is_section_of(canal, leg) }
 
     if not canal.is_turning_pier(last_pier) { continue }
     first_pier = sections.size

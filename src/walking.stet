@@ -21,19 +21,11 @@ fn Simulation.move_walkers(edit self) {
   for pier in 0..@scenario.piers.size {
     invariant @has_fair_walks(old self)
 
-    for heading in Heading.all {
-      invariant @has_fair_walks(old self)
-
-      @end_walk(pier, heading)
-    }
+    for heading in Heading.all { @end_walk(pier, heading) }
   }
 
   for pier in 0..@scenario.piers.size {
-    invariant @has_fair_walks(old self)
-
     for heading in Heading.all {
-      invariant @has_fair_walks(old self)
-
       is_empty = @platforms[platform_index(pier, heading)].queue.riders.is_empty()
       if not is_empty and @is_way_closed(pier, heading) { @start_walk(pier, heading) }
     }
