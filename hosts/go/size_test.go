@@ -58,6 +58,23 @@ func TestTheMostRiders(t *testing.T) {
 	expectRefusal(t, scenario, tooMany)
 }
 
+// Half of the most riders are put ashore from one boat, and the others join them on foot.
+func TestTheMostRidersInAFlood(t *testing.T) {
+	scenario := floodedCanal()
+	scenario.Boats[0].PassengerLimit = 5_000_000
+	scenario.Handling.BoardTime, scenario.Handling.AlightTime = 0, 0
+	scenario.Demand = []Flow{
+		{Origin: 0, Destination: 3, Riders: 5_000_000},
+		{Origin: 2, Destination: 3, Start: 521, End: 521, Riders: 5_000_000},
+	}
+
+	got := mustRun(t, scenario, Rule{Shuttle: true, WalkSpeed: 125}).Overall
+	expect(t, got.Service.PutAshore, 5_000_000)
+	expect(t, got.Waits.Walked, 10_000_000)
+	expect(t, got.Waits.Delivered, 10_000_000)
+	expect(t, got.Waits.MeanJourney, (921+400)/2.0)
+}
+
 func TestTheLargestNumbers(t *testing.T) {
 	const most = 1_000_000_000
 	scenario := Scenario{
