@@ -119,9 +119,17 @@ fn waits(run: Simulation, rider_ids: [Int]) -> Waits {
   claim result.describe(run, rider_ids)
 
   var waited = List<Int>(), journey_times = List<Int>()
+  var delivered = 0, still_aboard = 0, still_walking = 0, walked = 0
   for done, id in rider_ids {
     invariant waited == rider_ids[..done].map(each => run.wait_of(each))
     invariant journey_times == rider_ids[..done].map(each => run.journey_time_of(each))
+    invariant delivered
+      == rider_ids[..done].count(each => run.journeys.get(each)?.arrived_at is not none)
+    invariant still_aboard
+      == rider_ids[..done].count(each => run.journeys.get(each)?.aboard_since is not none)
+    invariant still_walking
+      == rider_ids[..done].count(each => run.journeys.get(each)?.is_walking == true)
+    invariant walked == rider_ids[..done].count(each => run.journeys.get(each)?.has_walked == true)
 
     journey = run.journeys[id]
     end = journey.arrived_at else run.now
@@ -129,19 +137,20 @@ fn waits(run: Simulation, rider_ids: [Int]) -> Waits {
     this_ride = if journey.aboard_since is some(since) { end - since } else { 0 }
     journey_times.push(elapsed)
     waited.push(elapsed - journey.time_aboard - this_ride)
+    if journey.arrived_at is not none { delivered += 1 }
+    if journey.aboard_since is not none { still_aboard += 1 }
+    if journey.is_walking { still_walking += 1 }
+    if journey.has_walked { walked += 1 }
   }
 
   waited.sort()
-  delivered = rider_ids.count(id => run.journeys[id].arrived_at is not none)
-  still_aboard = rider_ids.count(id => run.journeys[id].aboard_since is not none)
-  still_walking = rider_ids.count(id => run.journeys[id].is_walking)
   Waits {
     riders: rider_ids.size,
     delivered,
     still_aboard,
     still_waiting: rider_ids.size - delivered - still_aboard - still_walking,
     still_walking,
-    walked: rider_ids.count(id => run.journeys[id].has_walked),
+    walked,
     mean: mean_time(waited),
     percentile_95: percentile(waited, 95),
     longest: percentile(waited, 100),
@@ -170,15 +179,26 @@ fn service(calls: [Call]) -> Service {
   headways = calls.filter_map(call => call.headway)
   mean_headway = mean_time(headways)
   deviation = mean(headways, headway => (F64(headway) - mean_headway).powi(2)).sqrt()
+  var holds = 0, time_held = 0, early_turns = 0
+  var water_turns = 0, waited_for_water = 0, put_ashore = 0
+  for call in calls {
+    if call.held > 0 { holds += 1 }
+    if call.turned_early { early_turns += 1 }
+    if call.turned_for_water { water_turns += 1 }
+    time_held += call.held
+    waited_for_water += call.waited_for_water
+    put_ashore += call.put_ashore
+  }
+
   Service {
     mean_headway,
     bunching: if mean_headway > 0.0 { deviation / mean_headway } else { 0.0 },
-    holds: calls.count(call => call.held > 0),
-    time_held: calls.sum(call => call.held),
-    early_turns: calls.count(call => call.turned_early),
-    water_turns: calls.count(call => call.turned_for_water),
-    waited_for_water: calls.sum(call => call.waited_for_water),
-    put_ashore: calls.sum(call => call.put_ashore),
+    holds,
+    time_held,
+    early_turns,
+    water_turns,
+    waited_for_water,
+    put_ashore,
   }
 }
 
