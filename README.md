@@ -1,5 +1,5 @@
 # Canal Boats in Bunches
-A late canal boat collects extra passengers, and falls further behind until the next one catches it. This library lets a Go program run that day again under different rules for holding boats or turning them back early.
+A late canal boat collects extra passengers, and falls further behind until the next one catches it. This library lets a Go program run that day again under different rules for holding boats, turning them back early, or shuttling them on each side of a flooded bridge.
 
 You supply the piers, demand, passing places, moored craft, bridges, water levels and each boat's starting time. It moves the boats a second at a time, and returns waits and crowding by pier, with a log of every call for your timetables and charts.
 
@@ -18,6 +18,13 @@ The demo tries four rules on a made-up morning in Bangkok, and then charts the w
     keep headway       0.11   1:59   4:21    21:36            0    956      0
     split the gap      0.32   2:25   5:42    21:05           69    434      0
     turn early         0.74   3:37   9:44    21:53          161      0      7
+
+Last, it floods one bridge for two hours, and splits the gap with and without [shuttling](#when-a-bridge-floods):
+
+    in a flood       wait     95%  journey  water turns  put ashore  walked
+    no shuttle      42:40  123:23    71:13            0           0       0
+    shuttle         24:24  102:09    44:41           27         912       0
+    shuttle, walk    8:48   35:11    26:28           27         911    1273
 
 ## Call it
 In your go.mod, add `require canalboats v0.0.0` and `replace canalboats => PATH/hosts/go`.
@@ -66,10 +73,40 @@ func main() {
 | `KeepHeadway` | Holds a boat until the one ahead has been gone from the pier for `MinHeadway`, for at most `MaxHold`. |
 | `SplitGap` | The same, but lets it go once the boat behind is as close as the one ahead. |
 | `EarlyTurn` | Turns a boat back at a pier marked `CanTurn`, if another is close behind to take its riders and there's a long gap the other way. It can be used with either. |
+| `Shuttle` | Turns boats back short of a flooded bridge, so that they keep running on each side. It can be used with any of those. |
+| `WalkSpeed` | With `Shuttle`, has riders walk round the flood, at this many centimeters a second. With 0, nobody walks. |
 
 A boat isn't due at a pier if it has to pass a bridge that it can't fit under with its canopy down. That goes for the boat that takes over from an early turn, for the gap the other way, and for the boat behind under `SplitGap`. Each decision goes by the water level in that second, with no forecast, so water that rises afterwards can still strand riders who were put ashore.
 
-On a canal with 40 piers, a day with 100 boats and 312,000 riders takes about 3 seconds and 60 MB. Memory grows by about 170 bytes a rider and 350 a call. Only the riders are capped, and a run can't be canceled.
+On a canal with 40 piers, a day with 100 boats and 312,000 riders takes about 3 seconds and 65 MB. Memory grows by about 180 bytes a rider, or 230 if they all walk or are put ashore at once, and 380 a call. Only the riders are capped, and a run can't be canceled.
+
+## When a bridge floods
+Without `Shuttle`, boats wait at the bridge until the water falls, and `WalkSpeed` does nothing. The rest of this section is with it.
+
+**Sections.** The turning piers are the two ends and those marked `CanTurn`, and a section runs from one to the next. It's closed while it has a bridge that boats can't fit under with the canopy down. That goes by each second's water, with no forecast.
+
+**Boats.** At a turning pier, a boat checks the section ahead once it has unloaded (and turned, at an end), before each rider boards, each second that it's held, and before it casts off. If that's closed, it puts everyone ashore, at `AlightTime` each.
+
+- If the section behind is open, it turns, taking `TurnTime`, and then boards and may be held as usual. That isn't an early turn, so it needs no relief and none of `EarlyTurn`'s limits apply. `MaxHold` covers the whole call.
+- Otherwise it waits there empty, which isn't a hold. It carries on if the way ahead opens, and turns if only the way behind does.
+
+A boat that has already cast off carries on, and waits at the bridge. Riders board even if the boat can't take them all the way. **A side with no boats gets no service** until the water falls, and nobody walks where the way is open.
+
+**The dispatcher** turns no boat early where the section on either side is closed. In reckoning when a boat is due, its way goes round any pier where it would now be turned for water. If that never brings it to the pier, or it would have to wait for water first, it isn't due.
+
+**Walking.** Everyone who's queuing at any pier to go along a closed section sets off for the next pier. That takes the distance over `WalkSpeed`, rounded up to whole seconds, even if the water falls meanwhile. If it's their pier, their journey ends. If not, they join its queue by their starting time, keeping their order, and walk on at once if their way is still closed. Time on foot is part of a rider's wait. In each second, riders turn up, then walkers reach piers, then walkers set off, and then boats act.
+
+**Reports.** A stop is one call, whose `Heading` is the way that the boat leaves.
+
+| In | Field | What it is |
+|-|-|-|
+| A call | `TurnedForWater` | Whether the boat turned because the section ahead was closed. |
+| | `WaitedForWater` | The seconds that it lay empty at the pier, with no open section to go into. |
+| | `PutAshore` | Everyone put ashore, for any reason. |
+| `Service` | `WaterTurns` | The calls with a turn for water. |
+| | `WaitedForWater` | The calls' total. |
+| `Waits` | `StillWalking` | The riders on foot when the run ends, who aren't in `StillWaiting`. |
+| | `Walked` | The riders who ever set off on foot. Each counts once, where they started. |
 
 ## What's proved
 These hold for every scenario and rule, from the scenario that the library is given to the report that it returns.
@@ -77,12 +114,14 @@ These hold for every scenario and rule, from the scenario that the library is gi
 - **A boat never has more riders aboard than the limit that you gave it,** and no call in the log shows more.
 - **No move takes a boat level with, or past, one that's in a narrow.** The narrows are exactly the water between your end piers that none of your passing places covers. The boats in one narrow all head the same way, at least your `Spacing` apart, and none turns there. Two boats that use the same narrow water during one second are going the same way, and end that second at least `Spacing` apart.
 - **A boat that a bridge blocks gives up only its own place in line for a narrow.** The others stay in the same order. How boats join a line and go in from it is only tested.
-- **No rider is lost, counted twice or given a new starting time,** even by an early turn. Everyone who has turned up and not yet arrived is in exactly one queue or on exactly one boat, and each queue is in order of starting time.
-- **A wait runs from the rider's original start.** It grows by one for each second that they spend in a queue, and nothing else changes it. A pier's counts of riders, longest wait and 95th percentile are those of the riders who started there, and its mean wait and journey are taken over those riders' times. The arithmetic of a mean is only tested.
-- **A boat that's ready to leave is held only if another left that pier, the same way, less than `MinHeadway` ago.** That departure is in the log, and the log shows one only when its boat casts off from that pier. That's asked again after each second of a hold, and the log counts each. No call shows a hold longer than `MaxHold`, or any under `NoHolding`. Docking, unloading, turning and boarding each take just the time that you gave. That the loop which runs those steps adds no delay of its own is only tested.
+- **No rider is lost, counted twice or given a new starting time,** even by a turn or a walk. Everyone who has turned up and not yet arrived is in exactly one queue, on one boat or on foot, and each queue is in order of starting time.
+- **A wait runs from the rider's original start.** It grows by one for each second that they spend in a queue or on foot, and nothing else changes it. A pier's counts of riders, longest wait and 95th percentile are those of the riders who started there, and its mean wait and journey are taken over those riders' times. The arithmetic of a mean is only tested.
+- **A boat that's ready to leave is held only if another left that pier, the same way, less than `MinHeadway` ago.** That departure is in the log, and the log shows one only when its boat casts off from that pier. That's asked again after each second of a hold, and the log counts each. No call shows a hold longer than `MaxHold`, or any under `NoHolding`. A wait for water isn't a hold, and comes only at a turning pier whose section ahead is closed. Docking, unloading, turning and boarding each take just the time that you gave. That the loop which runs those steps adds no delay of its own is only tested.
 - **No move takes a boat under a bridge that it doesn't fit under,** at that second's water level and with its canopy as it is. Lowering the canopy costs it the whole `LoweringTime`. A boat that has stopped at a bridge isn't yet under it. That the loop which runs each second never lowers a canopy any sooner is only tested.
-- **A boat is turned back early only if another is at that pier or bound for it,** going the same way, with no bridge between that would stop it. That boat has room at that moment for everyone aboard, and for everyone in that pier's queue, going that way, who started no later than the last of them. Nor has any boat in the log, even this one, left that pier the other way in the last `MinGap`.
-- **The boat that's found to be due next is never beyond a bridge that it can't fit under,** with its canopy down, at that second's water level. If any other boat in service has a clear way, one is found. That it's the nearest, how soon it's due, and that `SplitGap` and the gap the other way go by that boat, are only tested.
+- **With `Shuttle`, no boat casts off from a turning pier into a closed section,** at that second's water level, and no call in the log shows one. A boat that stops for water leaves all its riders in that pier's queue, and never turns toward another closed section. That it turns whenever it can, and a call's figures for water, are only tested.
+- **Nobody sets off on foot except from the queue for a closed section,** and only with `Shuttle` and a `WalkSpeed`. A walk ends a journey only at the rider's own pier. That everyone in such a queue does set off, how long it takes, that they join the right queue, and `Walked`, are only tested.
+- **A boat is turned back early only if another is at that pier or bound for it,** going the same way, with no bridge between that would stop it. That boat has room at that moment for everyone aboard, and for everyone in that pier's queue, going that way, who started no later than the last of them. Nor has any boat in the log, even this one, left that pier the other way in the last `MinGap`. With `Shuttle`, the sections on both sides are open.
+- **The boat that's found to be due next is never beyond a bridge that it can't fit under,** with its canopy down, at that second's water level. If any other boat in service has a clear way, one is found. With `Shuttle`, that way doesn't go from a turning pier into a closed section. That it's the nearest, how soon it's due, and that `SplitGap` and the gap the other way go by that boat, are only tested.
 - **`Compare` gives each rule the report that `Run` would.** Which it picks as best is only tested.
 - **A scenario is refused just when it makes no sense,** as `makes_sense` in [src/scenario.stet](src/scenario.stet) spells out. That covers a bridge at a pier, and too many riders, who are refused before any is put in memory.
 - **Every run comes to an end,** even if docking, boarding and turning take no time.
@@ -96,7 +135,8 @@ Each number's range, and that a passing place isn't back to front, are checked a
 Everything else: speeds and moorings, raising the canopy again, that riders queue at the pier where they start, who goes first at a narrow, how soon another boat is due, the other conditions for an early turn, the figures for crowding and service, and the Go package.
 
 - 1,500 random canals are watched at every second for overloading, passing, spacing, speeding, bridge strikes, canopies, lost riders, needless holds and boats that stand still with nothing in their way. The gaps that the dispatcher sees are worked out a second way, and each early turn that it would allow is rehearsed, to see that the next boat could take everyone.
-- 400 are run until every rider has arrived, to look for jams.
+- 1,000 more are watched with `Shuttle`. On those, each turn, wait and departure is judged by the water, and each walk is paced out a second at a time.
+- 400 are run until every rider has arrived, with and without `Shuttle`, to look for jams.
 - On others, every figure in a report is checked against a stopwatch on each rider, or against the log.
 
 The model hasn't been compared with a real canal.
