@@ -564,6 +564,9 @@ fn Simulation.sail(edit self, boat: Size) {
   distance = stop_for_bridges(@scenario.bridges, position, distance, @scenario.canopy, level)
   @traffic.sail(boat, distance)
 
+  // It goes no farther than its pier, and so stays between the canal's ends.
+  prove is_between(@traffic.position(boat).at, from, @scenario.piers[@vessels[boat].pier].at * 100)
+
   // The crew raises it again under way.
   if @traffic.position(boat) != position { @vessels[boat].is_canopy_down = false }
 }
