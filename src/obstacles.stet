@@ -90,6 +90,8 @@ pub fn stop_for_bridges(
 
 // Cuts a second's move short, so that it either keeps to a mooring's speed or stays clear of it.
 pub fn slow_for_moorings(moorings: [Mooring], boat: Position, wanted: Int, now: Int) -> Int {
+  claim result <= wanted
+
   var distance = wanted
   for mooring in moorings {
     one_end = boat.distance_to(centimeters(mooring.from))
