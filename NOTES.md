@@ -1,7 +1,6 @@
 # Notes
 ## Open questions
-- **Should a boat think again if the water changes while it's putting riders ashore?** For now it doesn't. It looks at the section behind in the second that it finds the way ahead closed, and if that's open it turns, as with an early turn.
-- **Is a boat due beyond a pier where it would wait for water?** The ticket names only the piers where it would be turned. For now it isn't due, even at a pier short of the bridge, since it wouldn't cast off.
+- **Should a boat be the relief for an early turn if its Finish will come before it can take the riders?** For now it can be. The ticket has it stop being due from the second of its Finish, so the dispatcher doesn't look ahead, as with the water. Those put ashore then wait for another boat, and there may be none.
 
 ## Rules that must always hold
 1. A boat never carries more than its passenger limit.
@@ -15,6 +14,9 @@
 9. Run and Compare refuse a bridge at a pier, or too many riders, with an error and no report.
 10. With Shuttle, no boat casts off from a turning pier into a closed section.
 11. Nobody sets off on foot unless their way is closed.
+12. Nobody boards a boat from its Finish on.
+13. A boat ties up only when it's empty, and never moves again.
+14. A boat that has tied up never stands in another's way.
 
 ## Other rules
 - The canal is one boat wide except at its two ends and its passing places. A wide reach is a long passing place.
@@ -24,20 +26,24 @@
 - A passing place, and a pier in one, has room for any number of boats. A boat at a pier in a narrow blocks those behind it.
 - At a narrow, the side that came first goes first, and a boat that joins others still waiting on its side goes with them.
 - A boat that comes out of a narrow has the use of it for the rest of that second.
-- Boats have no length and don't accelerate. Each calls at every pier, and stays until its queue is empty or it's full.
-- Riders board the first boat going their way that has room, even while it's held, and never give up. Of two boats at a pier, both take riders, and the earlier has first pick.
+- Boats have no length and don't accelerate. Each calls at every pier, and stays until its queue is empty, it's full or it has finished.
+- Riders board the first boat going their way that has room and hasn't finished, even while it's held, and never give up. Of two boats at a pier, both take riders, and the earlier has first pick.
 - A boat has left once it casts off. It takes no more riders, even if it then waits beside the pier for a narrow.
 - A journey ends when the boat reaches the rider's pier.
 - A boat is never held at a pier in a narrow, or if it was itself the last to leave that pier that way.
 - When another boat is due is reckoned at full speed with no stops. A boat that hasn't started yet isn't due.
 - A boat's way to a pier goes round the canal's ends if it has to, and with Shuttle round any pier where it would now be turned for water. It includes a bridge where the boat has stopped. A bridge beyond the end piers is on no boat's way, and closes no section.
-- The boat that takes over from an early turn is the next one due, or the first listed of those due together. It has to be at that pier or on its way from the one before. No other boat going that way is turned early there until one has carried on. A turn for water neither starts nor ends that wait.
+- The boat that takes over from an early turn is the next one due, or the first listed of those due together. It has to be at that pier or on its way from the one before. No other boat going that way is turned early there until one has carried on. A turn for water neither starts nor ends that wait. A finished boat ends it by carrying on, though it takes nobody, and not by tying up.
 - The relief's room is its limit, less those aboard when the turn is decided. Those who would queue behind everyone put ashore don't count against it, so no queue stops an empty boat from turning.
 - Riders who are put ashore, or who walk to a pier, queue ahead of everyone who started after them, and behind anyone who started earlier or in the same second.
 - A boat that would exactly touch a bridge doesn't fit. It stops to lower its canopy at each tight bridge, and raises it under way.
 - A boat that can't fit with its canopy down waits at the bridge, with its riders, until the water falls. It isn't turned back for that, and it gives up its place if it was in line for a narrow.
 - An end pier has no section behind it, so a boat there waits for water and is never turned for it.
 - A boat is considered for an early turn once in a call, when it has unloaded, and so not after a wait for water.
+- A boat doesn't think again while it's putting riders ashore. If it had decided to turn, it turns, even if the water changes or its Finish comes meanwhile.
+- A boat isn't due beyond a pier where it would wait for water, even at a pier short of the bridge.
 - A boat that was turned early can be turned again for water in the same call. The call shows both, and the boat leaves the way that it was first going.
 - Riders put ashore are in the queue from the second of that decision, and can set off on foot in the next.
 - Riders in a closed section walk even if a boat is at their pier, or their next pier is short of the bridge. Those aboard stay aboard until a turning pier.
+- A boat can't tie up at a pier in a narrow, where it would block the canal. It goes on empty to a pier that's at an end or in a passing place, even one with no length.
+- An empty boat that has finished ties up in place of a turn for water, even if its Finish and the change in the water come in the same second.
