@@ -9,8 +9,13 @@ import ./scenario { Boat, Handling, Pier, Scenario }
 import ./simulation { Call, Simulation }
 import ./units { Count, Heading, Seconds }
 
-pub fn boat(start: Seconds, heading: Heading = :outbound, limit: Count = 10) -> Boat {
-  Boat { start, heading, passenger_limit: limit }
+pub fn boat(
+  start: Seconds,
+  heading: Heading = :outbound,
+  limit: Count = 10,
+  finish: Seconds = 0,
+) -> Boat {
+  Boat { start, heading, passenger_limit: limit, finish }
 }
 
 // Riders who all turn up at once.

@@ -13,8 +13,14 @@ pub data Pier {
 }
 
 // A boat comes alongside an end pier at `start`, the first pier if it's outbound, and then
-// shuttles until the run ends.
-pub data Boat { start: Seconds, heading: Heading, passenger_limit: Count }
+// shuttles until it finishes or the run ends.
+pub data Boat {
+  start: Seconds,
+  heading: Heading,
+  passenger_limit: Count,
+  // From this second it takes no more riders, and ties up once it's empty. With 0, it never does.
+  finish: Seconds = 0,
+}
 
 // What all the boats have in common.
 pub data Handling {
@@ -64,6 +70,7 @@ pub type Problem =
   // The bridge, and then the pier.
   | bridge_at_pier(Int, Int)
   | too_many_riders
+  | finish_too_soon(Int)
   | no_rules
 
 Problem is Shown {
@@ -81,6 +88,7 @@ Problem is Shown {
       :bridge_at_pier(bridge, pier) =>
         "bridge {bridge} is at the same place as pier {pier}: place the bridge to one side"
       :too_many_riders => "the flows add up to more than {max_riders.with_commas()} riders"
+      :finish_too_soon(i) => "boat {i} has to finish later than it starts"
       :no_rules => "there are no rules to compare"
     }
   }
@@ -96,6 +104,7 @@ pub spec fn Scenario.makes_sense(self) -> Bool {
     and (every mooring in @moorings { mooring.from <= mooring.to and mooring.start <= mooring.end })
     and (every i in 1..@water_levels.size { @water_levels[i - 1].start < @water_levels[i].start })
     and @canopy.lowered <= @canopy.raised
+    and (every boat in @boats { boat.finish == 0 or boat.start < boat.finish })
     and (every bridge in @bridges {
       every pier in @piers { bridge.at != pier.at }
     })
@@ -152,6 +161,10 @@ pub fn Scenario.check(self) fails Problem {
   }
 
   if @demand.sum(flow => flow.riders) > max_riders { fail :too_many_riders }
+
+  for i, boat in @boats {
+    if 0 < boat.finish <= boat.start { fail :finish_too_soon(i) }
+  }
 }
 
 fn find_pier(piers: [Pier], at: Meters) -> Int? {

@@ -63,3 +63,10 @@ test "the flows may add up to ten million riders and no more, whenever they turn
     .check() fails :too_many_riders
   expect wide_canal([boat(0)], [party(0, 2, 0, 1_000_000_000)]).check() fails :too_many_riders
 }
+
+test "a boat finishes later than it starts, or never" {
+  wide_canal([boat(0), boat(100, finish: each(0, 101))]).check()
+  expect wide_canal([boat(0), boat(100, finish: each(1, 99, 100))]).check() fails :finish_too_soon(
+    1
+  )
+}

@@ -251,6 +251,28 @@ func TestABridgeAtAPierIsRefused(t *testing.T) {
 	expectRefusal(t, scenario, "bridge 0 is at the same place as pier 1: place the bridge to one side")
 }
 
+func TestAFinishHasToBeLaterThanTheStart(t *testing.T) {
+	scenario := smallCanal()
+	scenario.Boats = append(scenario.Boats, Boat{Start: 100, Finish: 101})
+	mustRun(t, scenario, Rule{})
+
+	for _, finish := range []Seconds{100, 99} {
+		scenario.Boats[1].Finish = finish
+		expectRefusal(t, scenario, "boat 1 has to finish later than it starts")
+	}
+
+	for _, finish := range []Seconds{-1, 1_000_000_001} {
+		scenario.Boats[1].Finish = finish
+		_, runErr := Run(scenario, Rule{})
+		_, compareErr := Compare(scenario, []Rule{{}})
+		for _, err := range []error{runErr, compareErr} {
+			if err == nil || !strings.Contains(err.Error(), "isn't a valid Seconds") {
+				t.Errorf("got %v for a Finish of %d", err, finish)
+			}
+		}
+	}
+}
+
 func TestGoroutinesGetTheSameReport(t *testing.T) {
 	scenario := smallCanal()
 	scenario.Demand = []Flow{{Origin: 2, Destination: 0, End: Hour, Riders: 500}}

@@ -84,6 +84,7 @@ func (b Boat) toC() C.canalboats_Boat {
 		start:           i64(b.Start),
 		heading:         b.Heading.toC(),
 		passenger_limit: i64(b.PassengerLimit),
+		finish:          i64(b.Finish),
 	}
 }
 

@@ -80,11 +80,12 @@ type Canopy struct {
 }
 
 // Boat comes alongside an end pier at Start, the first pier if it's Outbound, and then shuttles
-// until the run ends.
+// until it finishes or the run ends.
 type Boat struct {
 	Start          Seconds
 	Heading        Heading
 	PassengerLimit int
+	Finish         Seconds // From then it takes no more riders, and ties up once it's empty. Later than Start, or 0 for never.
 }
 
 // Handling is what all the boats have in common.
