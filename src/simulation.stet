@@ -1,6 +1,6 @@
 // Runs a scenario, one second at a time.
 
-part shuttle, walking, proofs/simulation
+part shuttle, walking, finishing, proofs/simulation
 
 import ./footpath { Footpath }
 import ./narrows { is_narrow }
@@ -31,7 +31,7 @@ pub data Call {
   headway: Int? = none,
   alighted: Int = 0,
   boarded: Int = 0,
-  // The riders aboard as it left, and those for whom it had no room.
+  // The riders aboard as it left, and those for whom it had no room, unless it had finished.
   load: Int = 0,
   left_behind: Int = 0,
   // The seconds that it was kept back when it was ready to leave.
@@ -502,6 +502,7 @@ fn Simulation.act(edit self, boat: Size) {
     :laid_up | :sailing => @sail(boat)
     :unloading => @finish_unloading(boat)
     :boarding if @must_stop_for_water(boat) => @stop_for_water(boat)
+    :boarding if @has_finished(boat) => @depart(boat)
     :boarding => if not @board_one(boat) { @hold_or_depart(boat) }
   }
 }
@@ -664,7 +665,7 @@ fn Simulation.should_turn_early(self, boat: Size) -> Bool {
   pier = @vessels[boat].pier
   platform = @platform_of(boat)
   if not 0 < pier < @scenario.piers.size - 1 or not @scenario.piers[pier].can_turn { return false }
-  if @platforms[platform].awaits_relief { return false }
+  if @has_finished(boat) or @platforms[platform].awaits_relief { return false }
   if @is_way_closed(pier, :outbound) or @is_way_closed(pier, :inbound) { return false }
 
   // A boat with another call to make first might turn back or fill up there.
@@ -783,14 +784,14 @@ fn Simulation.depart(edit self, boat: Size) {
   claim @vessels[boat].activity is :sailing
   claim @vessels[boat].busy_until_ms == old @vessels[boat].busy_until_ms
 
-  next_pier = @next_pier(boat)
+  (next_pier, has_finished) = (@next_pier(boat), @has_finished(boat))
   edit platform = @platforms[@platform_of(boat)]
   edit vessel = @vessels[boat]
   edit call = @calls[vessel.call]
   call.left_at = @now
   call.headway = platform.last_departure.map(last => @now - last.at)
   call.load = vessel.cabin.riders.size
-  call.left_behind = platform.queue.riders.size
+  call.left_behind = if has_finished { 0 } else { platform.queue.riders.size }
   platform.last_departure = Departure { boat, at: @now }
   platform.awaits_relief = false
   vessel.activity = :sailing
@@ -836,7 +837,7 @@ fn Simulation.next_due(self, boat: Size, heading: Heading) -> Due? {
       every id in 0..other { id == boat or not @can_reach(id, pier, heading) }
     }
 
-    if other == boat or vessel.activity is :laid_up { continue }
+    if other == boat or vessel.activity is :laid_up or @has_finished(other) { continue }
     proof passes_nearer_bridges(self, other, pier, here)
     way = match reach {
       some(water) => @shuttle_distance(other, pier, heading, water)

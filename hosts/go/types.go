@@ -192,7 +192,7 @@ type Call struct {
 	Alighted       int
 	Boarded        int
 	Load           int     // The riders aboard as it left.
-	LeftBehind     int     // Those for whom it had no room.
+	LeftBehind     int     // Those for whom it had no room. It's 0 from the boat's Finish on.
 	Held           Seconds // How long it was kept back when it was ready to leave.
 	TurnedEarly    bool
 	TurnedForWater bool
