@@ -1,7 +1,12 @@
+import ./narrows { PassingPlace }
+import ./obstacles { Bridge, WaterLevel }
+import ./report { Report }
 import ./rule { EarlyTurn, Rule }
 import ./riders { Flow }
 import ./samples { boat, first_call, long_canal, party, report_on }
 import ./scenario { Boat, Scenario }
+import ./simulation { Call }
+import ./units { Heading }
 
 fn open_canal(boats: [Boat], demand: [Flow] = []) -> Scenario {
   Scenario { ..long_canal(boats, demand), bridges: [] }
@@ -51,6 +56,14 @@ test "a boat is held behind one that has finished" {
   expect first_call(report_on(canal, keep_a_minute), boat: 1, pier: 0).left_at == 12 + 60
 }
 
+test "a finished boat isn't due, so it doesn't cut a hold short" {
+  (finish, held, left_at) = each((0, 80, 110), (111, 80, 110), (110, 280, 310), (50, 280, 310))
+  rule = Rule { shuttle: true, holding: :split_gap, min_headway: 300, max_hold: 300 }
+  report = report_on(long_canal([boat(0, finish: finish), boat(20)]), rule)
+  call = first_call(report, boat: 1, pier: 0)
+  expect (call.held, call.left_at) == (held, left_at)
+}
+
 const turn_early = Rule {
   early_turn: EarlyTurn { relief_within: 60, min_gap: 60, max_put_ashore: 10 },
 }
@@ -83,4 +96,121 @@ test "a finished boat doesn't fill the gap the other way" {
   canal = open_canal([boat(0), boat(30), boat(0, :inbound, finish: finish)])
   rule = Rule { early_turn: EarlyTurn { relief_within: 60, min_gap: 300, max_put_ashore: 0 } }
   expect first_call(report_on(canal, rule), boat: 0, pier: 1).turned_early == (finish == 120)
+}
+
+// The pier and the second at which a boat tied up, in its last call.
+fn tie_up_of(report: Report, id: Int) -> (Int, Int?) {
+  call = report.calls.last_where(call => call.boat == id) else panic("the boat has started")
+  (call.pier, call.tied_up_at)
+}
+
+test "a boat ties up as soon as it has unloaded its last riders, and that isn't a departure" {
+  report = report_on(open_canal([boat(0, finish: 50)], two_parties))
+  expect report.calls.size == 3 and report.overall.crowding.departures == 2
+  expect report.calls[2]
+    == Call { boat: 0, pier: 2, heading: :outbound, arrived_at: 226, tied_up_at: 239, alighted: 3 }
+}
+
+test "a boat ties up where it is, unless someone has boarded" {
+  (finish, pier, at) = each((10, 0, 10), (14, 1, 126), (15, 1, 129))
+  report = report_on(open_canal([boat(0, finish: finish)], [party(0, 1, 0, 5)]))
+  expect tie_up_of(report, 0) == (pier, at)
+}
+
+test "a boat that starts and finishes within its docking time ties up when that's over" {
+  expect tie_up_of(report_on(open_canal([boat(0), boat(100, finish: 101)])), 1) == (0, 110)
+}
+
+test "a boat that has cast off sails on to the next pier" {
+  report = report_on(open_canal([boat(0, finish: 11)]))
+  expect report.calls[0].left_at == 10 and tie_up_of(report, 0) == (1, 120)
+}
+
+test "a boat ties up at an end without turning, unless it has begun to" {
+  (finish, at) = each((450, 450), (451, 480))
+  report = report_on(open_canal([boat(0, finish: finish)]))
+  expect tie_up_of(report, 0) == (4, at) and report.calls[4].heading == :inbound
+}
+
+test "an empty boat that's being held ties up at its finish" {
+  report = report_on(open_canal([boat(0), boat(20, finish: 45)]), keep_a_minute)
+  expect report.calls[1].held == 15 and tie_up_of(report, 1) == (0, 45)
+
+  with_rider = open_canal([boat(0), boat(20, finish: 45)], [party(0, 1, 25, 1)])
+  expect tie_up_of(report_on(with_rider, keep_a_minute), 1) == (1, 156)
+}
+
+test "a boat ties up in place of an early turn, but goes through with one that it has begun" {
+  expect tie_up_of(report_on(close_pair(100, 0), turn_early), 0) == (4, 459)
+  expect tie_up_of(report_on(close_pair(0, 100), turn_early), 1) == (1, 150)
+
+  report = report_on(close_pair(127, 0), turn_early)
+  call = first_call(report, boat: 0, pier: 1)
+  expect call.turned_early and call.heading == :inbound and call.tied_up_at == 159
+}
+
+// The second pier is in a narrow, and the third is wherever this passing place leaves it.
+fn narrow_canal(boats: [Boat], place: PassingPlace) -> Scenario {
+  var canal = Scenario { ..open_canal(boats), passing_places: [place] }
+  for edit pier in canal.piers { pier.can_turn = false }
+  canal
+}
+
+test "an empty boat goes on to the first pier that isn't in a narrow" {
+  (from, to, pier, at) = each((1000, 1000, 2, 230), (900, 1000, 2, 230), (900, 999, 4, 450))
+  report = report_on(narrow_canal([boat(0, finish: 11)], PassingPlace { from, to }))
+  expect report.calls[1].left_at == 120 and tie_up_of(report, 0) == (pier, at)
+}
+
+test "boats go by one that has tied up at a narrow's mouth, as if it weren't there" {
+  place = PassingPlace { from: each(900, 1000), to: each(1000, 1100) }
+  others: List<Boat> = [boat(300), boat(320, :inbound), boat(330)]
+  report = report_on(narrow_canal(others + [boat(0, each(Heading.all), finish: 11)], place))
+  expect tie_up_of(report, 3) == (2, 230)
+
+  // Only a first headway can tell that it was ever there.
+  calls = report.calls.filter(call => call.boat != 3)
+  without = report_on(narrow_canal(others, place)).calls
+  expect calls.map(call => Call { ..call, headway: none })
+    == without.map(call => Call { ..call, headway: none })
+}
+
+const shuttle = Rule { shuttle: true }
+
+fn lone_boat(finish: Int, bridges: [Int], flood: Int = 0) -> Scenario {
+  canal = long_canal([boat(0, finish: finish)], [party(0, 4, 0, 3)], flood)
+  Scenario { ..canal, bridges: bridges.map(at => Bridge { at, clearance: 300 }) }
+}
+
+test "a finished boat puts its riders ashore at a closed section, and ties up without turning" {
+  var canal = lone_boat(each(50, 126), [700])
+
+  // It makes no difference if the water falls while they're getting off.
+  canal.water_levels[1].start = each(127, 2000)
+  call = first_call(report_on(canal, shuttle), boat: 0, pier: 1)
+  expect (call.put_ashore, call.tied_up_at, call.waited_for_water) == (3, 129, 0)
+  expect not call.turned_for_water and call.heading == :outbound
+}
+
+test "a boat goes through with a turn for water, even if it finishes as riders are getting off" {
+  call = first_call(report_on(lone_boat(127, [700]), shuttle), boat: 0, pier: 1)
+  expect call.turned_for_water and call.heading == :inbound and call.tied_up_at == 159
+}
+
+test "a wait for water ends at the finish" {
+  call = first_call(report_on(lone_boat(500, [200]), shuttle), boat: 0, pier: 0)
+  expect call.waited_for_water == 490 and call.tied_up_at == 500
+}
+
+test "a waiting boat isn't turned if the way behind opens in the second of its finish" {
+  var canal = lone_boat(1000, [200, 700], flood: 100)
+  canal.bridges[0].clearance = 310
+  canal.water_levels.insert(1, WaterLevel { start: 1000, level: 125 })
+  call = first_call(report_on(canal, shuttle), boat: 0, pier: 1)
+  expect not call.turned_for_water and call.tied_up_at == 1000
+}
+
+test "without Shuttle, a finished boat waits at the bridge with its riders" {
+  report = report_on(lone_boat(50, [700]))
+  expect report.piers[0].waits.delivered == 3 and tie_up_of(report, 0) == (4, 2293)
 }

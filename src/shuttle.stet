@@ -16,8 +16,8 @@ fn Simulation.must_stop_for_water(self, boat: Size) -> Bool {
   @is_way_closed(pier, @heading(boat)) and @scenario.is_turning_pier(pier)
 }
 
-// Empties a boat, and turns it if the way behind is open. One that's empty and can't turn waits for
-// a second.
+// Empties a boat, and turns it if the way behind is open, unless it has finished. One that's empty
+// and can't turn waits for a second.
 fn Simulation.stop_for_water(edit self, boat: Size) {
   proved require @vessels[boat].activity is :boarding and @must_stop_for_water(boat)
   spec aboard = old @vessels[boat].cabin.riders
@@ -44,6 +44,7 @@ fn Simulation.stop_for_water(edit self, boat: Size) {
   (pier, call) = (@vessels[boat].pier, @vessels[boat].call)
   was_empty = @vessels[boat].cabin.riders.is_empty()
   @put_ashore(boat)
+  if @has_finished(boat) { return }
 
   is_between_ends = 0 < pier < @scenario.piers.size - 1
   if is_between_ends and not @is_way_closed(pier, @heading(boat).opposite()) {

@@ -22,11 +22,12 @@ import ./waterway { Position, Waterway, is_between }
 pub data Call {
   boat: Int,
   pier: Int,
-  // The way that it leaves.
+  // The way that it leaves, or was to leave.
   heading: Heading,
   arrived_at: Int,
-  // None if it was still there when the run ended.
+  // None if it was still there when the run ended, as it is once it has tied up.
   left_at: Int? = none,
+  tied_up_at: Int? = none,
   // The seconds since the departure before it, from this pier and this way.
   headway: Int? = none,
   alighted: Int = 0,
@@ -40,7 +41,7 @@ pub data Call {
   turned_for_water: Bool = false,
   // The seconds that it lay empty, with no open section to go into.
   waited_for_water: Int = 0,
-  // For either kind of turn, or to wait for water.
+  // For an early turn, or at a closed section.
   put_ashore: Int = 0,
 }
 
@@ -91,7 +92,7 @@ fn Journey.step_off(edit self, now: Int) {
   @time_aboard += now - boarded_at
 }
 
-type Activity = laid_up | sailing | unloading | boarding
+type Activity = laid_up | sailing | unloading | boarding | tied_up
 
 type Vessel {
   cabin: Cabin,
@@ -475,6 +476,7 @@ spec fn Simulation.steps_left(self, boat: Int) -> Int {
       + if vessel.cabin.riders.is_empty() { 4 } else { 5 }
     :boarding => vessel.cabin.limit - vessel.cabin.riders.size + 3
     :laid_up | :sailing => if vessel.is_canopy_down { 1 } else { 2 }
+    :tied_up => 1
   }
 }
 
@@ -500,6 +502,8 @@ fn Simulation.act(edit self, boat: Size) {
 
   match @vessels[boat].activity {
     :laid_up | :sailing => @sail(boat)
+    :tied_up => @vessels[boat].busy_until_ms += 1000
+    :unloading | :boarding if @can_tie_up(boat) => @tie_up(boat)
     :unloading => @finish_unloading(boat)
     :boarding if @must_stop_for_water(boat) => @stop_for_water(boat)
     :boarding if @has_finished(boat) => @depart(boat)

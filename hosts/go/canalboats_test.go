@@ -251,6 +251,22 @@ func TestABridgeAtAPierIsRefused(t *testing.T) {
 	expectRefusal(t, scenario, "bridge 0 is at the same place as pier 1: place the bridge to one side")
 }
 
+func TestABoatFinishesAndTiesUp(t *testing.T) {
+	scenario := floodedCanal()
+	scenario.Bridges = nil
+	scenario.Boats[0].Finish = 50
+	scenario.Demand = []Flow{{Origin: 0, Destination: 2, Riders: 3}, {Origin: 1, Destination: 3, Riders: 2}}
+
+	report := mustRun(t, scenario, Rule{})
+	expect(t, report.Calls, []Call{
+		{LeftAt: some(16), Boarded: 3, Load: 3},
+		{Pier: 1, ArrivedAt: 116, LeftAt: some(126), Load: 3},
+		{Pier: 2, ArrivedAt: 226, TiedUpAt: some(239), Alighted: 3},
+	})
+	expect(t, report.Overall.Crowding.Departures, 2)
+	expect(t, report.Piers[1].Waits.StillWaiting, 2)
+}
+
 func TestAFinishHasToBeLaterThanTheStart(t *testing.T) {
 	scenario := smallCanal()
 	scenario.Boats = append(scenario.Boats, Boat{Start: 100, Finish: 101})

@@ -204,6 +204,7 @@ func readCall(c C.canalboats_Call) Call {
 		Heading:        Heading(c.heading == C.canalboats_Heading_inbound),
 		ArrivedAt:      Seconds(c.arrived_at),
 		LeftAt:         readOptionalSeconds(c.left_at),
+		TiedUpAt:       readOptionalSeconds(c.tied_up_at),
 		Headway:        readOptionalSeconds(c.headway),
 		Alighted:       int(c.alighted),
 		Boarded:        int(c.boarded),

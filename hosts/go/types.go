@@ -185,9 +185,10 @@ type Service struct {
 // Call is one boat's stop at one pier.
 type Call struct {
 	Boat, Pier     int     // Indexes in the Scenario.
-	Heading        Heading // The way that it leaves.
+	Heading        Heading // The way that it leaves, or was to leave.
 	ArrivedAt      Seconds
-	LeftAt         *Seconds // Nil if it was still there when the run ended.
+	LeftAt         *Seconds // Nil if it was still there when the run ended, as it is once it has tied up.
+	TiedUpAt       *Seconds // Nil unless the boat tied up here for the rest of the run.
 	Headway        *Seconds // Since the departure before it, from this pier and this way, if any.
 	Alighted       int
 	Boarded        int
@@ -197,5 +198,5 @@ type Call struct {
 	TurnedEarly    bool
 	TurnedForWater bool
 	WaitedForWater Seconds // How long it lay empty, with no open section to go into.
-	PutAshore      int     // For either kind of turn, or to wait for water.
+	PutAshore      int     // For an early turn, or at a closed section.
 }
