@@ -101,15 +101,27 @@ pub fn with_shuttle(edit rng: Rng, rule: Rule) -> Rule {
   Rule { ..rule, shuttle: true, walk_speed: one_of(edit rng, [0, 0, 30, 125, 9000]) }
 }
 
+// Most of the boats finish, some while they're making their first call, and some as the water
+// changes.
+pub fn with_finishes(edit rng: Rng, canal: Scenario) -> Scenario {
+  boats = canal.boats.map(boat => {
+    (soon, later) = (boat.start + 1 + rng.below(20), boat.start + 1 + rng.below(600))
+    Boat { ..boat, finish: one_of(edit rng, [0, soon, later, later, 100 + 100 * rng.below(6)]) }
+  })
+
+  Scenario { ..canal, boats }
+}
+
 pub const turn_at_any_chance = EarlyTurn { relief_within: 600, min_gap: 0, max_put_ashore: 8 }
 
 // A canal and a rule. The run may be cut short at any second, and a boat may take no passengers.
-pub fn random_day(seed: Int, shuttle: Bool = false) -> (Scenario, Rule) {
+pub fn random_day(seed: Int, shuttle: Bool = false, finishes: Bool = false) -> (Scenario, Rule) {
   var rng = random.new(seed)
   var canal = random_canal(edit rng), rule = random_rule(edit rng)
   canal.end = rng.below(800)
   if rng.chance(0.2) { canal.boats[0].passenger_limit = 0 }
   if rng.chance(0.5) { rule.early_turn = turn_at_any_chance }
   if shuttle { rule = with_shuttle(edit rng, rule) }
+  if finishes { canal = with_finishes(edit rng, canal) }
   (canal, rule)
 }

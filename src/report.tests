@@ -136,7 +136,7 @@ fn expect_summary(found: Summary, canal: Scenario, timings: [Timing], calls: [Ca
 }
 
 test "a report's figures agree with a stopwatch on each rider, and with its log" (seed: Int) {
-  (canal, rule) = random_day(seed, shuttle: each(false, true))
+  (canal, rule) = random_day(seed, shuttle: each(false, true), finishes: each(false, true))
   report = report_on(canal, rule)
   timings = time_riders(canal, rule)
   expect_summary(report.overall, canal, timings, report.calls)
@@ -151,7 +151,7 @@ test "a report's figures agree with a stopwatch on each rider, and with its log"
 }
 
 test "each boat's calls go from pier to pier, and account for its load" (seed: Int) {
-  (canal, rule) = random_day(seed, shuttle: each(false, true))
+  (canal, rule) = random_day(seed, shuttle: each(false, true), finishes: each(false, true))
   calls = report_on(canal, rule).calls
   last_pier = canal.piers.size - 1
   for id, planned in canal.boats {
@@ -187,7 +187,7 @@ test "each boat's calls go from pier to pier, and account for its load" (seed: I
 }
 
 test "the log is in order of arrival, and a headway is the gap between departures" (seed: Int) {
-  (canal, rule) = random_day(seed, shuttle: each(false, true))
+  (canal, rule) = random_day(seed, shuttle: each(false, true), finishes: each(false, true))
   calls = report_on(canal, rule).calls
   expect calls.map(call => call.arrived_at).is_sorted()
 

@@ -1,11 +1,14 @@
 import random
 import ./narrows { Narrow, PassingPlace }
 import ./obstacles { Bridge, Canopy, Mooring, WaterLevel }
-import ./random_canals { random_canal, random_rule, turn_at_any_chance, with_shuttle }
+import ./random_canals {
+  random_canal, random_rule, turn_at_any_chance, with_finishes, with_shuttle,
+}
 import ./report { Report }
 import ./rule { EarlyTurn }
 import ./samples { boat, narrow_canal, party, turn_back, wide_canal }
 import ./scenario { Boat, Pier }
+import ./traffic { holds_a_place }
 
 fn calls_of(scenario: Scenario, id: Int, rule: Rule = Rule {}) -> List<Call> {
   var simulation = Simulation(scenario, rule)
@@ -580,12 +583,14 @@ fn Simulation.plain_shuttle_route(self, boat: Size, pier: Int, heading: Heading)
   none
 }
 
+fn is_past_finish(planned: Boat, now: Int) -> Bool { planned.finish != 0 and now >= planned.finish }
+
 // What the dispatcher should see from a boat's pier, going by the log and the boats' places.
 fn Simulation.plain_gaps(self, boat: Size, heading: Heading) -> Gaps {
   pier = @vessels[boat].pier
   var due = List<Int>()
   for other, planned in @scenario.boats {
-    if other == boat or planned.start >= @now { continue }
+    if other == boat or planned.start >= @now or is_past_finish(planned, @now) { continue }
     route = if @rule.shuttle {
       @plain_shuttle_route(other, pier, heading)
     } else {
@@ -611,7 +616,7 @@ fn Simulation.plain_gaps(self, boat: Size, heading: Heading) -> Gaps {
 
 fn Simulation.expect_true_gaps(self) {
   for id, vessel in @vessels {
-    if vessel.activity is :laid_up | :sailing { continue }
+    if vessel.activity is :laid_up | :sailing | :tied_up { continue }
     for heading in Heading.all { expect @gaps(id, heading) == @plain_gaps(id, heading) }
   }
 }
@@ -667,8 +672,36 @@ fn Simulation.expect_water_heeded(self, before: [Call]) {
     if call.turned_early and not was.turned_early {
       expect way == call.heading and not is_closed_behind
     } else if call.put_ashore > was.put_ashore {
-      expect has_turned or way is none
+      is_done = is_past_finish(@scenario.boats[call.boat], now) and way != call.heading
+      expect has_turned or way is none or is_done
     }
+  }
+}
+
+// Judges what each boat did in the last second, by its finish.
+fn Simulation.expect_finishes_heeded(self, calls: [Call], boats: [Position], places: [Place]) {
+  now = @now - 1
+  for index, call in @calls {
+    was = calls.get(index)
+      else Call { boat: call.boat, pier: call.pier, heading: call.heading, arrived_at: now }
+    if not is_past_finish(@scenario.boats[call.boat], now) {
+      expect call.tied_up_at is none
+      continue
+    }
+
+    (position, aboard) = (@traffic.position(call.boat), @vessels[call.boat].cabin.riders)
+    expect aboard.all(rider => places[rider.id] is :boat) and call.boarded == was.boarded
+    expect (call.held, call.waited_for_water) == (was.held, was.waited_for_water)
+    expect position.heading == boats[call.boat].heading
+
+    at = @scenario.piers[call.pier].at * 100
+    could_stay = aboard.is_empty() and has_wide_water(@scenario, at, at)
+    if call.left_at != was.left_at { expect call.left_behind == 0 and not could_stay }
+    if call.tied_up_at is none { continue }
+
+    expect call.tied_up_at == (was.tied_up_at else now) and call.left_at is none
+    expect could_stay and position.at == at and index == @vessels[call.boat].call
+    expect not holds_a_place(@traffic, call.boat)
   }
 }
 
@@ -758,6 +791,7 @@ fn watch(canal: Scenario, rule: Rule) -> List<Call> {
     run.expect_riders_intact()
     run.expect_fair_holds(calls_before.map(call => call.held))
     run.expect_water_heeded(calls_before)
+    run.expect_finishes_heeded(calls_before, before, places_before)
     run.expect_true_walks(places_before, edit strides)
     run.expect_nobody_stranded()
     run.expect_true_gaps()
@@ -817,6 +851,64 @@ test "random canals never jam: every rider arrives, and every boat keeps calling
   for _ in 0..1000 { run.tick() }
   for id in 0..run.vessels.size {
     expect run.calls[calls_so_far..].any(call => call.boat == id)
+  }
+}
+
+test "the rules hold at every second on random canals where boats finish" {
+  set_time_limit(120s)
+  var calls = List<Call>(), passed_up = 0
+  for seed in 0..1500 {
+    var rng = random.new(seed)
+    var canal = with_finishes(edit rng, random_canal(edit rng))
+    var rule = random_rule(edit rng)
+    if seed % 2 == 0 { rule = with_shuttle(edit rng, rule) }
+    if seed >= 750 { rule.early_turn = turn_at_any_chance }
+
+    // A random finish seldom comes during a turn, so the first boat's is aimed at one.
+    canal.boats[0].finish = 0
+    turns = calls_of(canal, 0, rule).filter(call => call.turned_early or call.turned_for_water)
+    if turns.first() is some(turn) { canal.boats[0].finish = turn.arrived_at + 1 + rng.below(15) }
+
+    log = watch(canal, rule)
+    passed_up += log.count(
+      call => call.left_at is some(left)
+        and is_past_finish(canal.boats[call.boat], left)
+        and call.load == 0
+    )
+    calls.append(log)
+  }
+
+  // Empty boats went on from piers in narrows, and others tied up partway through all kinds of
+  // call.
+  expect passed_up > 100
+  last_calls = calls.filter(call => call.tied_up_at is not none)
+  expect last_calls.count(call => call.held > 0) > 20
+  expect last_calls.count(call => call.put_ashore > 0) > 20
+  expect last_calls.count(call => call.waited_for_water > 0) > 20
+  expect last_calls.count(call => call.turned_early) > 20
+  expect last_calls.count(call => call.turned_for_water) > 20
+}
+
+test "boats that finish all tie up, and one that doesn't still gets every rider there" {
+  set_time_limit(120s)
+  var rng = random.new(each(0..400))
+  var canal = with_finishes(edit rng, random_canal(edit rng))
+  canal.boats[0].finish = 0
+  rule = random_rule(edit rng)
+  var run = Simulation(canal, if each(false, true) { with_shuttle(edit rng, rule) } else { rule })
+  while run.now < 700 or run.journeys.any(journey => journey.arrived_at is none) {
+    expect run.now < 50_000
+    run.tick()
+  }
+
+  calls_so_far = run.calls.size
+  for _ in 0..1000 { run.tick() }
+  for id, planned in canal.boats {
+    if planned.finish == 0 {
+      expect run.calls[calls_so_far..].any(call => call.boat == id)
+    } else {
+      expect run.calls.count(call => call.boat == id and call.tied_up_at is not none) == 1
+    }
   }
 }
 

@@ -3,6 +3,10 @@ import ./narrows { Narrow }
 const at_near_mouth = Position { at: 100, heading: :outbound }
 const at_far_mouth = Position { at: 200, heading: :inbound }
 
+pub fn holds_a_place(traffic: Traffic, boat: Size) -> Bool {
+  traffic.lines.any(line => line.has(boat))
+}
+
 // Each boat asks to move from the given second on. Returns the order in which they got in.
 fn order_of_entry(boats: [(Position, Int)]) -> List<Int> {
   narrow = Narrow { from: 100, to: 200 }
