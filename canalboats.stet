@@ -15,6 +15,7 @@ export fn run(scenario: Scenario, rule: Rule) -> Report fails Problem {
       call.is_within_limit(scenario)
         and call.is_fairly_held(result.calls, rule)
         and call.heeds_water(scenario, rule)
+        and call.heeds_finish(scenario)
     }
   }
 

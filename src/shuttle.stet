@@ -20,6 +20,7 @@ fn Simulation.must_stop_for_water(self, boat: Size) -> Bool {
 // and can't turn waits for a second.
 fn Simulation.stop_for_water(edit self, boat: Size) {
   proved require @vessels[boat].activity is :boarding and @must_stop_for_water(boat)
+  proved require not @can_tie_up(boat)
   spec aboard = old @vessels[boat].cabin.riders
   spec arriving = old @heading(boat)
 

@@ -153,7 +153,7 @@ pub type Simulation {
   claim @traffic.water.spacing == @scenario.handling.spacing * 100
   claim @traffic.water.boats.size == @vessels.size
   claim every id, vessel in @vessels {
-    if vessel.is_at_pier() {
+    if vessel.is_at_pier() or vessel.activity is :tied_up {
       @scenario.piers.get(vessel.pier) is some(pier)
         and @traffic.water.boats[id].at == pier.at * 100
     }
@@ -187,13 +187,13 @@ pub type Simulation {
   // A call shows a departure only once its boat has cast off, and a pier's last departure is the
   // latest of those.
   claim every id, vessel in @vessels {
-    if vessel.is_at_pier() { has_open_call(@calls, id, vessel) }
+    if vessel.is_at_pier() or vessel.activity is :tied_up { has_open_call(@calls, id, vessel) }
   }
   claim every index, call in @calls {
     match call.left_at {
       some(left) => call.arrived_at <= left <= @now
       none => call.arrived_at <= @now
-        and @vessels[call.boat].is_at_pier()
+        and (@vessels[call.boat].is_at_pier() or @vessels[call.boat].activity is :tied_up)
         and @vessels[call.boat].call == index
     }
   }
@@ -211,6 +211,25 @@ pub type Simulation {
     far_end = if heading is :outbound { @scenario.piers.size - 1 } else { 0 }
     if vessel.activity is :boarding or (vessel.activity is :unloading and vessel.pier != far_end) {
       @calls[vessel.call].heading == heading
+    }
+  }
+
+  // Nobody boards a boat that has finished, and one that has tied up stays where it is.
+  claim every method {
+    @has_no_late_boarding(old self) and @has_stayed_tied_up(old self)
+  }
+  claim every call in @calls { call.heeds_finish(@scenario) }
+
+  // A boat has tied up just if its last call says so, and then it's empty and outside the narrows.
+  claim every call in @calls {
+    (call.tied_up_at is not none)
+      == (call.left_at is none and @vessels[call.boat].activity is :tied_up)
+  }
+  claim every id, vessel in @vessels {
+    if vessel.activity is :tied_up {
+      has_finished_by(@scenario, id, @now)
+        and vessel.cabin.riders.is_empty()
+        and not @scenario.is_too_narrow(@traffic.water.boats[id].at)
     }
   }
 
@@ -512,7 +531,7 @@ fn Simulation.act(edit self, boat: Size) {
 }
 
 fn Simulation.sail(edit self, boat: Size) {
-  proved require @is_free(boat) and not @vessels[boat].is_at_pier()
+  proved require @is_free(boat) and @vessels[boat].activity is :laid_up | :sailing
   spec from = old @traffic.water.boats[boat].at
   spec was_down = old @vessels[boat].is_canopy_down
 
@@ -658,6 +677,8 @@ fn Simulation.should_turn_early(self, boat: Size) -> Bool {
     }
   }
 
+  claim not (result and has_finished_by(@scenario, boat, @now))
+
   // With Shuttle, the sections on both sides are open.
   claim if result and @rule.shuttle {
     every heading: Heading {
@@ -684,7 +705,7 @@ fn Simulation.should_turn_early(self, boat: Size) -> Bool {
 }
 
 fn Simulation.turn_early(edit self, boat: Size) {
-  proved require @vessels[boat].activity is :unloading
+  proved require @vessels[boat].activity is :unloading and not @has_finished(boat)
   proved require not @scenario.is_too_narrow(@traffic.water.boats[boat].at)
   claim @leaves_others_alone(old self, boat)
   claim @heading(boat) != (old self).heading(boat) and @vessels[boat].cabin.riders.is_empty()
@@ -735,7 +756,7 @@ fn Simulation.turn(edit self, boat: Size) {
 
 // Returns false if nobody is waiting, or the boat is full.
 fn Simulation.board_one(edit self, boat: Size) -> Bool {
-  proved require @vessels[boat].activity is :boarding
+  proved require @vessels[boat].activity is :boarding and not @has_finished(boat)
   claim result == (@vessels[boat].cabin.riders.size > old @vessels[boat].cabin.riders.size)
   claim @delay_since(old self, boat) == if result { @scenario.handling.board_time } else { 0 }
 
@@ -750,7 +771,7 @@ fn Simulation.board_one(edit self, boat: Size) -> Bool {
 
 fn Simulation.hold_or_depart(edit self, boat: Size) {
   proved require @is_free(boat) and @vessels[boat].activity is :boarding
-  proved require not @must_stop_for_water(boat)
+  proved require not @must_stop_for_water(boat) and not @has_finished(boat)
   spec last = (old @platforms)[(old self).platform_of(boat)].last_departure
 
   // A boat that's ready leaves, unless another has only just gone this way from this pier.
@@ -780,6 +801,7 @@ fn Simulation.hold_or_depart(edit self, boat: Size) {
 
 fn Simulation.depart(edit self, boat: Size) {
   proved require @vessels[boat].activity is :boarding and not @must_stop_for_water(boat)
+  proved require not @can_tie_up(boat)
 
   // The log and the pier both record it as of now, and the boat is free to sail at once.
   claim @calls[@vessels[boat].call].left_at == @now
@@ -911,7 +933,7 @@ fn Simulation.distance_from(self, bridge: Bridge, here: Position) -> Int {
 spec fn Simulation.can_reach(self, boat: Int, pier: Int, heading: Heading) -> Bool {
   vessel = @vessels.get(boat) else return false
   top = latest_level(@scenario.water_levels, @now) + @scenario.canopy.lowered
-  if vessel.activity is :laid_up { return false }
+  if vessel.activity is :laid_up or has_finished_by(@scenario, boat, @now) { return false }
   if @rule.shuttle { return @can_shuttle_to(boat, pier, heading) }
   every bridge in @scenario.bridges {
     if @has_to_pass(boat, bridge.at * 100, pier, heading) { top < bridge.clearance }
