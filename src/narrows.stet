@@ -25,6 +25,12 @@ pub spec fn is_passing_place(places: [PassingPlace], at: Int) -> Bool {
   any place in places { place.from * 100 <= at <= place.to * 100 }
 }
 
+pub spec fn are_in_canal_order(narrows: [Narrow]) -> Bool {
+  every index, narrow in narrows {
+    narrow.from < narrow.to and every earlier in narrows[..index] { earlier.to <= narrow.from }
+  }
+}
+
 // The narrows between the canal's two ends. The places may overlap, and be in any order.
 pub fn find_narrows(first: Meters, last: Meters, places: [PassingPlace]) -> List<Narrow> {
   claim every at: Int {
@@ -38,11 +44,14 @@ pub fn find_narrows(first: Meters, last: Meters, places: [PassingPlace]) -> List
       and (narrow.to == last * 100 or is_passing_place(places, narrow.to))
   }
 
+  claim are_in_canal_order(result)
+
   in_order = places.sorted_by(place => place.from)
   end = centimeters(last)
   var narrows = List<Narrow>(), from = centimeters(first)
   for done, place in in_order {
     invariant from >= first * 100
+    invariant are_in_canal_order(narrows) and every narrow in narrows { narrow.to <= from }
     invariant from == first * 100 or is_passing_place(in_order, from)
 
     invariant every earlier in in_order[..done] { earlier.to * 100 <= from }

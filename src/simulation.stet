@@ -233,6 +233,15 @@ pub type Simulation {
     }
   }
 
+  // A boat is in line for a narrow only on its way to a pier, and so never once it has tied up.
+  claim every id, vessel in @vessels {
+    if @traffic.is_in_line(id) {
+      vessel.activity is :laid_up | :sailing
+        and @scenario.piers.get(vessel.pier) is some(pier)
+        and @traffic.water.boats[id].at != pier.at * 100
+    }
+  }
+
   // Each hold in the log had its reason, and each of its seconds was a second on the clock.
   claim every call in @calls { call.is_fairly_held(@calls, @rule) }
   claim every vessel in @vessels {

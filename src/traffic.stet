@@ -1,6 +1,6 @@
 // Decides whose turn it is at each narrow. The waterway keeps boats apart whatever is decided here.
 
-import ./narrows { is_narrow }
+import ./narrows { are_in_canal_order, is_narrow }
 import ./waterway { Position, Waterway }
 
 pub type Traffic {
@@ -8,8 +8,24 @@ pub type Traffic {
   // For each narrow, the boats that wait at either mouth, in the order that they'll go in.
   lines: List<List<Size>>,
 }
+  claim are_in_canal_order(@water.narrows) and @lines.size == @water.narrows.size
+  claim every index, line in @lines {
+    every boat in line {
+      line.count_of(boat) == 1
+        and @water.boats.get(boat) is some(waiting)
+        and waiting.at == @water.narrows[index].entrance(waiting.heading)
+    }
+  }
+
+pub spec fn Traffic.is_in_line(self, boat: Int) -> Bool {
+  any line in @lines {
+    any waiting in line { waiting == boat }
+  }
+}
 
 pub fn Traffic.new(take water: Waterway) -> Traffic {
+  proved require are_in_canal_order(water.narrows)
+
   lines = water.narrows.map(_ => List<Size>())
   Traffic { water, lines }
 }
@@ -19,7 +35,7 @@ pub fn Traffic.position(self, boat: Size) -> Position { @water.boats[boat] }
 pub fn Traffic.begin_second(edit self) { @water.begin_second() }
 
 pub fn Traffic.turn(edit self, boat: Size) {
-  proved require not is_narrow(@water.narrows, @water.boats[boat].at)
+  proved require not is_narrow(@water.narrows, @water.boats[boat].at) and not @is_in_line(boat)
 
   // allow(slow-guard): a boat only turns twice in a round trip.
   @water.turn(boat)
@@ -28,6 +44,16 @@ pub fn Traffic.turn(edit self, boat: Size) {
 // Moves a boat forward by up to `wanted` centimeters.
 pub fn Traffic.sail(edit self, boat: Size, wanted: Int) {
   claim @water.is_after_move(old @water, boat, wanted)
+
+  // No other boat joins a line, and this one is in none if it has got as far as it wanted.
+  claim every other: Int {
+    other == boat or not @is_in_line(other) or (old self).is_in_line(other)
+  }
+
+  claim if @is_in_line(boat) {
+    (old self).position(boat).distance_to(@position(boat).at) < wanted
+      or ((old self).is_in_line(boat) and wanted == 0)
+  }
 
   start = @position(boat)
   next = @first_entered(start, wanted) else {
@@ -45,7 +71,7 @@ pub fn Traffic.sail(edit self, boat: Size, wanted: Int) {
 
   // It stops at the far mouth, since the next narrow has a line too.
   @water.advance(boat, min(wanted - start.distance_to(entrance), narrow.to - narrow.from))
-  if @position(boat).at != entrance { _ = @lines[next].remove(0) }
+  if @water.boats[boat].at != entrance { _ = @lines[next].remove(0) }
 }
 
 // A boat that can't go on gives up its place in line, so that it keeps no other boat out.
@@ -67,6 +93,9 @@ fn Traffic.first_entered(self, start: Position, distance: Int) -> Int? {
 
 // The side that came first goes first, as one convoy.
 fn Traffic.join_line(edit self, narrow: Int, boat: Size) {
+  proved require @water.boats[boat].at
+    == @water.narrows[narrow].entrance(@water.boats[boat].heading)
+
   edit line = @lines[narrow]
   if line.has(boat) { return }
 
