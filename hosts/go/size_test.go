@@ -75,6 +75,22 @@ func TestTheMostRidersInAFlood(t *testing.T) {
 	expect(t, got.Waits.MeanJourney, (921+400)/2.0)
 }
 
+// One boat takes half of the most riders, and finishes just as the other half turn up.
+func TestTheMostRidersWithAFinish(t *testing.T) {
+	scenario := smallCanal()
+	scenario.Boats = []Boat{{PassengerLimit: 1_000_000_000, Finish: 50}, {Start: 999_999_999, Finish: 1_000_000_000}}
+	scenario.Handling.BoardTime, scenario.Handling.AlightTime = 0, 0
+	scenario.Demand = []Flow{
+		{Origin: 0, Destination: 2, Riders: 5_000_000},
+		{Origin: 1, Destination: 2, Start: 50, End: 50, Riders: 5_000_000},
+	}
+
+	report := mustRun(t, scenario, Rule{})
+	expect(t, report.Piers[0].Waits.Delivered, 5_000_000)
+	expect(t, report.Piers[1].Waits.StillWaiting, 5_000_000)
+	expect(t, report.Calls[2].TiedUpAt, some(230))
+}
+
 func TestTheLargestNumbers(t *testing.T) {
 	const most = 1_000_000_000
 	scenario := Scenario{
