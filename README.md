@@ -1,7 +1,7 @@
 # Canal Boats in Bunches
 A late canal boat collects extra passengers, and falls further behind until the next one catches it. This library lets a Go program run that day again under different rules for holding boats, turning them back early, or shuttling them on each side of a flooded bridge.
 
-You supply the piers, demand, passing places, moored craft, bridges, water levels and each boat's starting time. It moves the boats a second at a time, and returns waits and crowding by pier, with a log of every call for your timetables and charts.
+You supply the piers, demand, passing places, moored craft, bridges, water levels, each boat's starting time, and when any [finish for the day](#when-a-boat-finishes). It moves the boats a second at a time, and returns waits and crowding by pier, with a log of every call for your timetables and charts.
 
 ## Build it
 You need Stet, Go and a C compiler.
@@ -67,6 +67,7 @@ func main() {
 
 - **A bridge is at the same place as a pier,** whatever the water does. The error gives both indexes. Place the bridge a meter to the side that it's really on.
 - **The flows add up to more than 10,000,000 riders,** even if some turn up after the run ends.
+- **A boat's `Finish` isn't 0, and isn't later than its `Start`.** The error gives the boat's index. A negative one is out of range, like any other time.
 
 | Rule | What it does |
 |-|-|
@@ -78,7 +79,7 @@ func main() {
 
 A boat isn't due at a pier if it has to pass a bridge that it can't fit under with its canopy down. That goes for the boat that takes over from an early turn, for the gap the other way, and for the boat behind under `SplitGap`. Each decision goes by the water level in that second, with no forecast, so water that rises afterwards can still strand riders who were put ashore.
 
-On a canal with 40 piers, a day with 100 boats and 312,000 riders takes about 3 seconds and 65 MB. Memory grows by about 180 bytes a rider, or 230 if they all walk or are put ashore at once, and 380 a call. Only the riders are capped, and a run can't be canceled.
+On a canal with 40 piers, a day with 100 boats and 312,000 riders takes about 3 seconds and 65 MB. Memory grows by about 180 bytes a rider, or 230 if they all walk or are put ashore at once, and 430 a call. Only the riders are capped, and a run can't be canceled.
 
 ## When a bridge floods
 Without `Shuttle`, boats wait at the bridge until the water falls, and `WalkSpeed` does nothing. The rest of this section is with it.
@@ -108,6 +109,21 @@ A boat that has already cast off carries on, and waits at the bridge. Riders boa
 | `Waits` | `StillWalking` | The riders on foot when the run ends, who aren't in `StillWaiting`. |
 | | `Walked` | The riders who ever set off on foot. Each counts once, where they started. |
 
+## When a boat finishes
+To take a boat off after the peak, give it a `Finish`, as in `boats.Boat{Start: 7 * boats.Hour, Finish: 9 * boats.Hour, PassengerLimit: 50}`. With 0, it never finishes.
+
+**From that second, nobody boards it.** It isn't held or turned early, and it isn't due anywhere. It still calls at every pier, and takes those aboard to theirs. Its departures count like any others, so the next boat may be held behind it, but their `LeftBehind` is 0.
+
+**Once it's empty, it ties up** for the rest of the run, at the first pier that isn't in a narrow. That may be the one that it's at, and needn't be marked `CanTurn`. Other boats go by as usual.
+
+- It ties up as soon as it has unloaded, without turning, even at an end.
+- If `Finish` comes later in that call, it ties up when it would next have boarded a rider, been held, waited for water or cast off. It first goes through with any turn that it has decided on. A boat that has cast off sails on.
+- With `Shuttle`, it puts its riders ashore at a closed section, and then ties up without turning.
+
+That call has `TiedUpAt`, the second when the boat tied up, which is nil in any other. It isn't a departure, so it has no `LeftAt`. Its `Heading` is the way that the boat was to leave, which at an end is back along the canal.
+
+The dispatcher doesn't look ahead to a `Finish`. A boat can be the relief for an early turn and then finish before it takes the riders, who wait for the next. If every boat finishes, whoever is left in a queue counts as `StillWaiting`, up to the end of the run.
+
 ## What's proved
 These hold for every scenario and rule, from the scenario that the library is given to the report that it returns.
 
@@ -121,9 +137,12 @@ These hold for every scenario and rule, from the scenario that the library is gi
 - **With `Shuttle`, no boat casts off from a turning pier into a closed section,** at that second's water level, and no call in the log shows one. A boat that stops for water leaves all its riders in that pier's queue, and never turns toward another closed section. That it turns whenever it can, and a call's figures for water, are only tested.
 - **Nobody sets off on foot except from the queue for a closed section,** and only with `Shuttle` and a `WalkSpeed`. A walk ends a journey only at the rider's own pier. That everyone in such a queue does set off, how long it takes, that they join the right queue, and `Walked`, are only tested.
 - **A boat is turned back early only if another is at that pier or bound for it,** going the same way, with no bridge between that would stop it. That boat has room at that moment for everyone aboard, and for everyone in that pier's queue, going that way, who started no later than the last of them. Nor has any boat in the log, even this one, left that pier the other way in the last `MinGap`. With `Shuttle`, the sections on both sides are open.
-- **The boat that's found to be due next is never beyond a bridge that it can't fit under,** with its canopy down, at that second's water level. If any other boat in service has a clear way, one is found. With `Shuttle`, that way doesn't go from a turning pier into a closed section. That it's the nearest, how soon it's due, and that `SplitGap` and the gap the other way go by that boat, are only tested.
+- **The boat that's found to be due next is never beyond a bridge that it can't fit under,** with its canopy down, at that second's water level. If any other boat that has started and hasn't finished has a clear way, one is found. With `Shuttle`, that way doesn't go from a turning pier into a closed section. That it's the nearest, how soon it's due, and that `SplitGap` and the gap the other way go by that boat, are only tested.
+- **Nobody boards a boat from its `Finish` on.** From then it's never found to be due, and the dispatcher doesn't hold it or turn it early. No departure of its shows anyone left behind, or shows it leaving empty from a pier that isn't in a narrow.
+- **A boat ties up only when it has finished and is empty, and never moves again.** It stays empty at that pier, and its call has `TiedUpAt` and no `LeftAt`. The second in which it ties up is only tested.
+- **A boat that has tied up is outside every narrow, and isn't in line for one.** That such a boat delays no other is only tested.
 - **`Compare` gives each rule the report that `Run` would.** Which it picks as best is only tested.
-- **A scenario is refused just when it makes no sense,** as `makes_sense` in [src/scenario.stet](src/scenario.stet) spells out. That covers a bridge at a pier, and too many riders, who are refused before any is put in memory.
+- **A scenario is refused just when it makes no sense,** as `makes_sense` in [src/scenario.stet](src/scenario.stet) spells out. That covers a bridge at a pier, a `Finish` that's too soon, and too many riders, who are refused before any is put in memory.
 - **Every run comes to an end,** even if docking, boarding and turning take no time.
 
 The other proofs are about runs that return. They don't show that a run never panics, or that boats get anywhere, and they don't reach into the Go package.
@@ -136,7 +155,8 @@ Everything else: speeds and moorings, raising the canopy again, that riders queu
 
 - 1,500 random canals are watched at every second for overloading, passing, spacing, speeding, bridge strikes, canopies, lost riders, needless holds and boats that stand still with nothing in their way. The gaps that the dispatcher sees are worked out a second way, and each early turn that it would allow is rehearsed, to see that the next boat could take everyone.
 - 1,000 more are watched with `Shuttle`. On those, each turn, wait and departure is judged by the water, and each walk is paced out a second at a time.
-- 400 are run until every rider has arrived, with and without `Shuttle`, to look for jams.
+- 1,500 more are watched with boats that finish, half of them with `Shuttle`.
+- 400 are run until every rider has arrived, with and without `Shuttle`, to look for jams. So are 400 with boats that finish, all of which have to tie up.
 - On others, every figure in a report is checked against a stopwatch on each rider, or against the log.
 
 The model hasn't been compared with a real canal.
