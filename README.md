@@ -125,33 +125,52 @@ That call has `TiedUpAt`, the second when the boat tied up, which is nil in any 
 The dispatcher doesn't look ahead to a `Finish`. A boat can be the relief for an early turn and then finish before it takes the riders, who wait for the next. If every boat finishes, whoever is left in a queue counts as `StillWaiting`, up to the end of the run.
 
 ## What's proved
-These hold for every scenario and rule, from the scenario that the library is given to the report that it returns.
+These hold for every scenario and rule. Most say what can't happen, so it's only tested that boats get anywhere, and that one is held or turned whenever your rule calls for it. The proofs don't rule out a panic, which Go gets as an error, and they don't cover the Go package.
 
-- **A boat never has more riders aboard than the limit that you gave it,** and no call in the log shows more.
-- **No move takes a boat level with, or past, one that's in a narrow.** The narrows are exactly the water between your end piers that none of your passing places covers. The boats in one narrow all head the same way, at least your `Spacing` apart, and none turns there. Two boats that use the same narrow water during one second are going the same way, and end that second at least `Spacing` apart.
-- **A boat that a bridge blocks gives up only its own place in line for a narrow.** The others stay in the same order. How boats join a line and go in from it is only tested.
-- **No rider is lost, counted twice or given a new starting time,** even by a turn or a walk. Everyone who has turned up and not yet arrived is in exactly one queue, on one boat or on foot, and each queue is in order of starting time.
-- **A wait runs from the rider's original start.** It grows by one for each second that they spend in a queue or on foot, and nothing else changes it. A pier's counts of riders, longest wait and 95th percentile are those of the riders who started there, and its mean wait and journey are taken over those riders' times. The arithmetic of a mean is only tested.
-- **A boat that's ready to leave is held only if another left that pier, the same way, less than `MinHeadway` ago.** That departure is in the log, and the log shows one only when its boat casts off from that pier. That's asked again after each second of a hold, and the log counts each. No call shows a hold longer than `MaxHold`, or any under `NoHolding`. A wait for water isn't a hold, and comes only at a turning pier whose section ahead is closed. Docking, unloading, turning and boarding each take just the time that you gave. That the loop which runs those steps adds no delay of its own is only tested.
-- **No move takes a boat under a bridge that it doesn't fit under,** at that second's water level and with its canopy as it is. Lowering the canopy costs it the whole `LoweringTime`. A boat that has stopped at a bridge isn't yet under it. That the loop which runs each second never lowers a canopy any sooner is only tested.
-- **With `Shuttle`, no boat casts off from a turning pier into a closed section,** at that second's water level, and no call in the log shows one. A boat that stops for water leaves all its riders in that pier's queue, and never turns toward another closed section. That it turns whenever it can, and a call's figures for water, are only tested.
-- **Nobody sets off on foot except from the queue for a closed section,** and only with `Shuttle` and a `WalkSpeed`. A walk ends a journey only at the rider's own pier. That everyone in such a queue does set off, how long it takes, that they join the right queue, and `Walked`, are only tested.
-- **A boat is turned back early only if another is at that pier or bound for it,** going the same way, with no bridge between that would stop it. That boat has room at that moment for everyone aboard, and for everyone in that pier's queue, going that way, who started no later than the last of them. Nor has any boat in the log, even this one, left that pier the other way in the last `MinGap`. With `Shuttle`, the sections on both sides are open.
-- **The boat that's found to be due next is never beyond a bridge that it can't fit under,** with its canopy down, at that second's water level. If any other boat that has started and hasn't finished has a clear way, one is found. With `Shuttle`, that way doesn't go from a turning pier into a closed section. That it's the nearest, how soon it's due, and that `SplitGap` and the gap the other way go by that boat, are only tested.
-- **Nobody boards a boat from its `Finish` on.** From then it's never found to be due, and the dispatcher doesn't hold it or turn it early. No departure of its shows anyone left behind, or shows it leaving empty from a pier that isn't in a narrow.
-- **A boat ties up only when it has finished and is empty, and never moves again.** It stays empty at that pier, and its call has `TiedUpAt` and no `LeftAt`. The second in which it ties up is only tested.
-- **A boat that has tied up is outside every narrow, and isn't in line for one.** That such a boat delays no other is only tested.
+**Boats**
+
+- **A boat never carries more than its limit,** and no call in the log shows more.
+- **No boat passes or draws level with one that's in a narrow.** A narrow is any water between your end piers that no passing place covers. The boats that use it in one second all go the same way, and end that second at least `Spacing` apart. None turns there.
+- **A boat that a bridge blocks costs no other its place in line for a narrow.** How boats join a line and go in from it is only tested.
+- **No boat goes under a bridge that it doesn't fit under,** at that second's water level and with its canopy as it is.
+- **Docking, unloading, turning, boarding and lowering the canopy each take the time that you gave.** That no time is gained or lost between those steps is only tested.
+
+**Riders**
+
+- **No rider is lost, counted twice or given a new starting time,** even by a turn or a walk. Everyone who has turned up is in exactly one queue, on one boat, on foot or arrived. Each queue is in order of starting time.
+- **There are as many riders as your flows add up to,** and each has the piers and times of one of the flows. That each flow gets its own share of them is only tested.
+- **A wait runs from the rider's original start,** and counts just the seconds in a queue or on foot. A pier's counts of riders, waits and journeys are those of the riders who started there. The arithmetic of a mean is only tested.
+
+**The dispatcher**
+
+- **A boat is held only while the one ahead is too close:** another boat left that pier, the same way, less than `MinHeadway` ago. The log has that departure, and counts each second of the hold. No call shows a hold longer than `MaxHold`, or any under `NoHolding`.
+- **The dispatcher turns a boat early only if another has room for its riders.** That boat is at the pier or bound for it, going the same way, with no bridge to stop it. It has room for everyone queuing ahead of them too. All that is as of the decision, and doesn't promise that they get aboard.
+- **It turns a boat early only into a gap.** No boat has left that pier the other way in the last `MinGap`. With `Shuttle`, the sections on both sides are open. The other conditions are only tested, and so is that a boat turns only at an end, for water or when the dispatcher says.
+- **A boat doesn't count as due beyond a bridge that it can't fit under,** with its canopy down, at that second's water level. With `Shuttle`, its way doesn't go from a turning pier into a closed section. If any other boat in service has a clear way, one counts as due. That it's the nearest, how soon it's due, and how the rules use that time, are only tested.
+
+**Floods**
+
+- **With `Shuttle`, no boat casts off from a turning pier into a closed section,** and no call in the log shows one.
+- **A boat stops for water only at a turning pier whose section ahead is closed.** It leaves all its riders in that pier's queue, and never turns toward another closed section. That it turns whenever it can, and a call's figures for water, are only tested.
+- **Nobody sets off on foot unless they're queuing for a closed section,** and the rule has `Shuttle` and a `WalkSpeed`. A walk ends a journey only at the rider's own pier. The rest of walking is only tested: that they all set off, how long they take, which queue they join, and `Walked`.
+
+**Finishing**
+
+- **Nobody boards a boat from its `Finish` on.** From then it isn't due, held or turned early. It shows nobody left behind, and casts off empty only from a pier in a narrow. That it takes those aboard to their piers is only tested.
+- **A boat ties up only when it has finished and is empty, and never moves again.** Its call has `TiedUpAt` and no `LeftAt`. The second in which it ties up is only tested.
+- **A boat that has tied up is outside every narrow, and isn't in line for one.** That it delays no other boat is only tested.
+
+**Run and Compare**
+
+- **A scenario whose numbers are [in range](#whats-checked-at-run-time) is refused just when it makes no sense,** as `makes_sense` in [src/scenario.stet](src/scenario.stet) spells out. That covers a bridge at a pier, a `Finish` that's too soon, and too many riders, who are refused before any is put in memory. What the error says is only tested.
 - **`Compare` gives each rule the report that `Run` would.** Which it picks as best is only tested.
-- **A scenario is refused just when it makes no sense,** as `makes_sense` in [src/scenario.stet](src/scenario.stet) spells out. That covers a bridge at a pier, a `Finish` that's too soon, and too many riders, who are refused before any is put in memory.
-- **Every run comes to an end,** even if docking, boarding and turning take no time.
-
-The other proofs are about runs that return. They don't show that a run never panics, or that boats get anywhere, and they don't reach into the Go package.
+- **Every run comes to an end,** even if docking, boarding and turning take no time. That needn't be soon: an `End` near a billion takes minutes.
 
 ## What's checked at run time
 Each number's range, and that a passing place isn't back to front, are checked as a call comes in. Any index or sum that the compiler couldn't prove safe is checked as the run goes. Go gets an error if one fails.
 
 ## What's only tested
-Everything else: speeds and moorings, raising the canopy again, that riders queue at the pier where they start, who goes first at a narrow, how soon another boat is due, the other conditions for an early turn, the figures for crowding and service, and the Go package.
+Everything else, such as speeds and moorings, raising the canopy again, that riders queue at the pier where they start, who goes first at a narrow, and the figures for crowding and service.
 
 - 1,500 random canals are watched at every second for overloading, passing, spacing, speeding, bridge strikes, canopies, lost riders, needless holds and boats that stand still with nothing in their way. The gaps that the dispatcher sees are worked out a second way, and each early turn that it would allow is rehearsed, to see that the next boat could take everyone.
 - 1,000 more are watched with `Shuttle`. On those, each turn, wait and departure is judged by the water, and each walk is paced out a second at a time.
