@@ -85,10 +85,58 @@ test "a finished boat isn't turned early, and isn't the relief for one that is" 
   expect report.piers[0].waits.mean_journey == 446.0
 }
 
-test "an early turn doesn't look ahead to the relief's finish" {
-  report = report_on(close_pair(0, 127), turn_early)
-  expect first_call(report, boat: 0, pier: 1).put_ashore == 3
-  expect first_call(report, boat: 1, pier: 1).boarded == 0
+test "riders aren't put ashore for a boat that finishes before it can take them" {
+  (first_finish, second_finish) = each((200, 127), (0, 127), (0, 202))
+  report = report_on(close_pair(first_finish, second_finish), turn_early)
+  call = first_call(report, boat: 0, pier: 1)
+  expect not call.turned_early and call.heading == :outbound and call.left_at == 126
+  expect report.piers[0].waits.delivered == 3 and report.piers[0].waits.mean_journey == 446.0
+}
+
+test "a boat that finishes is the relief if it has time" {
+  report = report_on(close_pair(0, 203), turn_early)
+  expect first_call(report, boat: 0, pier: 1).turned_early
+  relief = first_call(report, boat: 1, pier: 1)
+  expect (relief.left_at, relief.boarded) == (156, 3)
+  expect report.piers[0].waits.mean_journey == 476.0
+}
+
+test "the relief needs time for its own riders and the queue ahead, but not for those behind" {
+  (finish, taken_by, left_at, boarded) = each((207, 0, 132, 3), (208, 1, 164, 6))
+  var canal = close_pair(0, finish)
+  canal.demand.append([party(1, 4, 0, 2), party(0, 4, 25, 1), party(1, 4, 50, 1)])
+  report = report_on(canal, turn_early)
+  expect first_call(report, boat: 0, pier: 1).turned_early == (finish == 208)
+  call = first_call(report, boat: taken_by, pier: 1)
+  expect (call.left_at, call.boarded) == (left_at, boarded)
+}
+
+test "the relief needs time even if nobody would be put ashore" {
+  (finish, left_at) = each((190, 120), (191, 150))
+  report = report_on(Scenario { ..close_pair(0, finish), demand: [] }, turn_early)
+  call = first_call(report, boat: 0, pier: 1)
+  expect call.turned_early == (finish == 191) and call.left_at == left_at
+}
+
+test "the relief needs all that time even if it's already at the pier" {
+  // The first boat decides at 120, and the second docked at 115.
+  finish = each(190, 191)
+  report = report_on(open_canal([boat(0), boat(5, finish: finish)]), turn_early)
+  expect first_call(report, boat: 0, pier: 1).turned_early == (finish == 191)
+}
+
+test "the relief's time isn't rounded" {
+  // The first boat decides at 126, so the reckoning comes to 202.999 or to 203.
+  var canal = close_pair(0, 203)
+  canal.demand.push(party(0, 4, 25, 1))
+  canal.handling.alight_time = each(999, 1000)
+  call = first_call(report_on(canal, turn_early), boat: 0, pier: 1)
+  expect call.turned_early == (canal.handling.alight_time == 999)
+}
+
+test "no other boat stands in for a relief that hasn't time" {
+  canal = open_canal([boat(0), boat(30, finish: 202), boat(35)], [party(0, 4, 0, 3)])
+  expect not first_call(report_on(canal, turn_early), boat: 0, pier: 1).turned_early
 }
 
 test "a finished boat doesn't fill the gap the other way" {
