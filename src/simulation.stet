@@ -661,17 +661,24 @@ fn Simulation.should_turn_early(self, boat: Size) -> Bool {
   proved require @vessels[boat].is_at_pier()
 
   // Another boat is at this pier or bound for it, the same way, with no bridge to stop it. It has
-  // room for all of this one's riders, and for everyone in the queue who would be ahead of any.
+  // room for all of this one's riders, and for everyone in the queue who would be ahead of any. If
+  // it came as late as the rule allows, it would still have them all aboard before its finish.
   claim if result {
     aboard = @vessels[boat].cabin.riders
     queue = @platforms[@platform_of(boat)].queue.riders
     ahead = queue.count(waiting => waiting.is_ahead_of_any(aboard))
-    any id, other in @vessels {
+    handling = @scenario.handling
+    @rule.early_turn is some(turn) and any id, other in @vessels {
+      finish = @scenario.boats[id].finish
+      spare_ms = (finish - @now - turn.relief_within - handling.dock_time) * 1000
+        - other.cabin.riders.size * handling.alight_time
+        - (ahead + aboard.size) * handling.board_time
       id != boat
         and @can_reach(id, @vessels[boat].pier, @traffic.water.boats[boat].heading)
         and other.pier == @vessels[boat].pier
         and @traffic.water.boats[id].heading == @traffic.water.boats[boat].heading
         and other.cabin.riders.size + ahead + aboard.size <= @scenario.boats[id].passenger_limit
+        and (finish == 0 or spare_ms > 0)
     }
   }
 

@@ -496,17 +496,26 @@ fn Simulation.expect_fair_holds(self, held_before: [Int]) {
   }
 }
 
-// Rehearses each early turn that the dispatcher would allow now. If the relief then took riders
-// from the queue, it would get to all who were put ashore.
+// Rehearses each early turn that the dispatcher would allow now. If the relief came as late as it
+// may, and took riders from the queue, it would get to all who were put ashore before it finished.
 fn Simulation.expect_nobody_stranded(self) {
+  early_turn = @rule.early_turn else return
+  handling = @scenario.handling
   for id, vessel in @vessels {
     if vessel.activity is not :unloading or not @should_turn_early(id) { continue }
     due = @next_due(id, @heading(id)) else panic("a turn has a relief")
     var cabin = copy vessel.cabin, relief = copy @vessels[due.boat].cabin
     var queue = copy @platforms[@platform_of(id)].queue
     cabin.put_ashore(edit queue)
-    while relief.board(edit queue) is not none {}
-    expect vessel.cabin.riders.all(rider => relief.riders.has(rider))
+
+    var clock_ms = (@now + early_turn.relief_within + handling.dock_time) * 1000
+    for _ in relief.riders { clock_ms += handling.alight_time }
+    while not vessel.cabin.riders.all(rider => relief.riders.has(rider)) {
+      expect relief.board(edit queue) is not none
+      clock_ms += handling.board_time
+    }
+
+    expect not is_past_finish(@scenario.boats[due.boat], clock_ms / 1000)
   }
 }
 
