@@ -1,6 +1,6 @@
 # Notes
 ## Open questions
-- **Should a boat be the relief for an early turn if its Finish will come before it can take the riders?** For now it can be. The ticket has it stop being due from the second of its Finish, so the dispatcher doesn't look ahead, as with the water. Those put ashore then wait for another boat, and there may be none.
+None.
 
 ## Rules that must always hold
 1. A boat never carries more than its passenger limit.
@@ -17,6 +17,7 @@
 12. Nobody boards a boat from its Finish on.
 13. A boat ties up only when it's empty, and never moves again.
 14. A boat that has tied up never stands in another's way.
+15. No boat is turned early for a relief that, by README.md's reckoning, hasn't time to take its riders before its Finish.
 
 ## Other rules
 - The canal is one boat wide except at its two ends and its passing places. A wide reach is a long passing place.

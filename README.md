@@ -122,7 +122,9 @@ To take a boat off after the peak, give it a `Finish`, as in `boats.Boat{Start: 
 
 That call has `TiedUpAt`, the second when the boat tied up, which is nil in any other. It isn't a departure, so it has no `LeftAt`. Its `Heading` is the way that the boat was to leave, which at an end is back along the canal.
 
-The dispatcher doesn't look ahead to a `Finish`. A boat can be the relief for an early turn and then finish before it takes the riders, who wait for the next. If every boat finishes, whoever is left in a queue counts as `StillWaiting`, up to the end of the run.
+**It can be the relief for an early turn only if it has time.** To the second of the decision, add `ReliefWithin`, `DockTime`, `AlightTime` for each rider aboard it, and `BoardTime` for each that it needs room for, who are those put ashore and the queue ahead of them. Its `Finish` has to be later than that, with no rounding, even if it's already at the pier or nobody would be put ashore. If it isn't, there's no early turn, and no other boat stands in. For the other decisions, a boat is due until its `Finish`.
+
+A relief that's delayed beyond that reckoning can still finish first, and the riders then wait for the next boat. If every boat finishes, whoever is left in a queue counts as `StillWaiting`, up to the end of the run.
 
 ## What's proved
 These hold for every scenario and rule. Most say what can't happen, so it's only tested that boats get anywhere, and that one is held or turned whenever your rule calls for it. The proofs don't rule out a panic, which Go gets as an error, and they don't cover the Go package.

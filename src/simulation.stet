@@ -714,8 +714,10 @@ fn Simulation.should_turn_early(self, boat: Size) -> Bool {
   if @platform_of(next.boat) != platform { return false }
 
   riders = @vessels[boat].cabin.riders
-  room = @vessels[next.boat].cabin.room() - @platforms[platform].queue.count_ahead_of(riders)
-  relief = Relief { due_in: next.seconds, room }
+  ahead = @platforms[platform].queue.count_ahead_of(riders)
+  if not @has_time(next.boat, early_turn.relief_within, ahead + riders.size) { return false }
+
+  relief = Relief { due_in: next.seconds, room: @vessels[next.boat].cabin.room() - ahead }
   other_way = @gaps(boat, @heading(boat).opposite())
   early_turn.allows(riders.size, relief, other_way)
 }

@@ -118,7 +118,7 @@ type Rule struct {
 
 // EarlyTurn says when to take a boat out of a bunch, and send it back to fill a gap the other way.
 type EarlyTurn struct {
-	ReliefWithin Seconds // A boat with room for this one's riders, and the queue ahead of them, has to be due within this time.
+	ReliefWithin Seconds // A boat with room for this one's riders, and the queue ahead of them, has to be due within this time, and have time to take them before its Finish.
 	MinGap       Seconds // The other way, no boat may have left in the last MinGap, or be due in the next.
 	MaxPutAshore int
 }
