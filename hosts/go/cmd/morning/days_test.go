@@ -1,6 +1,8 @@
 package main
 
 import (
+	"reflect"
+	"slices"
 	"syscall"
 	"testing"
 	"time"
@@ -56,5 +58,34 @@ func TestAMonthOfMorningsIsNoSlowerThanBoatsThatNeverFinish(t *testing.T) {
 	month.Boats = timetable()
 	if _, limit := timedRun(t, month, splitGap); took > limit {
 		t.Errorf("it took %v, against %v with boats that never finish", took, limit)
+	}
+}
+
+func TestTimeGrowsInStepWithTheDays(t *testing.T) {
+	_, short := timedRun(t, mornings(4), splitGap)
+	if _, long := timedRun(t, mornings(32), splitGap); long > 2*8*short {
+		t.Errorf("32 days took %v, against %v for 4", long, short)
+	}
+}
+
+// With this many, even a glance at each in every second would take several times as long.
+func TestBoatsThatAreOutOfServiceCostNoTime(t *testing.T) {
+	plain, crowded := floodedMorning(), floodedMorning()
+	for i := range 10_000 {
+		heading := boats.Heading(i%2 == 0)
+		tiedUp := boats.Boat{Start: 0, Finish: 1, Heading: heading}
+		notStarted := boats.Boat{Start: crowded.End, Heading: heading}
+		crowded.Boats = append(crowded.Boats, tiedUp, notStarted)
+	}
+
+	for _, trial := range slices.Concat(trials, floodTrials) {
+		want, usual := timedRun(t, plain, trial.rule)
+		got, took := timedRun(t, crowded, trial.rule)
+		if got.Overall != want.Overall || !reflect.DeepEqual(got.Calls[10_000:], want.Calls) {
+			t.Fatalf("%s: the other boats changed the report", trial.name)
+		}
+		if took > 4*usual {
+			t.Fatalf("%s: it took %v, against %v without them", trial.name, took, usual)
+		}
 	}
 }
