@@ -1,6 +1,6 @@
 // Runs a scenario, one second at a time.
 
-part shuttle, walking, finishing, proofs/simulation
+part shuttle, walking, finishing, service, proofs/simulation
 
 import ./footpath { Footpath }
 import ./narrows { is_narrow }
@@ -132,6 +132,11 @@ pub type Simulation {
   pub readonly rule: Rule,
   traffic: Traffic,
   vessels: List<Vessel>,
+  // A boat is running from its start through the second in which it ties up. These are in the
+  // order that they act.
+  running: List<Size> = [],
+  // Those that have yet to start, with the soonest last.
+  to_start: List<Size>,
   platforms: List<Platform>,
   // One from each platform to the next pier.
   footpaths: List<Footpath>,
@@ -247,7 +252,9 @@ pub type Simulation {
   claim every vessel in @vessels {
     vessel.activity is not :unloading or @calls[vessel.call].held == 0
   }
-  claim every vessel in @vessels { vessel.busy_until_ms >= @now * 1000 }
+  claim every vessel in @vessels {
+    vessel.activity is :tied_up or vessel.busy_until_ms >= @now * 1000
+  }
   claim every vessel in @vessels {
     if vessel.is_at_pier() {
       vessel.busy_until_ms >= (@calls[vessel.call].arrived_at + @calls[vessel.call].held) * 1000
@@ -357,6 +364,9 @@ pub fn Simulation.new(scenario: Scenario, rule: Rule) -> Simulation {
     heading: scenario.boats[boat].heading,
   })
 
+  var to_start = List.filled_by(vessels.size, boat => Size(boat))
+  to_start.sort_by(boat => -scenario.boats[boat].start)
+
   water = Waterway(scenario.narrows(), centimeters(scenario.handling.spacing), positions)
   Simulation {
     scenario,
@@ -364,6 +374,7 @@ pub fn Simulation.new(scenario: Scenario, rule: Rule) -> Simulation {
     riders: draw(scenario.demand, scenario.seed),
     traffic: Traffic(water),
     vessels,
+    to_start,
     platforms: List.filled_by(scenario.piers.size * 2, _ => Platform {}),
     footpaths: List.filled_by(scenario.piers.size * 2, _ => Footpath()),
     sections: if rule.shuttle { find_sections(scenario) } else { [] },
@@ -415,12 +426,11 @@ fn Simulation.tick(edit self) {
   }
 
   @traffic.begin_second()
+  @update_running()
   @admit_riders()
   if @rule.shuttle and @rule.walk_speed > 0 { @move_walkers() }
 
-  // Of two boats at a pier, the one that came first boards first and leaves first.
-  var order = List.filled_by(@vessels.size, boat => Size(boat))
-  order.sort_by(boat => @vessels[boat].call)
+  order = copy @running
   earlier_calls = @calls.size
   for done, boat in order {
     invariant every id in 0..@vessels.size { @has_moved_safely(old self, id) }
@@ -874,14 +884,14 @@ fn Simulation.next_due(self, boat: Size, heading: Heading) -> Due? {
   reach = if @rule.shuttle { some(find_reach(@scenario, pier, level)) } else { none }
 
   var next: Due? = none
-  for other, vessel in @vessels {
+  for done, other in @running {
     invariant if next is some(due) {
       due.boat != boat and @can_reach(due.boat, pier, heading)
     } else {
-      every id in 0..other { id == boat or not @can_reach(id, pier, heading) }
+      every id in @running[..done] { id == boat or not @can_reach(id, pier, heading) }
     }
 
-    if other == boat or vessel.activity is :laid_up or @has_finished(other) { continue }
+    if other == boat or @vessels[other].activity is :laid_up or @has_finished(other) { continue }
     proof passes_nearer_bridges(self, other, pier, here)
     way = match reach {
       some(water) => @shuttle_distance(other, pier, heading, water)
@@ -890,7 +900,7 @@ fn Simulation.next_due(self, boat: Size, heading: Heading) -> Due? {
 
     distance = way else continue
     seconds = distance.ceil_div(@scenario.handling.speed)
-    if next is some(nearest) and nearest.seconds <= seconds { continue }
+    if next is some(nearest) and (nearest.seconds, nearest.boat) < (seconds, other) { continue }
     next = Due { boat: other, seconds }
   }
 
