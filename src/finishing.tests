@@ -3,14 +3,10 @@ import ./obstacles { Bridge, WaterLevel }
 import ./report { Report }
 import ./rule { EarlyTurn, Rule }
 import ./riders { Flow }
-import ./samples { boat, first_call, long_canal, party, report_on }
+import ./samples { boat, first_call, long_canal, open_canal, party, report_on }
 import ./scenario { Boat, Scenario }
 import ./simulation { Call }
 import ./units { Heading }
-
-fn open_canal(boats: [Boat], demand: [Flow] = []) -> Scenario {
-  Scenario { ..long_canal(boats, demand), bridges: [] }
-}
 
 const two_parties: List<Flow> = [party(0, 2, 0, 3), party(1, 3, 0, 2)]
 

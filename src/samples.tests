@@ -61,6 +61,11 @@ pub fn long_canal(boats: [Boat], demand: [Flow] = [], flood: Seconds = 0) -> Sce
   }
 }
 
+// The same, with no bridge.
+pub fn open_canal(boats: [Boat], demand: [Flow] = []) -> Scenario {
+  Scenario { ..long_canal(boats, demand), bridges: [] }
+}
+
 // A boat on each side of the flood, and three of five riders who have to get past it.
 pub const two_sides =
   long_canal([boat(0), boat(0, :inbound)], [party(0, 1, 0, 2), party(0, 4, 0, 3)])

@@ -1,6 +1,7 @@
 package main
 
 import (
+	"fmt"
 	"reflect"
 	"slices"
 	"syscall"
@@ -46,6 +47,15 @@ func timedRun(t *testing.T, scenario boats.Scenario, rule boats.Rule) (boats.Rep
 		t.Fatal(err)
 	}
 	return report, used() - before
+}
+
+func TestTheNightIsNotBunching(t *testing.T) {
+	reports := compare(mornings(2), trials[:2]).Reports
+	for i, want := range []string{"1.43", "0.10"} {
+		if got := fmt.Sprintf("%.2f", reports[i].Overall.Service.Bunching); got != want {
+			t.Errorf("%s: bunching is %s, want %s", trials[i].name, got, want)
+		}
+	}
 }
 
 func TestAMonthOfMorningsIsNoSlowerThanBoatsThatNeverFinish(t *testing.T) {

@@ -1,0 +1,33 @@
+import ./rule { EarlyTurn, Rule }
+import ./samples { boat, first_call, open_canal, report_on }
+
+test "a break in service isn't a headway" {
+  report = report_on(open_canal([0, 60, 1000, 1060].map(start => boat(start, finish: start + 50))))
+  headways = report.calls.filter(call => call.pier == 0).map(call => call.headway)
+  expect headways == [none, some(60), none, some(60)]
+  expect report.overall.service.mean_headway == 60.0 and report.overall.service.bunching == 0.0
+}
+
+test "a break takes a whole second in which no boat is running" {
+  start = each(121, 122)
+  report = report_on(open_canal([boat(0, finish: 50), boat(start, finish: 400)]))
+  expect first_call(report, boat: 0, pier: 1).tied_up_at == 120
+  call = first_call(report, boat: 1, pier: 0)
+  expect call.left_at == start + 10 and call.headway == if start == 121 { some(121) } else { none }
+}
+
+test "a hold goes by the departure before a break" {
+  rule = Rule { holding: :keep_headway, min_headway: 200, max_hold: 200 }
+  report = report_on(open_canal([boat(0, finish: 50), boat(122, finish: 400)]), rule)
+  call = first_call(report, boat: 1, pier: 0)
+  expect call.held == 78 and call.left_at == 210 and call.headway is none
+}
+
+test "an early turn goes by the departure before a break" {
+  // The first boat leaves the second pier inbound at 340, and ties up at 450. The next decides
+  // there at 620.
+  min_gap = each(280, 281)
+  rule = Rule { early_turn: EarlyTurn { relief_within: 60, min_gap, max_put_ashore: 0 } }
+  report = report_on(open_canal([boat(0, :inbound, finish: 400), boat(500), boat(530)]), rule)
+  expect first_call(report, boat: 1, pier: 1).turned_early == (min_gap == 280)
+}
