@@ -16,6 +16,7 @@ export fn run(scenario: Scenario, rule: Rule) -> Report fails Problem {
         and call.is_fairly_held(result.calls, rule)
         and call.heeds_water(scenario, rule)
         and call.heeds_finish(scenario)
+        and call.spans_no_break(result.calls, scenario)
     }
   }
 

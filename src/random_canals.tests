@@ -125,3 +125,14 @@ pub fn random_day(seed: Int, shuttle: Bool = false, finishes: Bool = false) -> (
   if finishes { canal = with_finishes(edit rng, canal) }
   (canal, rule)
 }
+
+// The same, with boats that work short shifts, so that there are often breaks in service.
+pub fn random_shifts(seed: Int) -> (Scenario, Rule) {
+  var (canal, rule) = random_day(seed, shuttle: seed % 3 != 0), rng = random.stream(seed, 1)
+  for edit boat in canal.boats {
+    boat.start = rng.below(600)
+    boat.finish = boat.start + 1 + rng.below(60)
+  }
+
+  (canal, rule)
+}

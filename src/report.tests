@@ -1,4 +1,5 @@
-import ./random_canals { random_day }
+import ./random_canals { random_day, random_shifts }
+import ./rule { Rule }
 import ./samples { boat, party, report_on, turn_back, wide_canal }
 import ./scenario { Scenario }
 import ./simulation { Timing, time_riders }
@@ -186,15 +187,51 @@ test "each boat's calls go from pier to pier, and account for its load" (seed: I
   }
 }
 
-test "the log is in order of arrival, and a headway is the gap between departures" (seed: Int) {
-  (canal, rule) = random_day(seed, shuttle: each(false, true), finishes: each(false, true))
+// Whether a boat was running in each second of a run.
+fn seconds_in_service(canal: Scenario, calls: [Call]) -> List<Bool> {
+  var is_served = List.filled(canal.end, false)
+  for id, planned in canal.boats {
+    last = calls.last_where(call => call.boat == id)?.tied_up_at else canal.end - 1
+    for second in planned.start..=last { is_served[second] = true }
+  }
+
+  is_served
+}
+
+// Returns how many departures had no headway because of a break.
+fn expect_true_headways(canal: Scenario, rule: Rule) -> Int {
   calls = report_on(canal, rule).calls
   expect calls.map(call => call.arrived_at).is_sorted()
 
-  var latest = Map<(Int, Heading), Int>()
+  is_served = seconds_in_service(canal, calls)
+  var latest = Map<(Int, Heading), Int>(), after_breaks = 0
   for call in calls.sorted_by(call => call.left_at else canal.end) {
     left = call.left_at else continue
-    expect call.headway == latest.get((call.pier, call.heading)).map(before => left - before)
+    var headway = latest.get((call.pier, call.heading)).map(before => left - before)
+    if headway is some(gap) and is_served[left - gap..left].has(false) {
+      headway = none
+      after_breaks += 1
+    }
+
+    expect call.headway == headway
     latest[(call.pier, call.heading)] = left
   }
+
+  after_breaks
+}
+
+test "the log is in order of arrival, and a headway is the gap between departures" (seed: Int) {
+  (canal, rule) = random_day(seed, shuttle: each(false, true), finishes: each(false, true))
+  _ = expect_true_headways(canal, rule)
+}
+
+test "a departure loses its headway just when there has been a break since the one before" {
+  set_time_limit(120s)
+  var after_breaks = 0
+  for seed in 0..1000 {
+    (canal, rule) = random_shifts(seed)
+    after_breaks += expect_true_headways(canal, rule)
+  }
+
+  expect after_breaks > 100
 }

@@ -2,6 +2,22 @@
 
 part of simulation
 
+// Some boat was running in every second that the call's headway covers.
+pub spec fn Call.spans_no_break(self, log: [Call], scenario: Scenario) -> Bool {
+  headway = @headway else return true
+  @left_at is some(left)
+    and every second in left - headway..=left { has_service(scenario, log, second) }
+}
+
+// Whether any boat had started by this second, and hadn't tied up before it.
+spec fn has_service(canal: Scenario, log: [Call], second: Int) -> Bool {
+  any id, boat in canal.boats {
+    boat.start <= second and every call in log {
+      if call.boat == id and call.tied_up_at is some(tied) { second <= tied }
+    }
+  }
+}
+
 // Drops the boats that tied up in the last second, and adds those that start in this one.
 fn Simulation.update_running(edit self) {
   @running.retain(boat => @vessels[boat].activity is not :tied_up)

@@ -247,6 +247,9 @@ pub type Simulation {
     }
   }
 
+  // No headway spans a break in service.
+  claim every call in @calls { call.spans_no_break(@calls, @scenario) }
+
   // Each hold in the log had its reason, and each of its seconds was a second on the clock.
   claim every call in @calls { call.is_fairly_held(@calls, @rule) }
   claim every vessel in @vessels {
