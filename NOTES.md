@@ -18,6 +18,7 @@ None.
 13. A boat ties up only when it's empty, and never moves again.
 14. A boat that has tied up never stands in another's way.
 15. No boat is turned early for a relief that, by README.md's reckoning, hasn't time to take its riders before its Finish.
+16. No headway spans a break in service.
 
 ## Other rules
 - The canal is one boat wide except at its two ends and its passing places. A wide reach is a long passing place.

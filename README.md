@@ -126,6 +126,14 @@ That call has `TiedUpAt`, the second when the boat tied up, which is nil in any 
 
 A relief that's delayed beyond that reckoning can still finish first, and the riders then wait for the next boat. If every boat finishes, whoever is left in a queue counts as `StillWaiting`, up to the end of the run.
 
+## Breaks in service
+A boat is running from its `Start` through the second in which it ties up, and a second in which no boat is running is a break in service. A departure has no `Headway` if there has been a break since the one before it, so the night counts in neither `MeanHeadway` nor `Bunching`. Holds and early turns still go by that earlier departure.
+
+Those two figures still have limits:
+
+- **A thin night service is no break.** While even one boat is running, anywhere on the canal, every gap is a headway.
+- **The overall figure pools every pier's headways,** even where a flood splits the line. Two sides that each run evenly, at different headways, show some bunching overall, so look at each pier's own.
+
 ## What's proved
 These hold for every scenario and rule. Most say what can't happen, so it's only tested that boats get anywhere, and that one is held or turned whenever your rule calls for it. The proofs don't rule out a panic, which Go gets as an error, and they don't cover the Go package.
 

@@ -1,4 +1,5 @@
-// Keeps track of which boats are running, so that the others cost no time.
+// Keeps track of which boats are running, so that the others cost no time, and of breaks in
+// service.
 
 part of simulation
 

@@ -28,7 +28,8 @@ pub data Call {
   // None if it was still there when the run ended, as it is once it has tied up.
   left_at: Int? = none,
   tied_up_at: Int? = none,
-  // The seconds since the departure before it, from this pier and this way.
+  // The seconds since the departure before it, from this pier and this way, unless there has been
+  // a break in service.
   headway: Int? = none,
   alighted: Int = 0,
   boarded: Int = 0,
@@ -137,6 +138,8 @@ pub type Simulation {
   running: List<Size> = [],
   // Those that have yet to start, with the soonest last.
   to_start: List<Size>,
+  // The second after the latest one in which no boat was running.
+  service_since: Int = 0,
   platforms: List<Platform>,
   // One from each platform to the next pier.
   footpaths: List<Footpath>,
@@ -457,6 +460,7 @@ fn Simulation.tick(edit self) {
   prove every id in 0..@riders.size { @wait_of(id) == (old self).wait_of(id) }
 
   @now += 1
+  if @running.is_empty() { @service_since = @now }
 }
 
 // Whether a boat fits under each bridge that it has gone by or moved off from since `before`.
@@ -846,7 +850,10 @@ fn Simulation.depart(edit self, boat: Size) {
   edit vessel = @vessels[boat]
   edit call = @calls[vessel.call]
   call.left_at = @now
-  call.headway = platform.last_departure.map(last => @now - last.at)
+  if platform.last_departure is some(last) and last.at >= @service_since {
+    call.headway = @now - last.at
+  }
+
   call.load = vessel.cabin.riders.size
   call.left_behind = if has_finished { 0 } else { platform.queue.riders.size }
   platform.last_departure = Departure { boat, at: @now }

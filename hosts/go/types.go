@@ -189,7 +189,7 @@ type Call struct {
 	ArrivedAt      Seconds
 	LeftAt         *Seconds // Nil if it was still there when the run ended, as it is once it has tied up.
 	TiedUpAt       *Seconds // Nil unless the boat tied up here for the rest of the run.
-	Headway        *Seconds // Since the departure before it, from this pier and this way, if any.
+	Headway        *Seconds // Since the departure before it, from this pier and this way. Nil if there's none, or there has been a break in service since.
 	Alighted       int
 	Boarded        int
 	Load           int     // The riders aboard as it left.
