@@ -1,5 +1,6 @@
+import ./obstacles { WaterLevel }
 import ./rule { EarlyTurn, Rule }
-import ./samples { boat, first_call, open_canal, report_on }
+import ./samples { boat, first_call, long_canal, open_canal, party, report_on }
 
 test "a break in service isn't a headway" {
   report = report_on(open_canal([0, 60, 1000, 1060].map(start => boat(start, finish: start + 50))))
@@ -30,4 +31,20 @@ test "an early turn goes by the departure before a break" {
   rule = Rule { early_turn: EarlyTurn { relief_within: 60, min_gap, max_put_ashore: 0 } }
   report = report_on(open_canal([boat(0, :inbound, finish: 400), boat(500), boat(530)]), rule)
   expect first_call(report, boat: 1, pier: 1).turned_early == (min_gap == 280)
+}
+
+test "riders turn up, wait and walk in a break, and the water changes, however long it is" {
+  demand = [party(1, 2, 400_000, 3), party(0, 1, 700_000, 2), party(2, 3, 2_000_000, 1)]
+  var canal = long_canal([boat(1_000_000, finish: 1_000_050)], demand)
+  canal.water_levels = [
+    WaterLevel { start: 500_000, level: 130 },
+    WaterLevel { start: 600_000, level: 0 },
+  ]
+  canal.end = 1_000_000_000
+
+  report = report_on(canal, Rule { shuttle: true, walk_speed: 125 })
+  expect report.piers[1].waits.walked == 3 and report.piers[1].waits.mean_journey == 100_400.0
+  expect report.piers[0].waits.mean_journey == 300_114.0
+  expect first_call(report, boat: 0, pier: 1).tied_up_at == 1_000_126
+  expect report.piers[2].waits.still_waiting == 1 and report.piers[2].waits.longest == 998_000_000
 }

@@ -99,3 +99,53 @@ func TestBoatsThatAreOutOfServiceCostNoTime(t *testing.T) {
 		}
 	}
 }
+
+func expectQuickRun(t *testing.T, scenario boats.Scenario, want boats.Report) {
+	t.Helper()
+	got, took := timedRun(t, scenario, splitGap)
+	if !reflect.DeepEqual(got, want) {
+		t.Errorf("the report differs: got %+v, want %+v", got.Overall, want.Overall)
+	}
+	if took > 2*time.Second {
+		t.Errorf("it took %v", took)
+	}
+}
+
+func TestAMorningCountedFromTheYear2000(t *testing.T) {
+	scenario := morning()
+	want, _ := timedRun(t, scenario, splitGap)
+
+	delay := func(times ...*boats.Seconds) {
+		for _, at := range times {
+			if at != nil {
+				*at += 852_681_600
+			}
+		}
+	}
+	delay(&scenario.End, &scenario.Moorings[0].Start, &scenario.Moorings[0].End)
+	for i := range scenario.WaterLevels {
+		delay(&scenario.WaterLevels[i].Start)
+	}
+	for i := range scenario.Boats {
+		delay(&scenario.Boats[i].Start)
+	}
+	for i := range scenario.Demand {
+		delay(&scenario.Demand[i].Start, &scenario.Demand[i].End)
+	}
+	for i := range want.Calls {
+		delay(&want.Calls[i].ArrivedAt, want.Calls[i].LeftAt)
+	}
+	expectQuickRun(t, scenario, want)
+}
+
+func TestARunThatEndsLongAfterEveryBoatHasFinished(t *testing.T) {
+	scenario := morning()
+	for i := range scenario.Boats {
+		scenario.Boats[i].Finish = 41_400
+	}
+	scenario.End = day
+	want, _ := timedRun(t, scenario, splitGap)
+
+	scenario.End = 1_000_000_000
+	expectQuickRun(t, scenario, want)
+}
