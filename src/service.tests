@@ -1,6 +1,9 @@
 import ./obstacles { WaterLevel }
+import ./random_canals { random_shifts }
+import ./report { Report }
 import ./rule { EarlyTurn, Rule }
 import ./samples { boat, first_call, long_canal, open_canal, party, report_on }
+import ./simulation { Simulation }
 
 test "a break in service isn't a headway" {
   report = report_on(open_canal([0, 60, 1000, 1060].map(start => boat(start, finish: start + 50))))
@@ -47,4 +50,41 @@ test "riders turn up, wait and walk in a break, and the water changes, however l
   expect report.piers[0].waits.mean_journey == 300_114.0
   expect first_call(report, boat: 0, pier: 1).tied_up_at == 1_000_126
   expect report.piers[2].waits.still_waiting == 1 and report.piers[2].waits.longest == 998_000_000
+}
+
+test "a run with breaks gives the report that going through every second would" {
+  set_time_limit(120s)
+  var walked = 0
+  for seed in 0..2000 {
+    (canal, rule) = random_shifts(seed)
+    var plain = Simulation(canal, rule)
+    for _ in 0..canal.end { plain.tick() }
+    report = report_on(canal, rule)
+    expect report == Report.of(plain)
+    walked += report.overall.waits.walked
+  }
+
+  expect walked > 1000
+}
+
+// Going through every second of even one of these would use up the test's time.
+test "breaks of years take no time, before, between and after the boats" {
+  set_time_limit(60s)
+  for seed in 0..300 {
+    var (canal, rule) = random_shifts(seed)
+    canal.end = 1_000_000_000
+    for edit flow in canal.demand { flow.end *= 1_500_000 }
+
+    // The floods are over before any boat starts, so none has to wait for one.
+    for edit reading in canal.water_levels { reading.start *= 500_000 }
+    for edit planned in canal.boats {
+      delay = 300_000_000 + planned.start * 1_000_000
+      planned.finish += delay
+      planned.start += delay
+    }
+
+    report = report_on(canal, rule)
+    expect report.calls.count(call => call.tied_up_at is not none) == canal.boats.size
+    expect report.overall.waits.riders == canal.demand.sum(flow => flow.riders)
+  }
 }
