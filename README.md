@@ -129,7 +129,9 @@ A relief that's delayed beyond that reckoning can still finish first, and the ri
 ## Breaks in service
 A boat is running from its `Start` through the second in which it ties up, and a second in which no boat is running is a break in service. A departure has no `Headway` if there has been a break since the one before it, so the night counts in neither `MeanHeadway` nor `Bunching`. Holds and early turns still go by that earlier departure.
 
-Those two figures still have limits:
+Riders still turn up, wait and walk during a break, and the water still changes. A run goes straight from one of those events to the next, so a break's length costs no time, and you can count your times from any zero.
+
+`MeanHeadway` and `Bunching` still have limits:
 
 - **A thin night service is no break.** While even one boat is running, anywhere on the canal, every gap is a headway.
 - **The overall figure pools every pier's headways,** even where a flood splits the line. Two sides that each run evenly, at different headways, show some bunching overall, so look at each pier's own.
@@ -174,7 +176,7 @@ These hold for every scenario and rule. Most say what can't happen, so it's only
 
 - **A scenario whose numbers are [in range](#whats-checked-at-run-time) is refused just when it makes no sense,** as `makes_sense` in [src/scenario.stet](src/scenario.stet) spells out. That covers a bridge at a pier, a `Finish` that's too soon, and too many riders, who are refused before any is put in memory. What the error says is only tested.
 - **`Compare` gives each rule the report that `Run` would.** Which it picks as best is only tested.
-- **Every run comes to an end,** even if docking, boarding and turning take no time. That needn't be soon: an `End` near a billion takes minutes.
+- **Every run comes to an end,** even if docking, boarding and turning take no time. That needn't be soon: a boat that's running for a billion seconds takes minutes.
 
 ## What's checked at run time
 Each number's range, and that a passing place isn't back to front, are checked as a call comes in. Any index or sum that the compiler couldn't prove safe is checked as the run goes. Go gets an error if one fails.

@@ -30,3 +30,24 @@ fn Simulation.update_running(edit self) {
   // Of two boats at a pier, the one that came first boards first and leaves first.
   @running.sort_by(boat => (@vessels[boat].call, boat))
 }
+
+// After a second in which no boat was running, nothing changes until a boat starts, a rider turns
+// up, or someone could begin or end a walk.
+fn Simulation.skip_to_next_event(edit self) {
+  proved require @running.is_empty()
+
+  // Waits grow just as they would a second at a time.
+  claim every id, rider in @riders {
+    is_waiting = count_queued(@platforms, rider) + count_walking(@footpaths, rider) > 0
+    @wait_of(id) == (old self).wait_of(id) + if is_waiting { @now - old @now } else { 0 }
+  }
+
+  var next: Int = @scenario.end
+  if @to_start.last() is some(boat) { next = min(next, @scenario.boats[boat].start) }
+  if @riders.get(@journeys.size) is some(rider) { next = min(next, rider.started_at) }
+  if next > @now and @rule.shuttle and @rule.walk_speed > 0 { next = @next_walking_event(next) }
+  if next <= @now { return }
+
+  @now = next
+  @service_since = next
+}

@@ -1,4 +1,4 @@
-// Runs a scenario, one second at a time.
+// Runs a scenario, one second at a time while any boat is running.
 
 part shuttle, walking, finishing, service, proofs/simulation
 
@@ -291,7 +291,7 @@ pub type Simulation {
   }
 
   // Only the clock changes a wait. Nothing that a boat does resets one, not even a turn.
-  claim every method except [tick, run_to_end] {
+  claim every method except [tick, skip_to_next_event, run_to_end] {
     every id in 0..@riders.size { @wait_of(id) == (old self).wait_of(id) }
   }
 
@@ -390,7 +390,10 @@ pub fn Simulation.new(scenario: Scenario, rule: Rule) -> Simulation {
 pub fn Simulation.run_to_end(edit self) {
   claim @now == max(old @now, @scenario.end)
 
-  while @now < @scenario.end { @tick() }
+  while @now < @scenario.end {
+    @tick()
+    if @running.is_empty() { @skip_to_next_event() }
+  }
 }
 
 fn Simulation.tick(edit self) {

@@ -32,6 +32,21 @@ fn Simulation.move_walkers(edit self) {
   }
 }
 
+// The next second in which a party reaches a pier, or the water changes and may close a section.
+// If there's none before `limit`, it's that.
+fn Simulation.next_walking_event(self, limit: Int) -> Int {
+  claim result <= limit
+
+  var next = limit
+  for footpath in @footpaths {
+    if footpath.parties.first() is some(party) { next = min(next, party.due_at) }
+  }
+
+  readings = @scenario.water_levels
+  past = readings.partition_point(reading => reading.start < @now)
+  if readings.get(past) is some(reading) { min(next, reading.start) } else { next }
+}
+
 // Everyone who's queuing at a pier to go this way sets off for the next.
 fn Simulation.start_walk(edit self, pier: Int, heading: Heading) {
   proved require @rule.walk_speed > 0

@@ -108,3 +108,15 @@ func TestTheLargestNumbers(t *testing.T) {
 	expect(t, got.Waits, Waits{Riders: 1000, Delivered: 1000, MeanJourney: 100})
 	expect(t, got.Service.TimeHeld, Hour)
 }
+
+// The most riders turn up over the longest run, which is all one break, and walk past a flood.
+func TestTheMostRidersInTheLongestBreak(t *testing.T) {
+	scenario := floodedCanal()
+	scenario.Boats, scenario.End = nil, 1_000_000_000
+	scenario.WaterLevels = []WaterLevel{{Level: 130}}
+	scenario.Demand = []Flow{{Origin: 1, Destination: 3, End: scenario.End - 801, Riders: 10_000_000}}
+
+	got := mustRun(t, scenario, Rule{Shuttle: true, WalkSpeed: 125}).Overall.Waits
+	expect(t, []int{got.Walked, got.Delivered}, []int{10_000_000, 10_000_000})
+	expect(t, got.MeanJourney, 800)
+}
