@@ -2,6 +2,7 @@ package canalboats
 
 import (
 	"errors"
+	"fmt"
 	"reflect"
 	"strings"
 	"sync"
@@ -176,7 +177,7 @@ func TestAWalkSpeedOutOfRangeIsAnError(t *testing.T) {
 		_, runErr := Run(floodedCanal(), rule)
 		_, compareErr := Compare(floodedCanal(), []Rule{rule})
 		for _, err := range []error{runErr, compareErr} {
-			if err == nil || !strings.Contains(err.Error(), "isn't a valid WalkSpeed") {
+			if err == nil || !strings.Contains(err.Error(), fmt.Sprint("WalkSpeed is ", rule.WalkSpeed)) {
 				t.Errorf("got %v for %+v", err, rule)
 			}
 		}
@@ -215,12 +216,12 @@ func TestCompare(t *testing.T) {
 
 func TestBadInputIsAnError(t *testing.T) {
 	for want, spoil := range map[string]func(*Scenario){
-		"at least two piers":  func(s *Scenario) { s.Piers = nil },
-		"pier 2 isn't beyond": func(s *Scenario) { s.Piers[2].At = 500 },
-		"flow 0 doesn't join": func(s *Scenario) { s.Demand[0].Destination = 3 },
-		"isn't a valid Count": func(s *Scenario) { s.Boats[0].PassengerLimit = -1 },
-		"isn't a valid Speed": func(s *Scenario) { s.Handling.Speed = 0 },
-		"from <= to":          func(s *Scenario) { s.PassingPlaces[0].To = 0 },
+		"at least two piers":   func(s *Scenario) { s.Piers = nil },
+		"pier 2 isn't beyond":  func(s *Scenario) { s.Piers[2].At = 500 },
+		"flow 0 doesn't join":  func(s *Scenario) { s.Demand[0].Destination = 3 },
+		"PassengerLimit is -1": func(s *Scenario) { s.Boats[0].PassengerLimit = -1 },
+		"Handling.Speed is 0":  func(s *Scenario) { s.Handling.Speed = 0 },
+		"PassingPlaces[0] is":  func(s *Scenario) { s.PassingPlaces[0].To = 0 },
 	} {
 		scenario := smallCanal()
 		spoil(&scenario)
@@ -282,7 +283,7 @@ func TestAFinishHasToBeLaterThanTheStart(t *testing.T) {
 		_, runErr := Run(scenario, Rule{})
 		_, compareErr := Compare(scenario, []Rule{{}})
 		for _, err := range []error{runErr, compareErr} {
-			if err == nil || !strings.Contains(err.Error(), "isn't a valid Seconds") {
+			if err == nil || !strings.Contains(err.Error(), fmt.Sprint("Boats[1].Finish is ", finish)) {
 				t.Errorf("got %v for a Finish of %d", err, finish)
 			}
 		}
