@@ -2,6 +2,10 @@ package canalboats
 
 import (
 	"errors"
+	"fmt"
+	"math"
+	"reflect"
+	"strings"
 	"testing"
 )
 
@@ -33,4 +37,83 @@ func TestCompareAlsoSaysWhichRuleHasTheNumber(t *testing.T) {
 	comparison, err := Compare(smallCanal(), []Rule{{}, rule})
 	expect(t, comparison, Comparison{})
 	expect(t, err, errors.New("canalboats: rules[1]."+want))
+}
+
+// eachNumber visits every number inside a value, with its name as a caller would write it.
+func eachNumber(name string, value reflect.Value, visit func(string, reflect.Value)) {
+	switch value.Kind() {
+	case reflect.Struct:
+		for i := range value.NumField() {
+			field := strings.TrimPrefix(name+"."+value.Type().Field(i).Name, ".")
+			eachNumber(field, value.Field(i), visit)
+		}
+	case reflect.Slice:
+		if value.Len() == 0 {
+			panic(name + " needs an item to try")
+		}
+		for i := range value.Len() {
+			eachNumber(fmt.Sprintf("%s[%d]", name, i), value.Index(i), visit)
+		}
+	case reflect.Pointer:
+		eachNumber(name, value.Elem(), visit)
+	case reflect.Bool:
+	default:
+		visit(name, value)
+	}
+}
+
+// rangeOf is the range that README.md gives a number, on a canal with five piers.
+func rangeOf(name string) (least, most int64) {
+	switch name[strings.LastIndex(name, ".")+1:] {
+	case "Speed", "Spacing":
+		return 1, 1_000_000_000
+	case "Level":
+		return -1_000_000_000, 1_000_000_000
+	case "Origin", "Destination":
+		return 0, 4
+	case "Holding":
+		return 0, 2
+	case "Seed":
+		return math.MinInt64, math.MaxInt64
+	}
+	return 0, 1_000_000_000
+}
+
+// This finds the numbers by reflection, so it covers any field that's added later.
+func TestEveryNumberIsNamedJustWhenItIsOutOfRange(t *testing.T) {
+	scenario := floodedCanal()
+	scenario.Moorings = []Mooring{{Speed: 100}, {Speed: 100}}
+	scenario.Boats = []Boat{{Finish: 50}, {Finish: 50}}
+	scenario.End = 0
+	rules := []Rule{{EarlyTurn: &EarlyTurn{}}, {EarlyTurn: &EarlyTurn{}}}
+
+	tryWith := func(call func() (any, error)) func(string, reflect.Value) {
+		return func(name string, number reflect.Value) {
+			defer number.SetInt(number.Int())
+			least, most := rangeOf(name)
+			for _, value := range []int64{math.MinInt64, least - 1, least, most, most + 1, math.MaxInt64} {
+				number.SetInt(value)
+				result, err := call()
+				got := fmt.Sprint(err)
+				want := fmt.Sprintf(" %s is %d, but has to be from %d to %d", name, value, least, most)
+
+				// A number in range may still make no sense beside the others.
+				isRight := !strings.Contains(got, "has to be from")
+				if value < least || value > most {
+					isRight = strings.HasSuffix(got, want) && reflect.ValueOf(result).IsZero()
+				}
+				if !isRight || strings.Contains(got, ".stet") {
+					t.Errorf("with %s at %d, got %v", name, value, err)
+				}
+			}
+		}
+	}
+
+	run := tryWith(func() (any, error) { return Run(scenario, rules[0]) })
+	eachNumber("", reflect.ValueOf(&scenario), run)
+	eachNumber("", reflect.ValueOf(&rules[0]), run)
+
+	compare := tryWith(func() (any, error) { return Compare(scenario, rules) })
+	eachNumber("", reflect.ValueOf(&scenario), compare)
+	eachNumber("rules", reflect.ValueOf(rules), compare)
 }
