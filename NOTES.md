@@ -19,6 +19,7 @@ None.
 14. A boat that has tied up never stands in another's way.
 15. No boat is turned early for a relief that, by README.md's reckoning, hasn't time to take its riders before its Finish.
 16. No headway spans a break in service.
+17. A refused number's error says which one it was.
 
 ## Other rules
 - The canal is one boat wide except at its two ends and its passing places. A wide reach is a long passing place.
@@ -49,3 +50,4 @@ None.
 - Riders in a closed section walk even if a boat is at their pier, or their next pier is short of the bridge. Those aboard stay aboard until a turning pier.
 - A boat can't tie up at a pier in a narrow, where it would block the canal. It goes on empty to a pier that's at an end or in a passing place, even one with no length.
 - An empty boat that has finished ties up in place of a turn for water, even if its Finish and the change in the water come in the same second.
+- A flow's pier that isn't on the canal, a Spacing of 0 and an unknown Holding count as numbers out of range. Their errors say what's wrong in words first, and then name the number.

@@ -61,7 +61,13 @@ func main() {
 }
 ```
 
-`Compare` gives every rule the same riders, and picks the one with the shortest mean journey. `Run` tries just one. Bunching magnifies a second's difference, so try several values of `Seed` before you trust a figure. [hosts/go/types.go](hosts/go/types.go) describes each field and its unit. Times, lengths and counts go from 0 to a billion, and bad input is an error.
+`Compare` gives every rule the same riders, and picks the one with the shortest mean journey. `Run` tries just one. Bunching magnifies a second's difference, so try several values of `Seed` before you trust a figure. [hosts/go/types.go](hosts/go/types.go) describes each field and its unit. Times, lengths and counts go from 0 to a billion. A `Speed` or `Spacing` starts at 1, and a water level at minus a billion.
+
+Bad input is an error, with no report. For a number out of range, it gives the field, the value and the range, and `Compare` adds the index of a rule. If several are wrong, it names one.
+
+    canalboats: Boats[1].Finish is -1, but has to be from 0 to 1000000000
+    canalboats: rules[1].EarlyTurn.MinGap is -5, but has to be from 0 to 1000000000
+    canalboats: PassingPlaces[1] is back to front: From is 9, and To is 5
 
 `Run` and `Compare` also refuse a scenario, with an error and no report, if:
 

@@ -1,7 +1,7 @@
 // The units that callers measure in, and the two ways along the canal.
 
 // A billion is far beyond any real canal, and small enough that the product of two inputs can't
-// overflow. It's written out in each type, since a caller's error quotes the condition.
+// overflow. hosts/go/numbers.go quotes these ranges in its errors.
 
 // A length of time, or a time counted from the caller's own zero, such as midnight.
 pub type Seconds = Int where 0 <= it <= 1_000_000_000

@@ -8,6 +8,7 @@ package canalboats
 import "C"
 
 import (
+	"cmp"
 	_ "embed"
 	"errors"
 	"runtime"
@@ -21,8 +22,9 @@ var _ string
 
 // Run runs a scenario to its end under one rule. The same input always gives the same report.
 func Run(scenario Scenario, rule Rule) (Report, error) {
+	badNumber := func() error { return cmp.Or(rule.badNumber(), scenario.badNumber()) }
 	if err := rule.check(); err != nil {
-		return Report{}, err
+		return Report{}, withNumber(err, badNumber())
 	}
 	s := openSession()
 	defer s.close()
@@ -30,20 +32,21 @@ func Run(scenario Scenario, rule Rule) (Report, error) {
 	cScenario, cRule := s.scenario(scenario), rule.toC()
 	var result C.canalboats_ReportOrProblem
 	if C.canalboats_try_run(s.heap, &cScenario, &cRule, &result) != C.canalboats_RETURNED {
-		return Report{}, s.stopped()
+		return Report{}, s.stopped(badNumber())
 	}
 	payload := unsafe.Pointer(&result.anon0)
 	if result.kind != C.canalboats_ReportOrProblem_ok {
-		return Report{}, s.explain((*C.canalboats_Problem)(payload))
+		return Report{}, withNumber(s.explain((*C.canalboats_Problem)(payload)), badNumber())
 	}
 	return readReport(*(*C.canalboats_Report)(payload)), nil
 }
 
 // Compare tries each rule on the same riders.
 func Compare(scenario Scenario, rules []Rule) (Comparison, error) {
+	badNumber := func() error { return cmp.Or(inList("rules", rules, Rule.badNumber), scenario.badNumber()) }
 	for _, rule := range rules {
 		if err := rule.check(); err != nil {
-			return Comparison{}, err
+			return Comparison{}, withNumber(err, badNumber())
 		}
 	}
 	s := openSession()
@@ -54,11 +57,11 @@ func Compare(scenario Scenario, rules []Rule) (Comparison, error) {
 	cRules.data, cRules.size = lend(s, rules, Rule.toC)
 	var result C.canalboats_ComparisonOrProblem
 	if C.canalboats_try_compare(s.heap, &cScenario, cRules, &result) != C.canalboats_RETURNED {
-		return Comparison{}, s.stopped()
+		return Comparison{}, s.stopped(badNumber())
 	}
 	payload := unsafe.Pointer(&result.anon0)
 	if result.kind != C.canalboats_ComparisonOrProblem_ok {
-		return Comparison{}, s.explain((*C.canalboats_Problem)(payload))
+		return Comparison{}, withNumber(s.explain((*C.canalboats_Problem)(payload)), badNumber())
 	}
 	return readComparison(*(*C.canalboats_Comparison)(payload)), nil
 }
@@ -83,14 +86,27 @@ func (s *session) close() {
 	runtime.UnlockOSThread()
 }
 
-func (s *session) stopped() error {
+// stopped says why a call stopped. For a number out of range, the library's own words only name a
+// line of its source.
+func (s *session) stopped(badNumber error) error {
+	if badNumber != nil {
+		return errors.New("canalboats: " + badNumber.Error())
+	}
 	return errors.New("canalboats: " + C.GoString(C.canalboats_stopped()))
 }
 
 func (s *session) explain(problem *C.canalboats_Problem) error {
 	var text C.canalboats_Text
 	if C.canalboats_try_explain(s.heap, problem, &text) != C.canalboats_RETURNED {
-		return s.stopped()
+		return s.stopped(nil)
 	}
 	return errors.New("canalboats: " + C.GoStringN(text.data, C.int(text.size)))
+}
+
+// withNumber adds to a refusal which number is out of range, if any is.
+func withNumber(refusal, badNumber error) error {
+	if badNumber == nil {
+		return refusal
+	}
+	return errors.New(refusal.Error() + "; " + badNumber.Error())
 }
