@@ -10,22 +10,34 @@ pub spec fn Call.spans_no_break(self, log: [Call], scenario: Scenario) -> Bool {
     and every second in left - headway..=left { has_service(scenario, log, second) }
 }
 
-// Whether any boat had started by this second, and hadn't tied up before it.
 spec fn has_service(canal: Scenario, log: [Call], second: Int) -> Bool {
-  any id, boat in canal.boats {
-    boat.start <= second and every call in log {
-      if call.boat == id and call.tied_up_at is some(tied) { second <= tied }
-    }
+  any boat in 0..canal.boats.size { is_running(canal, log, boat, second) }
+}
+
+// Whether a boat had started by this second, and hadn't tied up before it.
+spec fn is_running(canal: Scenario, log: [Call], boat: Int, second: Int) -> Bool {
+  canal.boats.get(boat) is some(planned) and planned.start <= second and every call in log {
+    if call.boat == boat and call.tied_up_at is some(tied) { second <= tied }
   }
 }
 
-// Drops the boats that tied up in the last second, and adds those that start in this one.
+spec fn are_latest_first(ids: [Size], canal: Scenario) -> Bool {
+  (every id in ids { id < canal.boats.size }) and every place, id in ids {
+    every earlier in ids[..place] { canal.boats[id].start <= canal.boats[earlier].start }
+  }
+}
+
+// Adds the boats that start in this second, and drops those that tied up in the last.
 fn Simulation.update_running(edit self) {
-  @running.retain(boat => @vessels[boat].activity is not :tied_up)
+  claim every id in @running { @vessels[id].activity is not :tied_up }
+  claim every id in @to_start { @scenario.boats[id].start > @now }
+
   while @to_start.last() is some(boat) and @scenario.boats[boat].start <= @now {
     @running.push(boat)
     @to_start.pop()
   }
+
+  @running.retain(boat => @vessels[boat].activity is not :tied_up)
 
   // Of two boats at a pier, the one that came first boards first and leaves first.
   @running.sort_by(boat => (@vessels[boat].call, boat))
@@ -35,6 +47,7 @@ fn Simulation.update_running(edit self) {
 // up, or someone could begin or end a walk.
 fn Simulation.skip_to_next_event(edit self) {
   proved require @running.is_empty()
+  claim old @now <= @now <= max(old @now, @scenario.end)
 
   // Waits grow just as they would a second at a time.
   claim every id, rider in @riders {

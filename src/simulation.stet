@@ -250,8 +250,25 @@ pub type Simulation {
     }
   }
 
-  // No headway spans a break in service.
+  // Each boat is running, has tied up, or is laid up until its start.
+  claim every id in @running { id < @vessels.size and @scenario.boats[id].start <= @now }
+  claim are_latest_first(@to_start, @scenario)
+  claim every id, vessel in @vessels {
+    start = @scenario.boats[id].start
+    is_to_start = vessel.activity is :laid_up and vessel.busy_until_ms >= start * 1000
+    @running.has(id) or vessel.activity is :tied_up or (is_to_start and @to_start.has(id))
+  }
+
+  // No headway spans a break in service, and no tie-up is backdated to make one.
   claim every call in @calls { call.spans_no_break(@calls, @scenario) }
+  claim every second in @service_since..@now { has_service(@scenario, @calls, second) }
+  claim every method except [tick, run_to_end] {
+    every id in 0..@vessels.size {
+      if is_running(@scenario, old @calls, id, old @now) {
+        is_running(@scenario, @calls, id, old @now)
+      }
+    }
+  }
 
   // Each hold in the log had its reason, and each of its seconds was a second on the clock.
   claim every call in @calls { call.is_fairly_held(@calls, @rule) }
@@ -391,6 +408,8 @@ pub fn Simulation.run_to_end(edit self) {
   claim @now == max(old @now, @scenario.end)
 
   while @now < @scenario.end {
+    decreases @scenario.end - @now
+
     @tick()
     if @running.is_empty() { @skip_to_next_event() }
   }
@@ -442,6 +461,7 @@ fn Simulation.tick(edit self) {
   order = copy @running
   earlier_calls = @calls.size
   for done, boat in order {
+    invariant every id in @running { is_running(@scenario, @calls, id, @now) }
     invariant every id in 0..@vessels.size { @has_moved_safely(old self, id) }
     invariant every id in order[..done] {
       not @is_free(id) or (@vessels[id].is_at_pier() and @vessels[id].call >= earlier_calls)
@@ -452,15 +472,19 @@ fn Simulation.tick(edit self) {
 
   // Docking may take no time, so those that have just come get their turn too, after the rest.
   for call in earlier_calls..@calls.size {
+    invariant every id in @running { is_running(@scenario, @calls, id, @now) }
     invariant every id in 0..@vessels.size { @has_moved_safely(old self, id) }
-    invariant every id, vessel in @vessels {
-      not @is_free(id) or (vessel.is_at_pier() and vessel.call >= call)
+    invariant every id in @running {
+      not @is_free(id) or (@vessels[id].is_at_pier() and @vessels[id].call >= call)
     }
 
     @use_second(@calls[call].boat)
   }
 
   prove every id in 0..@riders.size { @wait_of(id) == (old self).wait_of(id) }
+  prove if @running.first() is some(boat) {
+    is_running(@scenario, @calls, boat, @now) and has_service(@scenario, @calls, @now)
+  }
 
   @now += 1
   if @running.is_empty() { @service_since = @now }
@@ -550,7 +574,7 @@ fn Simulation.act(edit self, boat: Size) {
 
   match @vessels[boat].activity {
     :laid_up | :sailing => @sail(boat)
-    :tied_up => @vessels[boat].busy_until_ms += 1000
+    :tied_up => @vessels[boat].busy_until_ms = (@now + 1) * 1000
     :unloading | :boarding if @can_tie_up(boat) => @tie_up(boat)
     :unloading => @finish_unloading(boat)
     :boarding if @must_stop_for_water(boat) => @stop_for_water(boat)
@@ -623,7 +647,7 @@ fn Simulation.sail(edit self, boat: Size) {
 }
 
 fn Simulation.dock(edit self, boat: Size) {
-  proved require @is_arriving(boat)
+  proved require @is_arriving(boat) and @running.has(boat)
 
   // Nobody is carried past their pier, or counted as arriving at another.
   claim every rider in @vessels[boat].cabin.riders { rider.destination != @vessels[boat].pier }

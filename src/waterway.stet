@@ -128,14 +128,26 @@ fn Waterway.free_distance(self, boat: Size, wanted: Int) -> Int {
 
 fn Waterway.free_distance_in(self, narrow: Narrow, boat: Size, wanted: Int) -> Int {
   require boat < @boats.size and wanted >= 0
-  proved require is_single_file(narrow, @boats, @starts, @spacing)
+  proved require @narrows.has(narrow)
   claim 0 <= result <= wanted
   claim @keeps_clear(boat, result, narrow)
 
   mover = @boats[boat]
   to_entrance = max(mover.distance_to(narrow.entrance(mover.heading)), 0)
   var distance = wanted
-  for i in @under_way {
+  for done, i in @under_way {
+    invariant 0 <= distance <= wanted
+    invariant every seen in @under_way[..done] {
+      if seen != boat and narrow.overlaps(@starts[seen], @boats[seen].at) {
+        gap = mover.distance_to(@boats[seen].at)
+        if @boats[seen].heading != mover.heading {
+          distance <= to_entrance
+        } else {
+          gap <= 0 or distance <= max(gap - @spacing, to_entrance)
+        }
+      }
+    }
+
     other = @boats[i]
     if i == boat or not narrow.overlaps(@starts[i], other.at) { continue }
     ahead = mover.distance_to(other.at)
