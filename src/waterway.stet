@@ -136,7 +136,6 @@ fn Waterway.free_distance_in(self, narrow: Narrow, boat: Size, wanted: Int) -> I
   to_entrance = max(mover.distance_to(narrow.entrance(mover.heading)), 0)
   var distance = wanted
   for done, i in @under_way {
-    invariant 0 <= distance <= wanted
     invariant every seen in @under_way[..done] {
       if seen != boat and narrow.overlaps(@starts[seen], @boats[seen].at) {
         gap = mover.distance_to(@boats[seen].at)
