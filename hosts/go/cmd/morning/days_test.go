@@ -100,6 +100,24 @@ func TestBoatsThatAreOutOfServiceCostNoTime(t *testing.T) {
 	}
 }
 
+func TestOtherDaysMooringsCostNoTime(t *testing.T) {
+	scenario := morning()
+	want, usual := timedRun(t, scenario, splitGap)
+	for i := range boats.Seconds(1000) {
+		gone := boats.Mooring{To: 10_500, Start: i, End: i + 1, Speed: 1}
+		toCome := boats.Mooring{To: 10_500, Start: day + i*day, End: 2*day + i*day, Speed: 1}
+		scenario.Moorings = append(scenario.Moorings, gone, toCome)
+	}
+
+	got, took := timedRun(t, scenario, splitGap)
+	if !reflect.DeepEqual(got, want) {
+		t.Error("the other moorings changed the report")
+	}
+	if took > 4*usual {
+		t.Errorf("it took %v, against %v without them", took, usual)
+	}
+}
+
 func expectQuickRun(t *testing.T, scenario boats.Scenario, want boats.Report) {
 	t.Helper()
 	got, took := timedRun(t, scenario, splitGap)
