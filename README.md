@@ -85,7 +85,7 @@ Bad input is an error, with no report. For a number out of range, it gives the f
 
 A boat isn't due at a pier if it has to pass a bridge that it can't fit under with its canopy down. That goes for the boat that takes over from an early turn, for the gap the other way, and for the boat behind under `SplitGap`. Each decision goes by the water level in that second, with no forecast, so water that rises afterwards can still strand riders who were put ashore.
 
-On a canal with 40 piers, a day with 100 boats and 312,000 riders takes about 3 seconds and 65 MB. Memory grows by about 180 bytes a rider, or 230 if they all walk or are put ashore at once, and 430 a call. A boat costs no time before it starts or once it has tied up, so a month of the demo's mornings, each with its own boats, takes about 2 seconds. Only the riders are capped, and a run can't be canceled.
+On a canal with 40 piers, a day with 100 boats and 312,000 riders takes about 3 seconds and 65 MB. Memory grows by about 180 bytes a rider, or 230 if they all walk or are put ashore at once, and 430 a call. Boats that aren't running and moorings that aren't in place cost next to no time, so a month of the demo's mornings, each with its own boats, takes about 2 seconds. Only the riders are capped, and a run can't be canceled.
 
 ## When a bridge floods
 Without `Shuttle`, boats wait at the bridge until the water falls, and `WalkSpeed` does nothing. The rest of this section is with it.

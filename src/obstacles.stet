@@ -88,6 +88,27 @@ pub fn stop_for_bridges(
   distance
 }
 
+// The moorings whose craft are there now, so that those of other days cost no time.
+pub type MooredCraft {
+  pub readonly moorings: List<Mooring> = [],
+  // None comes or goes before this time.
+  next_change: Int = 0,
+}
+
+pub fn MooredCraft.new() -> MooredCraft { MooredCraft {} }
+
+// Each call has the same list, and a time that's no earlier than the last.
+pub fn MooredCraft.update(edit self, all: [Mooring], now: Int) {
+  if now < @next_change { return }
+
+  @moorings = all.filter(mooring => mooring.start <= now < mooring.end)
+  @next_change = Int.max_value()
+  for mooring in all {
+    if mooring.start > now { @next_change = min(@next_change, mooring.start) }
+    if mooring.end > now { @next_change = min(@next_change, mooring.end) }
+  }
+}
+
 // Cuts a second's move short, so that it either keeps to a mooring's speed or stays clear of it.
 pub fn slow_for_moorings(moorings: [Mooring], boat: Position, wanted: Int, now: Int) -> Int {
   claim result <= wanted

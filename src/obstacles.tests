@@ -1,3 +1,5 @@
+import random
+
 const canopy = Canopy { raised: 250, lowered: 180 }
 
 test "a boat that would just touch a bridge doesn't fit" {
@@ -26,4 +28,18 @@ test "a boat slows from the near end of a mooring to the far end, while the craf
   expect places.map(at => slow_for_moorings(market, Position { at, heading: :inbound }, 500, 7))
     == [500, 500, 500, 500, 100, 100, 300]
   expect slow_for_moorings(market, Position { at: 1500, heading: :inbound }, 500, each(4, 8)) == 500
+}
+
+test "the moored craft are those in place, in whichever seconds they're asked for" (seed: Int) {
+  var rng = random.new(seed), moored = MooredCraft()
+  all = List.filled_by(rng.below(6), _ => {
+    start = rng.below(20)
+    Mooring { from: 0, to: 1, start, end: start + rng.below(10), speed: 1 }
+  })
+
+  for now in 0..30 {
+    if rng.chance(0.3) { continue }
+    moored.update(all, now)
+    expect moored.moorings == all.filter(mooring => mooring.start <= now and now < mooring.end)
+  }
 }

@@ -5,7 +5,7 @@ part shuttle, walking, finishing, service, proofs/simulation
 import ./footpath { Footpath }
 import ./narrows { is_narrow }
 import ./obstacles {
-  Bridge, headroom_at, latest_level, level_at, slow_for_moorings, stop_for_bridges,
+  Bridge, MooredCraft, headroom_at, latest_level, level_at, slow_for_moorings, stop_for_bridges,
 }
 import ./riders { Cabin, Queue, Rider, are_in_order, draw }
 import ./rule { Gaps, Relief, Rule }
@@ -132,6 +132,7 @@ pub type Simulation {
   pub readonly calls: List<Call> = [],
   pub readonly rule: Rule,
   traffic: Traffic,
+  moored: MooredCraft = MooredCraft(),
   vessels: List<Vessel>,
   // A boat is running from its start through the second in which it ties up. These are in the
   // order that they act.
@@ -636,8 +637,9 @@ fn Simulation.sail(edit self, boat: Size) {
     return
   }
 
+  @moored.update(@scenario.moorings, @now)
   var distance = min(@scenario.handling.speed, @distance_to_pier(boat))
-  distance = slow_for_moorings(@scenario.moorings, position, distance, @now)
+  distance = slow_for_moorings(@moored.moorings, position, distance, @now)
   distance = stop_for_bridges(@scenario.bridges, position, distance, @scenario.canopy, level)
 
   @traffic.sail(boat, distance)
