@@ -162,7 +162,7 @@ These hold for every scenario and rule. Most say what can't happen, so it's only
 **The dispatcher**
 
 - **A boat is held only while the one ahead is too close:** another boat left that pier, the same way, less than `MinHeadway` ago. The log has that departure, and counts each second of the hold. No call shows a hold longer than `MaxHold`, or any under `NoHolding`.
-- **The dispatcher turns a boat early only if another has room for its riders.** That boat is at the pier or bound for it, going the same way, with no bridge to stop it. It has room for everyone queuing ahead of them too. All that is as of the decision, and doesn't promise that they get aboard.
+- **The dispatcher turns a boat early only if another has room for its riders.** That boat is at the pier or bound for it, going the same way, with no bridge to stop it. It has room for everyone queuing ahead of them too, and by [the reckoning above](#when-a-boat-finishes) it has time to take them before its `Finish`. All that is as of the decision, and doesn't promise that they get aboard. That it's the next boat due, with no other standing in, is only tested.
 - **It turns a boat early only into a gap.** No boat has left that pier the other way in the last `MinGap`. With `Shuttle`, the sections on both sides are open. The other conditions are only tested, and so is that a boat turns only at an end, for water or when the dispatcher says.
 - **A boat doesn't count as due beyond a bridge that it can't fit under,** with its canopy down, at that second's water level. With `Shuttle`, its way doesn't go from a turning pier into a closed section. If any other boat in service has a clear way, one counts as due. That it's the nearest, how soon it's due, and how the rules use that time, are only tested.
 
@@ -178,6 +178,11 @@ These hold for every scenario and rule. Most say what can't happen, so it's only
 - **A boat ties up only when it has finished and is empty, and never moves again.** Its call has `TiedUpAt` and no `LeftAt`. The second in which it ties up is only tested.
 - **A boat that has tied up is outside every narrow, and isn't in line for one.** That it delays no other boat is only tested.
 
+**Breaks in service**
+
+- **No headway spans a break.** In every second that a call's `Headway` covers, some boat had started and hadn't tied up any earlier. That a headway is the time since the last departure, and that only a break takes one away, are only tested.
+- **Going straight to the next event misses no boat's start and no rider,** and waits grow by the seconds that are skipped. That it misses no walk, and how quick it is, are only tested.
+
 **Run and Compare**
 
 - **A scenario whose numbers are [in range](#whats-checked-at-run-time) is refused just when it makes no sense,** as `makes_sense` in [src/scenario.stet](src/scenario.stet) spells out. That covers a bridge at a pier, a `Finish` that's too soon, and too many riders, who are refused before any is put in memory. What the error says is only tested.
@@ -187,13 +192,17 @@ These hold for every scenario and rule. Most say what can't happen, so it's only
 ## What's checked at run time
 Each number's range, and that a passing place isn't back to front, are checked as a call comes in. Any index or sum that the compiler couldn't prove safe is checked as the run goes. Go gets an error if one fails.
 
+That the error names the right number is only tested, by trying every field of a scenario and a rule at the edges of its range.
+
 ## What's only tested
 Everything else, such as speeds and moorings, raising the canopy again, that riders queue at the pier where they start, who goes first at a narrow, and the figures for crowding and service.
 
-- 1,500 random canals are watched at every second for overloading, passing, spacing, speeding, bridge strikes, canopies, lost riders, needless holds and boats that stand still with nothing in their way. The gaps that the dispatcher sees are worked out a second way, and each early turn that it would allow is rehearsed, to see that the next boat could take everyone.
+- 1,500 random canals are watched at every second for overloading, passing, spacing, speeding, bridge strikes, canopies, lost riders, needless holds and boats that stand still with nothing in their way. The gaps that the dispatcher sees are worked out a second way, and each early turn that it would allow is rehearsed, to see that the next boat could take everyone before it finishes.
 - 1,000 more are watched with `Shuttle`. On those, each turn, wait and departure is judged by the water, and each walk is paced out a second at a time.
 - 1,500 more are watched with boats that finish, half of them with `Shuttle`.
 - 400 are run until every rider has arrived, with and without `Shuttle`, to look for jams. So are 400 with boats that finish, all of which have to tie up.
+- 2,000 with short shifts give the same report as going through every second, and 300 are spread over a billion seconds. On 1,000, each headway is worked out again from the log.
+- Go times a month of mornings, a morning counted from the year 2000, and mornings with thousands of boats or moorings that play no part.
 - On others, every figure in a report is checked against a stopwatch on each rider, or against the log.
 
 The model hasn't been compared with a real canal.

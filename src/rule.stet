@@ -12,7 +12,7 @@ pub type Holding =
 // When to take a boat out of a bunch, and send it back to fill a gap the other way.
 pub data EarlyTurn {
   // A boat with room for this one's riders, and for the queue ahead of them, has to be due at the
-  // pier within this time.
+  // pier within this time. If it came that late, it must still have time to take them.
   relief_within: Seconds,
   // The other way, no boat may have left in the last `min_gap`, or be due in the next.
   min_gap: Seconds,
