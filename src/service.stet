@@ -49,6 +49,13 @@ fn Simulation.skip_to_next_event(edit self) {
   proved require @running.is_empty()
   claim old @now <= @now <= max(old @now, @scenario.end)
 
+  // In the seconds that are skipped, no boat would have been running, and nobody have turned up.
+  claim every second in old @now..@now {
+    (every id, vessel in @vessels {
+      vessel.activity is :tied_up or second < @scenario.boats[id].start
+    }) and every rider in @riders[@journeys.size..] { second < rider.started_at }
+  }
+
   // Waits grow just as they would a second at a time.
   claim every id, rider in @riders {
     is_waiting = count_queued(@platforms, rider) + count_walking(@footpaths, rider) > 0
