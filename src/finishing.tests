@@ -3,7 +3,10 @@ import ./obstacles { Bridge, WaterLevel }
 import ./report { Report }
 import ./rule { EarlyTurn, Rule }
 import ./riders { Flow }
-import ./samples { boat, first_call, long_canal, open_canal, party, report_on }
+import ./samples {
+  boat, close_pair, first_call, flooded, keep_a_minute, lone_boat, long_canal, open_canal, party,
+  report_on, shuttle, turn_within_a_minute,
+}
 import ./scenario { Boat, Scenario }
 import ./simulation { Call }
 import ./units { Heading }
@@ -38,8 +41,6 @@ test "a full boat leaves nobody behind once it has finished" {
   expect call.left_at == 30 and call.left_behind == if finish == 30 { 0 } else { 2 }
 }
 
-const keep_a_minute = Rule { holding: :keep_headway, min_headway: 60, max_hold: 60 }
-
 test "a hold ends at the finish" {
   report =
     report_on(open_canal([boat(0), boat(20, finish: 45)], [party(0, 1, 25, 1)]), keep_a_minute)
@@ -60,22 +61,13 @@ test "a finished boat isn't due, so it doesn't cut a hold short" {
   expect (call.held, call.left_at) == (held, left_at)
 }
 
-const turn_early = Rule {
-  early_turn: EarlyTurn { relief_within: 60, min_gap: 60, max_put_ashore: 10 },
-}
-
-// The first boat decides at 126, with three riders aboard, and the second is ready there at 150.
-fn close_pair(first_finish: Int, second_finish: Int) -> Scenario {
-  open_canal([boat(0, finish: first_finish), boat(30, finish: second_finish)], [party(0, 4, 0, 3)])
-}
-
 test "a finished boat isn't turned early, and isn't the relief for one that is" {
-  usual = report_on(close_pair(0, 0), turn_early)
+  usual = report_on(close_pair(), turn_within_a_minute)
   expect first_call(usual, boat: 0, pier: 1).turned_early
   expect usual.piers[0].waits.mean_journey == 476.0
 
   finish = each(100, 126)
-  report = report_on(each(close_pair(finish, 0), close_pair(0, finish)), turn_early)
+  report = report_on(each(close_pair(finish, 0), close_pair(0, finish)), turn_within_a_minute)
   call = first_call(report, boat: 0, pier: 1)
   expect not call.turned_early and call.heading == :outbound and call.left_at == 126
   expect report.piers[0].waits.mean_journey == 446.0
@@ -83,14 +75,14 @@ test "a finished boat isn't turned early, and isn't the relief for one that is" 
 
 test "riders aren't put ashore for a boat that finishes before it can take them" {
   (first_finish, second_finish) = each((200, 127), (0, 127), (0, 202))
-  report = report_on(close_pair(first_finish, second_finish), turn_early)
+  report = report_on(close_pair(first_finish, second_finish), turn_within_a_minute)
   call = first_call(report, boat: 0, pier: 1)
   expect not call.turned_early and call.heading == :outbound and call.left_at == 126
   expect report.piers[0].waits.delivered == 3 and report.piers[0].waits.mean_journey == 446.0
 }
 
 test "a boat that finishes is the relief if it has time" {
-  report = report_on(close_pair(0, 203), turn_early)
+  report = report_on(close_pair(0, 203), turn_within_a_minute)
   expect first_call(report, boat: 0, pier: 1).turned_early
   relief = first_call(report, boat: 1, pier: 1)
   expect (relief.left_at, relief.boarded) == (156, 3)
@@ -101,7 +93,7 @@ test "the relief needs time for its own riders and the queue ahead, but not for 
   (finish, taken_by, left_at, boarded) = each((207, 0, 132, 3), (208, 1, 164, 6))
   var canal = close_pair(0, finish)
   canal.demand.append([party(1, 4, 0, 2), party(0, 4, 25, 1), party(1, 4, 50, 1)])
-  report = report_on(canal, turn_early)
+  report = report_on(canal, turn_within_a_minute)
   expect first_call(report, boat: 0, pier: 1).turned_early == (finish == 208)
   call = first_call(report, boat: taken_by, pier: 1)
   expect (call.left_at, call.boarded) == (left_at, boarded)
@@ -109,7 +101,7 @@ test "the relief needs time for its own riders and the queue ahead, but not for 
 
 test "the relief needs time even if nobody would be put ashore" {
   (finish, left_at) = each((190, 120), (191, 150))
-  report = report_on(Scenario { ..close_pair(0, finish), demand: [] }, turn_early)
+  report = report_on(Scenario { ..close_pair(0, finish), demand: [] }, turn_within_a_minute)
   call = first_call(report, boat: 0, pier: 1)
   expect call.turned_early == (finish == 191) and call.left_at == left_at
 }
@@ -117,7 +109,7 @@ test "the relief needs time even if nobody would be put ashore" {
 test "the relief needs all that time even if it's already at the pier" {
   // The first boat decides at 120, and the second docked at 115.
   finish = each(190, 191)
-  report = report_on(open_canal([boat(0), boat(5, finish: finish)]), turn_early)
+  report = report_on(open_canal([boat(0), boat(5, finish: finish)]), turn_within_a_minute)
   expect first_call(report, boat: 0, pier: 1).turned_early == (finish == 191)
 }
 
@@ -126,13 +118,13 @@ test "the relief's time isn't rounded" {
   var canal = close_pair(0, 203)
   canal.demand.push(party(0, 4, 25, 1))
   canal.handling.alight_time = each(999, 1000)
-  call = first_call(report_on(canal, turn_early), boat: 0, pier: 1)
+  call = first_call(report_on(canal, turn_within_a_minute), boat: 0, pier: 1)
   expect call.turned_early == (canal.handling.alight_time == 999)
 }
 
 test "no other boat stands in for a relief that hasn't time" {
   canal = open_canal([boat(0), boat(30, finish: 202), boat(35)], [party(0, 4, 0, 3)])
-  expect not first_call(report_on(canal, turn_early), boat: 0, pier: 1).turned_early
+  expect not first_call(report_on(canal, turn_within_a_minute), boat: 0, pier: 1).turned_early
 }
 
 test "a finished boat doesn't fill the gap the other way" {
@@ -185,16 +177,16 @@ test "an empty boat that's being held ties up at its finish" {
 }
 
 test "a boat ties up in place of an early turn, but goes through with one that it has begun" {
-  expect tie_up_of(report_on(close_pair(100, 0), turn_early), 0) == (4, 459)
-  expect tie_up_of(report_on(close_pair(0, 100), turn_early), 1) == (1, 150)
+  expect tie_up_of(report_on(close_pair(100, 0), turn_within_a_minute), 0) == (4, 459)
+  expect tie_up_of(report_on(close_pair(0, 100), turn_within_a_minute), 1) == (1, 150)
 
-  report = report_on(close_pair(127, 0), turn_early)
+  report = report_on(close_pair(127, 0), turn_within_a_minute)
   call = first_call(report, boat: 0, pier: 1)
   expect call.turned_early and call.heading == :inbound and call.tied_up_at == 159
 }
 
 // The second pier is in a narrow, and the third is wherever this passing place leaves it.
-fn narrow_canal(boats: [Boat], place: PassingPlace) -> Scenario {
+fn with_one_passing_place(boats: [Boat], place: PassingPlace) -> Scenario {
   var canal = Scenario { ..open_canal(boats), passing_places: [place] }
   for edit pier in canal.piers { pier.can_turn = false }
   canal
@@ -202,32 +194,26 @@ fn narrow_canal(boats: [Boat], place: PassingPlace) -> Scenario {
 
 test "an empty boat goes on to the first pier that isn't in a narrow" {
   (from, to, pier, at) = each((1000, 1000, 2, 230), (900, 1000, 2, 230), (900, 999, 4, 450))
-  report = report_on(narrow_canal([boat(0, finish: 11)], PassingPlace { from, to }))
+  report = report_on(with_one_passing_place([boat(0, finish: 11)], PassingPlace { from, to }))
   expect report.calls[1].left_at == 120 and tie_up_of(report, 0) == (pier, at)
 }
 
 test "boats go by one that has tied up at a narrow's mouth, as if it weren't there" {
   place = PassingPlace { from: each(900, 1000), to: each(1000, 1100) }
   others: List<Boat> = [boat(300), boat(320, :inbound), boat(330)]
-  report = report_on(narrow_canal(others + [boat(0, each(Heading.all), finish: 11)], place))
+  report =
+    report_on(with_one_passing_place(others + [boat(0, each(Heading.all), finish: 11)], place))
   expect tie_up_of(report, 3) == (2, 230)
 
   // Only a first headway can tell that it was ever there.
   calls = report.calls.filter(call => call.boat != 3)
-  without = report_on(narrow_canal(others, place)).calls
+  without = report_on(with_one_passing_place(others, place)).calls
   expect calls.map(call => Call { ..call, headway: none })
     == without.map(call => Call { ..call, headway: none })
 }
 
-const shuttle = Rule { shuttle: true }
-
-fn lone_boat(finish: Int, bridges: [Int], flood: Int = 0) -> Scenario {
-  canal = long_canal([boat(0, finish: finish)], [party(0, 4, 0, 3)], flood)
-  Scenario { ..canal, bridges: bridges.map(at => Bridge { at, clearance: 300 }) }
-}
-
 test "a finished boat puts its riders ashore at a closed section, and ties up without turning" {
-  var canal = lone_boat(each(50, 126), [700])
+  var canal = flooded(lone_boat(finish: each(50, 126)), [700])
 
   // It makes no difference if the water falls while they're getting off.
   canal.water_levels[1].start = each(127, 2000)
@@ -237,17 +223,19 @@ test "a finished boat puts its riders ashore at a closed section, and ties up wi
 }
 
 test "a boat goes through with a turn for water, even if it finishes as riders are getting off" {
-  call = first_call(report_on(lone_boat(127, [700]), shuttle), boat: 0, pier: 1)
+  canal = flooded(lone_boat(finish: 127), [700])
+  call = first_call(report_on(canal, shuttle), boat: 0, pier: 1)
   expect call.turned_for_water and call.heading == :inbound and call.tied_up_at == 159
 }
 
 test "a wait for water ends at the finish" {
-  call = first_call(report_on(lone_boat(500, [200]), shuttle), boat: 0, pier: 0)
+  canal = flooded(lone_boat(finish: 500), [200])
+  call = first_call(report_on(canal, shuttle), boat: 0, pier: 0)
   expect call.waited_for_water == 490 and call.tied_up_at == 500
 }
 
 test "a waiting boat isn't turned if the way behind opens in the second of its finish" {
-  var canal = lone_boat(1000, [200, 700], flood: 100)
+  var canal = flooded(lone_boat(finish: 1000), [200, 700], start: 100)
   canal.bridges[0].clearance = 310
   canal.water_levels.insert(1, WaterLevel { start: 1000, level: 125 })
   call = first_call(report_on(canal, shuttle), boat: 0, pier: 1)
@@ -255,6 +243,6 @@ test "a waiting boat isn't turned if the way behind opens in the second of its f
 }
 
 test "without Shuttle, a finished boat waits at the bridge with its riders" {
-  report = report_on(lone_boat(50, [700]))
+  report = report_on(flooded(lone_boat(finish: 50), [700]))
   expect report.piers[0].waits.delivered == 3 and tie_up_of(report, 0) == (4, 2293)
 }

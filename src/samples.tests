@@ -7,7 +7,7 @@ import ./riders { Flow }
 import ./rule { EarlyTurn, Rule }
 import ./scenario { Boat, Handling, Pier, Scenario }
 import ./simulation { Call, Simulation }
-import ./units { Count, Heading, Seconds }
+import ./units { Count, Heading, Meters, Seconds, WaterHeight }
 
 pub fn boat(
   start: Seconds,
@@ -47,18 +47,34 @@ pub fn narrow_canal(boats: [Boat], demand: [Flow] = []) -> Scenario {
   Scenario { ..wide_canal(boats, demand), passing_places: [PassingPlace { from: 450, to: 550 }] }
 }
 
+// Gives a canal a bridge at each of these places, and high water for a time. A boat has to lower
+// its canopy from a level of 50, and doesn't fit from 120.
+pub fn flooded(
+  canal: Scenario,
+  bridges_at: [Meters],
+  start: Seconds = 0,
+  until: Seconds = 2000,
+  level: WaterHeight = 130,
+) -> Scenario {
+  Scenario {
+    ..canal,
+    bridges: bridges_at.map(at => Bridge { at, clearance: 300 }),
+    water_levels: [WaterLevel { start, level }, WaterLevel { start: until, level: 0 }],
+    canopy: Canopy { raised: 250, lowered: 180, lowering_time: 20 },
+  }
+}
+
 // Five piers, 100 seconds apart, where boats can turn at all but the middle one. From `flood` until
 // 2000, no boat fits under a bridge between the second and the third.
 pub fn long_canal(boats: [Boat], demand: [Flow] = [], flood: Seconds = 0) -> Scenario {
-  Scenario {
+  canal = Scenario {
     ..wide_canal(boats, demand),
     piers: List.filled_by(5, i => Pier { at: i * 500, can_turn: i % 2 == 1 }),
     passing_places: [PassingPlace { from: 0, to: 2000 }],
-    bridges: [Bridge { at: 700, clearance: 300 }],
-    water_levels: [WaterLevel { start: flood, level: 130 }, WaterLevel { start: 2000, level: 0 }],
-    canopy: Canopy { raised: 250, lowered: 180, lowering_time: 20 },
     end: 3000,
   }
+
+  flooded(canal, [700], start: flood)
 }
 
 // The same, with no bridge.
@@ -66,9 +82,28 @@ pub fn open_canal(boats: [Boat], demand: [Flow] = []) -> Scenario {
   Scenario { ..long_canal(boats, demand), bridges: [] }
 }
 
+// One boat on the open canal, with three riders who go from end to end.
+pub fn lone_boat(finish: Seconds = 0) -> Scenario {
+  open_canal([boat(0, finish: finish)], [party(0, 4, 0, 3)])
+}
+
+// The same, with another close behind. At the second pier, the first boat has unloaded at 126, and
+// the other at 150.
+pub fn close_pair(first_finish: Seconds = 0, second_finish: Seconds = 0) -> Scenario {
+  open_canal([boat(0, finish: first_finish), boat(30, finish: second_finish)], [party(0, 4, 0, 3)])
+}
+
 // A boat on each side of the flood, and three of five riders who have to get past it.
 pub const two_sides =
   long_canal([boat(0), boat(0, :inbound)], [party(0, 1, 0, 2), party(0, 4, 0, 3)])
+
+pub const keep_a_minute = Rule { holding: :keep_headway, min_headway: 60, max_hold: 1000 }
+pub const split_a_minute = Rule { ..keep_a_minute, holding: :split_gap }
+pub const shuttle = Rule { shuttle: true }
+
+pub const turn_within_a_minute = Rule {
+  early_turn: EarlyTurn { relief_within: 60, min_gap: 60, max_put_ashore: 10 },
+}
 
 pub const turn_back = Rule {
   early_turn: EarlyTurn { relief_within: 30, min_gap: 100, max_put_ashore: 5 },
@@ -78,6 +113,10 @@ pub fn report_on(scenario: Scenario, rule: Rule = Rule {}) -> Report {
   var run = Simulation(scenario, rule)
   run.run_to_end()
   Report.of(run)
+}
+
+pub fn calls_of(scenario: Scenario, id: Int, rule: Rule = Rule {}) -> List<Call> {
+  report_on(scenario, rule).calls.filter(call => call.boat == id)
 }
 
 pub fn first_call(report: Report, boat: Int, pier: Int) -> Call {

@@ -1,9 +1,10 @@
 import ./obstacles { Bridge, WaterLevel }
 import ./rule { EarlyTurn, Rule }
-import ./samples { boat, first_call, long_canal, party, report_on, two_sides }
+import ./samples {
+  boat, close_pair, first_call, flooded, lone_boat, long_canal, party, report_on, shuttle,
+  turn_within_a_minute, two_sides,
+}
 import ./scenario { Pier, Scenario }
-
-const shuttle = Rule { shuttle: true }
 
 test "boats turn on each side of a closed section, and put their riders ashore" {
   var canal = two_sides
@@ -70,34 +71,30 @@ test "the limit on a hold covers both sides of a turn for water" {
   expect call.held == 30 and call.turned_for_water and call.left_at == 230
 }
 
-fn lone_boat(bridges: [(Int, Int)], flood: Int) -> Scenario {
-  var canal = long_canal([boat(0)], [party(0, 4, 0, 3)], flood)
-  canal.bridges = bridges.map(((at, clearance)) => Bridge { at, clearance })
-  canal
-}
-
 test "a boat waits for water at an end, and that isn't a hold" {
-  report = report_on(lone_boat([(200, 300)], flood: 0), shuttle)
+  report = report_on(flooded(lone_boat(), [200], start: 0), shuttle)
   call = first_call(report, boat: 0, pier: 0)
   expect (call.waited_for_water, call.held, call.left_at) == (1990, 0, 2006)
   expect not call.turned_for_water and report.piers[0].service.waited_for_water == 1990
 }
 
 test "a boat turns at the far end before it looks at the water" {
-  call = first_call(report_on(lone_boat([(1600, 300)], flood: 400), shuttle), boat: 0, pier: 4)
+  canal = flooded(lone_boat(), [1600], start: 400)
+  call = first_call(report_on(canal, shuttle), boat: 0, pier: 4)
   expect call.arrived_at == 446 and call.waited_for_water == 2000 - (446 + 10 + 3 + 30)
   expect not call.turned_for_water and call.heading == :inbound and call.left_at == 2000
 }
 
 test "a boat between two closed sections waits empty, and carries on when both open" {
-  canal = lone_boat([(200, 300), (700, 300)], flood: 100)
+  canal = flooded(lone_boat(), [200, 700], start: 100)
   call = first_call(report_on(canal, shuttle), boat: 0, pier: 1)
   expect (call.put_ashore, call.waited_for_water, call.boarded) == (3, 1871, 3)
   expect not call.turned_for_water and call.heading == :outbound and call.left_at == 2006
 }
 
 test "a waiting boat turns if only the way behind opens" {
-  var canal = lone_boat([(200, 310), (700, 300)], flood: 100)
+  var canal = flooded(lone_boat(), [200, 700], start: 100)
+  canal.bridges[0].clearance = 310
   canal.water_levels.insert(1, WaterLevel { start: 1000, level: 125 })
   call = first_call(report_on(canal, shuttle), boat: 0, pier: 1)
   expect call.waited_for_water == 871 and call.turned_for_water
@@ -105,7 +102,7 @@ test "a waiting boat turns if only the way behind opens" {
 }
 
 test "a boat goes through with a turn for water, even if it falls while riders are getting off" {
-  var canal = lone_boat([(700, 300)], flood: 0)
+  var canal = flooded(lone_boat(), [700], start: 0)
   canal.water_levels[1].start = 127
   call = first_call(report_on(canal, shuttle), boat: 0, pier: 1)
   expect call.turned_for_water and call.left_at == 126 + 3 + 30
@@ -137,40 +134,33 @@ test "a boat that's waiting for water isn't due, even at a pier short of the bri
   expect call.arrived_at == 65 and call.held == 40
 }
 
-const turn_too = Rule {
-  ..shuttle,
-  early_turn: EarlyTurn { relief_within: 60, min_gap: 60, max_put_ashore: 10 },
-}
-
-fn close_pair(bridge_at: Int, flood: Int) -> Scenario {
-  var canal = long_canal([boat(0), boat(30)], [party(0, 4, 0, 3)], flood)
-  canal.bridges[0].at = bridge_at
-  canal
-}
+const shuttle_and_turn = Rule { ..turn_within_a_minute, shuttle: true }
 
 test "only with Shuttle does a closed section behind stop an early turn" {
-  canal = close_pair(bridge_at: 100, flood: 100)
-  call = first_call(report_on(canal, turn_too), boat: 0, pier: 1)
+  canal = flooded(close_pair(), [100], start: 100)
+  call = first_call(report_on(canal, shuttle_and_turn), boat: 0, pier: 1)
   expect not call.turned_early and call.heading == :outbound and call.left_at == 126
 
-  before = first_call(report_on(canal, Rule { ..turn_too, shuttle: false }), boat: 0, pier: 1)
+  before = first_call(report_on(canal, turn_within_a_minute), boat: 0, pier: 1)
   expect before.turned_early and before.left_at == 159
 }
 
 test "a turn at a closed section is for water, even if an early turn was due" {
-  call = first_call(report_on(close_pair(bridge_at: 700, flood: 0), turn_too), boat: 0, pier: 1)
+  canal = flooded(close_pair(), [700], start: 0)
+  call = first_call(report_on(canal, shuttle_and_turn), boat: 0, pier: 1)
   expect call.turned_for_water and not call.turned_early
 }
 
 test "the relief for an early turn can itself be turned for water" {
-  report = report_on(close_pair(bridge_at: 700, flood: 130), turn_too)
+  report = report_on(flooded(close_pair(), [700], start: 130), shuttle_and_turn)
   expect first_call(report, boat: 0, pier: 1).turned_early
   relief = first_call(report, boat: 1, pier: 1)
   expect relief.turned_for_water and relief.left_at == 180
 }
 
 test "a boat that was turned early is turned again if its new way closes" {
-  call = first_call(report_on(close_pair(bridge_at: 100, flood: 140), turn_too), boat: 0, pier: 1)
+  canal = flooded(close_pair(), [100], start: 140)
+  call = first_call(report_on(canal, shuttle_and_turn), boat: 0, pier: 1)
   expect call.turned_early and call.turned_for_water and call.put_ashore == 3
   expect call.heading == :outbound and call.left_at == 159 + 30
 }

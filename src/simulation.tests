@@ -4,24 +4,13 @@ import ./obstacles { Bridge, Canopy, Mooring, WaterLevel }
 import ./random_canals {
   random_canal, random_rule, turn_at_any_chance, with_finishes, with_shuttle,
 }
-import ./report { Report }
 import ./rule { EarlyTurn }
-import ./samples { boat, narrow_canal, party, turn_back, wide_canal }
+import ./samples {
+  boat, calls_of, flooded, keep_a_minute, narrow_canal, party, report_on, split_a_minute, turn_back,
+  turn_within_a_minute, wide_canal,
+}
 import ./scenario { Boat, Pier }
 import ./traffic { holds_a_place }
-
-fn calls_of(scenario: Scenario, id: Int, rule: Rule = Rule {}) -> List<Call> {
-  var simulation = Simulation(scenario, rule)
-  simulation.run_to_end()
-  simulation.calls.filter(call => call.boat == id)
-}
-
-// Of the riders who started at the first pier.
-fn mean_journey(scenario: Scenario, rule: Rule) -> F64 {
-  var simulation = Simulation(scenario, rule)
-  simulation.run_to_end()
-  Report.of(simulation).piers[0].waits.mean_journey
-}
 
 test "an empty boat shuttles, and turns at each end" {
   calls = calls_of(wide_canal([boat(5)]), 0)
@@ -92,13 +81,13 @@ test "moored craft slow a boat down" {
   expect calls_of(canal, 0)[1].arrived_at == 10 + 80 + 100
 }
 
-const canopy = Canopy { raised: 250, lowered: 180, lowering_time: 25 }
+const slow_canopy = Canopy { raised: 250, lowered: 180, lowering_time: 25 }
 
 // The boat reaches the bridge at 50, and with no delay would reach the next pier at 110.
 fn arrival_past_bridge(levels: [(Int, Int)]) -> Int? {
   var canal = wide_canal([boat(0)])
   canal.bridges = [Bridge { at: 200, clearance: 300 }]
-  canal.canopy = canopy
+  canal.canopy = slow_canopy
   canal.water_levels = levels.map(((start, level)) => WaterLevel { start, level })
   calls_of(canal, 0).get(1)?.arrived_at
 }
@@ -111,7 +100,7 @@ test "a boat stops to lower its canopy only when the water makes a bridge tight"
 test "the canopy is lowered again at each tight bridge, and on the way back" {
   var canal = wide_canal([boat(0)])
   canal.bridges = [Bridge { at: 200, clearance: 250 }, Bridge { at: 300, clearance: 250 }]
-  canal.canopy = canopy
+  canal.canopy = slow_canopy
   calls = calls_of(canal, 0)
   expect calls[1].arrived_at == 110 + 2 * 25 and calls[4].arrived_at == 470 + 4 * 25
 }
@@ -130,19 +119,16 @@ test "a boat that a flood stops at a narrow's mouth doesn't keep others out of t
   canal.piers[1].can_turn = false
   canal.passing_places = [PassingPlace { from: 0, to: 100 }]
   canal.bridges = [Bridge { at: 100, clearance: 300 }]
-  canal.canopy = canopy
+  canal.canopy = slow_canopy
   canal.water_levels = [WaterLevel { start: each(20, 100), level: 130 }]
   expect calls_of(canal, 2).get(1)?.arrived_at == 410
 }
 
 test "a bridge just beyond the last pier doesn't stop a boat that turns there" {
   bridge = Bridge { at: 1001, clearance: 100 }
-  calls = calls_of(Scenario { ..wide_canal([boat(0)]), bridges: [bridge], canopy }, 0)
+  calls = calls_of(Scenario { ..wide_canal([boat(0)]), bridges: [bridge], canopy: slow_canopy }, 0)
   expect calls.get(3)?.arrived_at == 360
 }
-
-const keep_a_minute = Rule { holding: :keep_headway, min_headway: 60, max_hold: 1000 }
-const split_a_minute = Rule { ..keep_a_minute, holding: :split_gap }
 
 test "a boat is held until the one ahead is far enough, and riders may board meanwhile" {
   canal = wide_canal([boat(0), boat(20)], [party(0, 1, 40, 1)])
@@ -245,10 +231,6 @@ test "the relief needs room beside the riders that it already has" {
   expect calls_of(canal, 0, turn_back)[1].turned_early == (already_aboard == 1)
 }
 
-const turn_within_a_minute = Rule {
-  early_turn: EarlyTurn { relief_within: 60, min_gap: 60, max_put_ashore: 10 },
-}
-
 // The first boat brings three riders who started at 5 to a queue at the middle pier.
 fn canal_with_queue(queuing: Int, since: Int) -> Scenario {
   wide_canal([boat(10), boat(40)], [party(0, 2, 5, 3), party(1, 2, since, queuing)])
@@ -257,7 +239,7 @@ fn canal_with_queue(queuing: Int, since: Int) -> Scenario {
 test "a boat carries on if the queue ahead of its riders would leave them no room on the relief" {
   (queuing, since) = each((10, 0), (8, 0), (8, 5))
   canal = canal_with_queue(queuing, since)
-  expect mean_journey(canal, turn_within_a_minute) == 245.0
+  expect report_on(canal, turn_within_a_minute).piers[0].waits.mean_journey == 245.0
 
   calls = calls_of(canal, 0, turn_within_a_minute)
   expect not calls[1].turned_early and calls[1].left_at == 150 and calls[2].arrived_at == 250
@@ -268,7 +250,7 @@ test "a boat turns if the relief has room for the queue ahead of its riders, who
   canal = canal_with_queue(queuing, since)
   expect calls_of(canal, 0, turn_within_a_minute)[1].put_ashore == 3
   expect calls_of(canal, 1, turn_within_a_minute)[2].arrived_at == 5 + 275
-  expect mean_journey(canal, turn_within_a_minute) == 275.0
+  expect report_on(canal, turn_within_a_minute).piers[0].waits.mean_journey == 275.0
 }
 
 test "no queue stops an empty boat from turning" {
@@ -278,45 +260,40 @@ test "no queue stops an empty boat from turning" {
 }
 
 // A canal with one bridge, and high water from `start` until 7200.
-fn flooded(canal: Scenario, bridge_at: Int, start: Int, level: Int = 130) -> Scenario {
-  Scenario {
-    ..canal,
-    bridges: [Bridge { at: bridge_at, clearance: 300 }],
-    canopy: Canopy { ..canopy, lowering_time: 20 },
-    water_levels: [WaterLevel { start, level }, WaterLevel { start: 7200, level: 0 }],
-    end: 8000,
-  }
+fn in_long_flood(canal: Scenario, bridge_at: Int, start: Int, level: Int = 130) -> Scenario {
+  flooded(Scenario { ..canal, end: 8000 }, [bridge_at], start: start, until: 7200, level: level)
 }
 
 // The first boat decides at 126, with three riders aboard.
-const close_pair = wide_canal([boat(0), boat(30)], [party(0, 2, 0, 3)])
+const pair_on_wide_canal = wide_canal([boat(0), boat(30)], [party(0, 2, 0, 3)])
 
 test "riders aren't put ashore for a boat that a flood has stopped" {
-  canal = flooded(close_pair, bridge_at: 400, start: 105, level: each(130, 120))
-  expect mean_journey(canal, turn_within_a_minute) == 226.0
+  canal = in_long_flood(pair_on_wide_canal, bridge_at: 400, start: 105, level: each(130, 120))
+  expect report_on(canal, turn_within_a_minute).piers[0].waits.mean_journey == 226.0
   expect not calls_of(canal, 0, turn_within_a_minute)[1].turned_early
 }
 
 test "a relief is still due if it only has to lower its canopy" {
-  canal = flooded(close_pair, bridge_at: 400, start: 105, level: 119)
+  canal = in_long_flood(pair_on_wide_canal, bridge_at: 400, start: 105, level: 119)
   expect calls_of(canal, 0, turn_within_a_minute)[1].turned_early
-  expect mean_journey(canal, turn_within_a_minute) == 276.0
+  expect report_on(canal, turn_within_a_minute).piers[0].waits.mean_journey == 276.0
 }
 
 test "a turn goes by the water level in its own second, with no forecast" {
   start = each(126, 127)
-  canal = flooded(close_pair, bridge_at: 450, start: start)
+  canal = in_long_flood(pair_on_wide_canal, bridge_at: 450, start: start)
   expect calls_of(canal, 0, turn_within_a_minute)[1].turned_early == (start == 127)
 }
 
 test "a boat that a flood has stopped doesn't fill the gap the other way" {
-  canal = flooded(wide_canal([boat(0), boat(30), boat(0, :inbound)]), bridge_at: 600, start: 0)
+  canal =
+    in_long_flood(wide_canal([boat(0), boat(30), boat(0, :inbound)]), bridge_at: 600, start: 0)
   call = calls_of(canal, 0, turn_within_a_minute)[1]
   expect call.turned_early and call.left_at == 150
 }
 
 test "a boat that a flood has stopped doesn't cut a hold short" {
-  canal = flooded(wide_canal([boat(0), boat(20), boat(40)]), bridge_at: 400, start: 125)
+  canal = in_long_flood(wide_canal([boat(0), boat(20), boat(40)]), bridge_at: 400, start: 125)
   call = calls_of(canal, 1, Rule { ..split_a_minute, max_hold: 100 })[1]
   expect call.left_at == 180 and call.held == 30
 }
@@ -326,7 +303,7 @@ test "only a bridge on a boat's way stops it being due, even on a way that goes 
   // the far end in 170 seconds.
   rule = Rule { early_turn: EarlyTurn { relief_within: 10, min_gap: 200, max_put_ashore: 0 } }
   at = each(400, 600, 900, 1001)
-  canal = flooded(wide_canal([boat(30), boat(50), boat(0)]), bridge_at: at, start: 150)
+  canal = in_long_flood(wide_canal([boat(30), boat(50), boat(0)]), bridge_at: at, start: 150)
   expect calls_of(canal, 0, rule)[1].turned_early == (500 < at < 1000)
 }
 
@@ -335,7 +312,7 @@ test "boats keep their places at a narrow while a flood stops another boat elsew
   // the narrow. The third is stopped at the bridge, and the fourth comes to the other mouth at 150.
   var canal = wide_canal([boat(0, :inbound), boat(100), boat(115, :inbound), boat(120)])
   canal.passing_places = [PassingPlace { from: 0, to: 100 }, PassingPlace { from: 400, to: 1000 }]
-  canal = flooded(canal, bridge_at: 900, start: 100)
+  canal = in_long_flood(canal, bridge_at: 900, start: 100)
   expect calls_of(canal, 0)[2].arrived_at == 270
   expect calls_of(canal, 3)[1].arrived_at == 330
 }
