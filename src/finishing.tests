@@ -1,5 +1,5 @@
 import ./narrows { PassingPlace }
-import ./obstacles { Bridge, WaterLevel }
+import ./obstacles { Mooring, WaterLevel }
 import ./report { Report }
 import ./rule { EarlyTurn, Rule }
 import ./riders { Flow }
@@ -183,6 +183,35 @@ test "a boat ties up in place of an early turn, but goes through with one that i
   report = report_on(close_pair(127, 0), turn_within_a_minute)
   call = first_call(report, boat: 0, pier: 1)
   expect call.turned_early and call.heading == :inbound and call.tied_up_at == 159
+}
+
+// Two pairs of boats. The first is turned early at the second pier, and moored craft then delay its
+// relief until after this finish.
+fn with_late_relief(finish: Int) -> Scenario {
+  var canal = close_pair(0, finish)
+  canal.boats.append([boat(200), boat(230)])
+  canal.moorings = [Mooring { from: 400, to: 490, start: 120, end: 220, speed: 30 }]
+  canal
+}
+
+test "tying up doesn't end the wait for a relief" {
+  report = report_on(with_late_relief(finish: 203), turn_within_a_minute)
+  calls = [0, 1, 2].map(id => first_call(report, boat: id, pier: 1))
+  expect calls[0].turned_early and calls[1].tied_up_at == 244 and not calls[2].turned_early
+  expect calls[2].heading == :outbound and calls[2].left_at == 326 and calls[2].load == 3
+  expect report.overall.waits.mean_journey == 676.0
+}
+
+test "a finished boat ends the wait for a relief by carrying on, though it takes nobody" {
+  var canal = with_late_relief(finish: 204)
+  canal.demand.push(party(0, 4, 25, 1))
+  report = report_on(canal, turn_within_a_minute)
+  calls = [0, 1, 2, 3].map(id => first_call(report, boat: id, pier: 1))
+  expect calls[0].turned_early
+  expect calls[1].heading == :outbound and calls[1].left_at == 245 and calls[1].boarded == 0
+  expect calls[2].turned_early and calls[2].heading == :inbound and calls[2].left_at == 350
+  expect calls[3].heading == :outbound and calls[3].left_at == 356 and calls[3].load == 3
+  expect report.overall.waits.mean_journey == 642.0
 }
 
 // The second pier is in a narrow, and the third is wherever this passing place leaves it.

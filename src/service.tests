@@ -2,7 +2,7 @@ import ./obstacles { WaterLevel }
 import ./random_canals { random_shifts }
 import ./report { Report }
 import ./rule { EarlyTurn, Rule }
-import ./samples { boat, first_call, long_canal, open_canal, party, report_on }
+import ./samples { boat, first_call, flooded, lone_boat, long_canal, open_canal, party, report_on }
 import ./simulation { Simulation }
 
 test "a break in service isn't a headway" {
@@ -18,6 +18,12 @@ test "a break takes a whole second in which no boat is running" {
   expect first_call(report, boat: 0, pier: 1).tied_up_at == 120
   call = first_call(report, boat: 1, pier: 0)
   expect call.left_at == start + 10 and call.headway == if start == 121 { some(121) } else { none }
+}
+
+test "a boat that waits at a bridge is still running" {
+  calls = report_on(flooded(lone_boat(), [700])).calls.filter(call => call.pier == 0)
+  expect calls[0].left_at == 16
+  expect calls[1].left_at == 2793 and calls[1].headway == 2777
 }
 
 test "a hold goes by the departure before a break" {

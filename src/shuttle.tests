@@ -1,8 +1,8 @@
 import ./obstacles { Bridge, WaterLevel }
 import ./rule { EarlyTurn, Rule }
 import ./samples {
-  boat, close_pair, first_call, flooded, lone_boat, long_canal, party, report_on, shuttle,
-  turn_within_a_minute, two_sides,
+  boat, close_pair, first_call, flooded, lone_boat, long_canal, open_canal, party, report_on,
+  shuttle, turn_within_a_minute, two_sides,
 }
 import ./scenario { Pier, Scenario }
 
@@ -163,4 +163,33 @@ test "a boat that was turned early is turned again if its new way closes" {
   call = first_call(report_on(canal, shuttle_and_turn), boat: 0, pier: 1)
   expect call.turned_early and call.turned_for_water and call.put_ashore == 3
   expect call.heading == :outbound and call.left_at == 159 + 30
+}
+
+test "a turn for water doesn't end the wait for a relief" {
+  var canal = flooded(close_pair(), [700], start: 130, until: 200)
+  canal.boats.append([boat(200), boat(230)])
+  report = report_on(canal, shuttle_and_turn)
+  calls = [0, 1, 2, 3].map(id => first_call(report, boat: id, pier: 1))
+  expect calls.map(call => call.turned_early) == [true, false, false, true]
+  expect calls.map(call => call.turned_for_water) == [false, true, false, false]
+  expect calls[2].heading == :outbound and calls[2].left_at == 326 and calls[2].load == 3
+  expect calls[3].heading == :inbound and calls[3].left_at == 380
+  expect report.overall.waits.mean_journey == 646.0
+}
+
+test "a turn for water doesn't start a wait for a relief" {
+  canal = open_canal([boat(0), boat(200), boat(230)], [party(0, 4, 0, 3)])
+  report = report_on(flooded(canal, [700], until: 200), shuttle_and_turn)
+  calls = [0, 1, 2].map(id => first_call(report, boat: id, pier: 1))
+  expect calls[0].turned_for_water and calls[0].put_ashore == 3
+  expect calls[1].turned_early and calls[1].heading == :inbound and calls[1].left_at == 350
+  expect calls[2].heading == :outbound and calls[2].left_at == 356 and calls[2].load == 3
+}
+
+test "no early turn follows a wait for water in the same call" {
+  (id, waited, left_at, boarded) = each((0, 1871, 2004, 2), (1, 1850, 2002, 1))
+  canal = flooded(close_pair(), [200, 700], start: 100)
+  call = first_call(report_on(canal, shuttle_and_turn), boat: id, pier: 1)
+  expect (call.waited_for_water, call.left_at, call.boarded) == (waited, left_at, boarded)
+  expect call.heading == :outbound and not call.turned_early and not call.turned_for_water
 }
