@@ -61,6 +61,11 @@ func main() {
 }
 ```
 
+It prints a line for each rule:
+
+    mean wait 223 s, peak load 18
+    mean wait 93 s, peak load 17
+
 `Compare` gives every rule the same riders, and picks the one with the shortest mean journey. `Run` tries just one. Bunching magnifies a second's difference, so try several values of `Seed` before you trust a figure. [hosts/go/types.go](hosts/go/types.go) describes each field and its unit. Times, lengths and counts go from 0 to a billion. A `Speed` or `Spacing` starts at 1, and a water level at minus a billion.
 
 Bad input is an error, with no report. For a number out of range, it gives the field, the value and the range, and `Compare` adds the index of a rule. If several are wrong, it names one.

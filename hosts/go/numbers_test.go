@@ -39,6 +39,24 @@ func TestCompareAlsoSaysWhichRuleHasTheNumber(t *testing.T) {
 	expect(t, err, errors.New("canalboats: rules[1]."+want))
 }
 
+func TestAnErrorThatBeginsWithWordsKeepsThemAndThenNamesTheNumber(t *testing.T) {
+	scenario := floodedCanal()
+	scenario.Demand[0].Destination = 5
+	expectRefusal(t, scenario, "flow 0 doesn't join two different piers of this canal; "+
+		"Demand[0].Destination is 5, but has to be from 0 to 4")
+
+	scenario = floodedCanal()
+	scenario.Handling.Spacing = 0
+	expectRefusal(t, scenario, "the spacing between boats has to be at least a meter; "+
+		"Handling.Spacing is 0, but has to be from 1 to 1000000000")
+
+	_, err := Run(floodedCanal(), Rule{Holding: 3})
+	expect(t, err, errors.New("canalboats: 3 isn't a kind of holding; Holding is 3, but has to be from 0 to 2"))
+
+	_, err = Compare(floodedCanal(), []Rule{{}, {Holding: 3}})
+	expect(t, err, errors.New("canalboats: 3 isn't a kind of holding; rules[1].Holding is 3, but has to be from 0 to 2"))
+}
+
 // eachNumber visits every number inside a value, with its name as a caller would write it.
 func eachNumber(name string, value reflect.Value, visit func(string, reflect.Value)) {
 	switch value.Kind() {
