@@ -1,6 +1,10 @@
 // Runs a scenario, one second at a time while any boat is running.
 
-part shuttle, walking, finishing, service, proofs/simulation
+part simulation/shuttle
+part simulation/walking
+part simulation/finishing
+part simulation/service
+part proofs/simulation
 
 import ./footpath { Footpath }
 import ./narrows { is_narrow }

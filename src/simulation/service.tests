@@ -1,9 +1,9 @@
-import ./obstacles { WaterLevel }
-import ./random_canals { random_shifts }
-import ./report { Report }
-import ./rule { EarlyTurn, Rule }
-import ./samples { boat, first_call, flooded, lone_boat, long_canal, open_canal, party, report_on }
-import ./simulation { Simulation }
+import ../obstacles { WaterLevel }
+import ../random_canals { random_shifts }
+import ../report { Report }
+import ../rule { EarlyTurn, Rule }
+import ../samples { boat, first_call, flooded, lone_boat, long_canal, open_canal, party, report_on }
+import ../simulation { Simulation }
 
 test "a break in service isn't a headway" {
   report = report_on(open_canal([0, 60, 1000, 1060].map(start => boat(start, finish: start + 50))))

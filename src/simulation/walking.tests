@@ -1,6 +1,6 @@
-import ./rule { Rule }
-import ./samples { boat, first_call, long_canal, party, report_on, two_sides }
-import ./scenario { Scenario }
+import ../rule { Rule }
+import ../samples { boat, first_call, long_canal, party, report_on, two_sides }
+import ../scenario { Scenario }
 
 const walk = Rule { shuttle: true, walk_speed: 125 }
 

@@ -1,15 +1,15 @@
-import ./narrows { PassingPlace }
-import ./obstacles { Mooring, WaterLevel }
-import ./report { Report }
-import ./rule { EarlyTurn, Rule }
-import ./riders { Flow }
-import ./samples {
+import ../narrows { PassingPlace }
+import ../obstacles { Mooring, WaterLevel }
+import ../report { Report }
+import ../rule { EarlyTurn, Rule }
+import ../riders { Flow }
+import ../samples {
   boat, close_pair, first_call, flooded, keep_a_minute, lone_boat, long_canal, open_canal, party,
   report_on, shuttle, turn_within_a_minute,
 }
-import ./scenario { Boat, Scenario }
-import ./simulation { Call }
-import ./units { Heading }
+import ../scenario { Boat, Scenario }
+import ../simulation { Call }
+import ../units { Heading }
 
 const two_parties: List<Flow> = [party(0, 2, 0, 3), party(1, 3, 0, 2)]
 

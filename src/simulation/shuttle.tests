@@ -1,10 +1,10 @@
-import ./obstacles { Bridge, WaterLevel }
-import ./rule { EarlyTurn, Rule }
-import ./samples {
+import ../obstacles { Bridge, WaterLevel }
+import ../rule { EarlyTurn, Rule }
+import ../samples {
   boat, close_pair, first_call, flooded, lone_boat, long_canal, open_canal, party, report_on,
   shuttle, turn_within_a_minute, two_sides,
 }
-import ./scenario { Pier, Scenario }
+import ../scenario { Pier, Scenario }
 
 test "boats turn on each side of a closed section, and put their riders ashore" {
   var canal = two_sides
