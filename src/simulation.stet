@@ -1,5 +1,7 @@
 // Runs a scenario, one second at a time while any boat is running.
 
+part simulation/journeys
+part simulation/log
 part simulation/shuttle
 part simulation/walking
 part simulation/finishing
@@ -21,81 +23,6 @@ import ./sections {
 import ./traffic { Traffic }
 import ./units { Heading, WaterHeight, centimeters }
 import ./waterway { Position, Waterway, is_between }
-
-// One boat's stop at one pier.
-pub data Call {
-  boat: Int,
-  pier: Int,
-  // The way that it leaves, or was to leave.
-  heading: Heading,
-  arrived_at: Int,
-  // None if it was still there when the run ended, as it is once it has tied up.
-  left_at: Int? = none,
-  tied_up_at: Int? = none,
-  // The seconds since the departure before it, from this pier and this way, unless there has been
-  // a break in service.
-  headway: Int? = none,
-  alighted: Int = 0,
-  boarded: Int = 0,
-  // The riders aboard as it left, and those for whom it had no room, unless it had finished.
-  load: Int = 0,
-  left_behind: Int = 0,
-  // The seconds that it was kept back when it was ready to leave.
-  held: Int = 0,
-  turned_early: Bool = false,
-  turned_for_water: Bool = false,
-  // The seconds that it lay empty, with no open section to go into.
-  waited_for_water: Int = 0,
-  // For an early turn, or at a closed section.
-  put_ashore: Int = 0,
-}
-
-pub spec fn Call.is_within_limit(self, scenario: Scenario) -> Bool {
-  scenario.boats.get(@boat) is some(boat) and @load <= boat.passenger_limit
-}
-
-// If the boat was held, another had left the same pier the same way, too recently for this one to
-// have gone any sooner. One that was turned for water may have been held before that.
-pub spec fn Call.is_fairly_held(self, log: [Call], rule: Rule) -> Bool {
-  @held == 0
-    or (rule.holding is not :no_holding and 0 < @held <= rule.max_hold and any ahead in log {
-      ahead.boat != @boat
-        and ahead.pier == @pier
-        and (ahead.heading == @heading or (rule.shuttle and @turned_for_water))
-        and ahead.left_at is some(left)
-        and left <= (@left_at else left)
-        and @arrived_at + @held <= left + rule.min_headway
-    })
-}
-
-// With Shuttle, the boat didn't cast off from a turning pier into a section that was closed then.
-pub spec fn Call.heeds_water(self, scenario: Scenario, rule: Rule) -> Bool {
-  left = @left_at else return true
-  not (rule.shuttle
-    and ends_section(scenario, @pier)
-    and leads_into_flood(scenario, @pier, @heading, left))
-}
-
-// What has become of one rider.
-pub data Journey {
-  // The seconds on boats that they've since left.
-  time_aboard: Int = 0,
-  aboard_since: Int? = none,
-  arrived_at: Int? = none,
-  is_walking: Bool = false,
-  has_walked: Bool = false,
-}
-
-spec fn Journey.is_waiting(self) -> Bool {
-  @aboard_since is none and @arrived_at is none and not @is_walking
-}
-
-spec fn Journey.time_ridden(self, now: Int) -> Int { @time_aboard + now - (@aboard_since else now) }
-
-fn Journey.step_off(edit self, now: Int) {
-  boarded_at = @aboard_since.take() else panic("a rider in a cabin has boarded")
-  @time_aboard += now - boarded_at
-}
 
 type Activity = laid_up | sailing | unloading | boarding | tied_up
 
@@ -317,49 +244,6 @@ pub type Simulation {
     every id in 0..@riders.size { @wait_of(id) == (old self).wait_of(id) }
   }
 
-// The seconds from a rider's original start until they arrived, or until now.
-pub spec fn Simulation.journey_time_of(self, id: Int) -> Int {
-  journey = @journeys.get(id) else return 0
-  (journey.arrived_at else @now) - @riders[id].started_at
-}
-
-pub spec fn Simulation.wait_of(self, id: Int) -> Int {
-  journey = @journeys.get(id) else return 0
-  @journey_time_of(id) - journey.time_ridden(@now)
-}
-
-// This is none if anything about the rider, such as their starting time, isn't as it was drawn.
-spec fn journey_of(rider: Rider, riders: [Rider], journeys: [Journey]) -> Journey? {
-  if riders.get(rider.id) == rider { journeys.get(rider.id) } else { none }
-}
-
-spec fn count_aboard(vessels: [Vessel], rider: Rider) -> Int {
-  vessels.sum(vessel => vessel.cabin.riders.count_of(rider))
-}
-
-spec fn count_queued(platforms: [Platform], rider: Rider) -> Int {
-  platforms.sum(platform => platform.queue.count_of(rider))
-}
-
-spec fn count_walking(footpaths: [Footpath], rider: Rider) -> Int {
-  footpaths.sum(footpath => footpath.count_of(rider))
-}
-
-spec fn has_open_call(calls: [Call], boat: Int, vessel: Vessel) -> Bool {
-  calls.get(vessel.call) is some(call)
-    and call.boat == boat
-    and call.pier == vessel.pier
-    and call.left_at is none
-}
-
-spec fn is_logged(calls: [Call], platform: Int, departure: Departure) -> Bool {
-  any call in calls {
-    call.boat == departure.boat
-      and call.left_at == departure.at
-      and platform == call.pier * 2 + if call.heading is :outbound { 0 } else { 1 }
-  }
-}
-
 // Two boats with no wide water at or between them head the same way, at the scenario's spacing.
 pub proof fn narrows_are_single_file(run: Simulation, one: Size, another: Size) {
   spec boats = run.traffic.water.boats
@@ -505,16 +389,6 @@ spec fn Simulation.has_cleared_bridges(self, before: Simulation, boat: Int, now:
     + if could_be_down { canopy.lowered } else { canopy.raised }
   every bridge in @scenario.bridges {
     if is_between(bridge.at * 100, from, to) and bridge.at * 100 != to { top < bridge.clearance }
-  }
-}
-
-fn Simulation.admit_riders(edit self) {
-  claim every rider in @riders[@journeys.size..] { rider.started_at > @now }
-
-  while @journeys.size < @riders.size and @riders[@journeys.size].started_at <= @now {
-    rider = @riders[@journeys.size]
-    @platforms[platform_index(rider.origin, rider.heading())].queue.join(rider)
-    @journeys.push(Journey {})
   }
 }
 
