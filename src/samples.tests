@@ -64,6 +64,16 @@ pub fn flooded(
   }
 }
 
+// A canal with one bridge and high water from `start` until 7200, in a run that outlasts that.
+pub fn in_long_flood(
+  canal: Scenario,
+  bridge_at: Meters,
+  start: Seconds,
+  level: WaterHeight = 130,
+) -> Scenario {
+  flooded(Scenario { ..canal, end: 8000 }, [bridge_at], start: start, until: 7200, level: level)
+}
+
 // Five piers, 100 seconds apart, where boats can turn at all but the middle one. From `flood` until
 // 2000, no boat fits under a bridge between the second and the third.
 pub fn long_canal(boats: [Boat], demand: [Flow] = [], flood: Seconds = 0) -> Scenario {

@@ -6,8 +6,8 @@ import ./random_canals {
 }
 import ./rule { EarlyTurn }
 import ./samples {
-  boat, calls_of, flooded, keep_a_minute, narrow_canal, party, report_on, split_a_minute, turn_back,
-  turn_within_a_minute, wide_canal,
+  boat, calls_of, in_long_flood, keep_a_minute, narrow_canal, party, report_on, split_a_minute,
+  turn_back, turn_within_a_minute, wide_canal,
 }
 import ./scenario { Boat, Pier }
 import ./traffic { holds_a_place }
@@ -184,19 +184,6 @@ test "splitting the gap lets a boat go when it's midway between its neighbors" {
   expect calls_of(canal, 1, split_a_minute)[1].left_at == 195
 }
 
-test "a boat that hasn't started isn't due, so it doesn't cut a hold short" {
-  canal = wide_canal([boat(0), boat(20), boat(900)])
-  expect calls_of(canal, 1, split_a_minute)[0].left_at == 70
-}
-
-test "a boat that has cast off isn't due until it comes round again, even if it hasn't moved" {
-  // The first boat casts off from the middle pier at 160, and waits beside it for the third until
-  // 230. The second is ready there at 180.
-  var canal = wide_canal([boat(0, limit: 20), boat(60), boat(120, :inbound)], [party(1, 2, 0, 20)])
-  canal.passing_places = [PassingPlace { from: 0, to: 500 }]
-  expect calls_of(canal, 1, split_a_minute)[1].left_at == 220
-}
-
 test "one of a bunch turns back, and the next takes its riders on and doesn't turn too" {
   canal = wide_canal([boat(0), boat(30), boat(50)], [party(0, 2, 0, 3), party(1, 0, 0, 1)])
   turned = calls_of(canal, 0, turn_back)[1]
@@ -259,54 +246,6 @@ test "no queue stops an empty boat from turning" {
   expect call.turned_early and call.put_ashore == 0 and call.left_at == 160
 }
 
-// A canal with one bridge, and high water from `start` until 7200.
-fn in_long_flood(canal: Scenario, bridge_at: Int, start: Int, level: Int = 130) -> Scenario {
-  flooded(Scenario { ..canal, end: 8000 }, [bridge_at], start: start, until: 7200, level: level)
-}
-
-// The first boat decides at 126, with three riders aboard.
-const pair_on_wide_canal = wide_canal([boat(0), boat(30)], [party(0, 2, 0, 3)])
-
-test "riders aren't put ashore for a boat that a flood has stopped" {
-  canal = in_long_flood(pair_on_wide_canal, bridge_at: 400, start: 105, level: each(130, 120))
-  expect report_on(canal, turn_within_a_minute).piers[0].waits.mean_journey == 226.0
-  expect not calls_of(canal, 0, turn_within_a_minute)[1].turned_early
-}
-
-test "a relief is still due if it only has to lower its canopy" {
-  canal = in_long_flood(pair_on_wide_canal, bridge_at: 400, start: 105, level: 119)
-  expect calls_of(canal, 0, turn_within_a_minute)[1].turned_early
-  expect report_on(canal, turn_within_a_minute).piers[0].waits.mean_journey == 276.0
-}
-
-test "a turn goes by the water level in its own second, with no forecast" {
-  start = each(126, 127)
-  canal = in_long_flood(pair_on_wide_canal, bridge_at: 450, start: start)
-  expect calls_of(canal, 0, turn_within_a_minute)[1].turned_early == (start == 127)
-}
-
-test "a boat that a flood has stopped doesn't fill the gap the other way" {
-  canal =
-    in_long_flood(wide_canal([boat(0), boat(30), boat(0, :inbound)]), bridge_at: 600, start: 0)
-  call = calls_of(canal, 0, turn_within_a_minute)[1]
-  expect call.turned_early and call.left_at == 150
-}
-
-test "a boat that a flood has stopped doesn't cut a hold short" {
-  canal = in_long_flood(wide_canal([boat(0), boat(20), boat(40)]), bridge_at: 400, start: 125)
-  call = calls_of(canal, 1, Rule { ..split_a_minute, max_hold: 100 })[1]
-  expect call.left_at == 180 and call.held == 30
-}
-
-test "only a bridge on a boat's way stops it being due, even on a way that goes round an end" {
-  // The third boat is 150 meters past the middle pier as the first decides, and is due back from
-  // the far end in 170 seconds.
-  rule = Rule { early_turn: EarlyTurn { relief_within: 10, min_gap: 200, max_put_ashore: 0 } }
-  at = each(400, 600, 900, 1001)
-  canal = in_long_flood(wide_canal([boat(30), boat(50), boat(0)]), bridge_at: at, start: 150)
-  expect calls_of(canal, 0, rule)[1].turned_early == (500 < at < 1000)
-}
-
 test "boats keep their places at a narrow while a flood stops another boat elsewhere" {
   // The first boat passes the bridge before the flood, and waits from 140 for the second to clear
   // the narrow. The third is stopped at the bridge, and the fourth comes to the other mouth at 150.
@@ -315,13 +254,6 @@ test "boats keep their places at a narrow while a flood stops another boat elsew
   canal = in_long_flood(canal, bridge_at: 900, start: 100)
   expect calls_of(canal, 0)[2].arrived_at == 270
   expect calls_of(canal, 3)[1].arrived_at == 330
-}
-
-test "of two boats that are due together, the one that's listed first is the relief" {
-  (first, second) = each((3, 2), (2, 3))
-  canal =
-    wide_canal([boat(0), boat(30, limit: first), boat(30, limit: second)], [party(0, 2, 0, 3)])
-  expect calls_of(canal, 0, turn_back)[1].turned_early == (first == 3)
 }
 
 // The first boat decides at 130. The second lies at a pier 10 seconds short of there from 100

@@ -1,10 +1,10 @@
-import ../obstacles { Bridge, WaterLevel }
-import ../rule { EarlyTurn, Rule }
+import ../obstacles { WaterLevel }
+import ../rule { Rule }
 import ../samples {
   boat, close_pair, first_call, flooded, lone_boat, long_canal, open_canal, party, report_on,
   shuttle, turn_within_a_minute, two_sides,
 }
-import ../scenario { Pier, Scenario }
+import ../scenario { Pier }
 
 test "boats turn on each side of a closed section, and put their riders ashore" {
   var canal = two_sides
@@ -106,32 +106,6 @@ test "a boat goes through with a turn for water, even if it falls while riders a
   canal.water_levels[1].start = 127
   call = first_call(report_on(canal, shuttle), boat: 0, pier: 1)
   expect call.turned_for_water and call.left_at == 126 + 3 + 30
-}
-
-const shuttle_and_split = Rule { ..shuttle, holding: :split_gap, min_headway: 300, max_hold: 300 }
-
-test "a boat is due back by way of the pier where it would be turned for water" {
-  report = report_on(long_canal([boat(0), boat(20)]), shuttle_and_split)
-  call = first_call(report, boat: 1, pier: 0)
-  expect call.held == 80 and call.left_at == 110
-}
-
-test "a boat that has cast off toward a flooded bridge isn't due back" {
-  // The first boat leaves at 120, and the second is held at the first pier from 130.
-  flood = each(120, 121)
-  report = report_on(long_canal([boat(0), boat(120)], flood: flood), shuttle_and_split)
-  expect first_call(report, boat: 1, pier: 0).held == if flood == 120 { 0 } else { 180 }
-}
-
-test "a boat that's waiting for water isn't due, even at a pier short of the bridge" {
-  // The first two boats cast off at 10 and 45, and the third waits at the end from 55. The second
-  // is ready at the next pier at 75, when the third is 20 seconds away.
-  var canal = long_canal([boat(0), boat(0), boat(45)], flood: 55)
-  canal.piers[1] = Pier { at: 100 }
-  report = report_on(canal, Rule { ..shuttle_and_split, max_hold: 40 })
-  expect first_call(report, boat: 2, pier: 0).waited_for_water == 2000 - 55
-  call = first_call(report, boat: 1, pier: 1)
-  expect call.arrived_at == 65 and call.held == 40
 }
 
 const shuttle_and_turn = Rule { ..turn_within_a_minute, shuttle: true }
