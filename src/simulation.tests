@@ -1,26 +1,14 @@
+// Watches whole runs, and judges them by the scenario as it was given. The cases that are worked by
+// hand are beside each part, in simulation/.
+
 import random
 import ./narrows { Narrow }
 import ./random_canals {
   random_canal, random_rule, turn_at_any_chance, with_finishes, with_shuttle,
 }
-import ./samples { boat, calls_of, keep_a_minute, party, wide_canal }
+import ./samples { calls_of }
 import ./scenario { Boat }
 import ./traffic { holds_a_place }
-
-test "a boat that docks in no time doesn't leave ahead of one that came before it" {
-  // The third boat comes just as the second's hold is over.
-  var canal = wide_canal([boat(0), boat(20), boat(60)])
-  canal.handling.dock_time = 0
-  expect [0, 1, 2].map(id => calls_of(canal, id, keep_a_minute)[0].left_at) == [0, 60, 120]
-}
-
-test "a boat that docks in no time doesn't take a rider from one that came before it" {
-  var canal = wide_canal([boat(0), boat(20), boat(40)], [party(0, 1, 40, 1)])
-  canal.handling.dock_time = 0
-  expect [1, 2].map(id => calls_of(canal, id, keep_a_minute)[0].boarded) == [1, 0]
-}
-
-// The rest of this file watches whole runs, and judges them by the scenario as it was given.
 
 // Whether boats could pass anywhere from one point to another, both included.
 fn has_wide_water(canal: Scenario, low: Int, high: Int) -> Bool {
