@@ -30,13 +30,13 @@ import ./traffic { Traffic }
 import ./units { Heading, WaterHeight, centimeters }
 import ./waterway { Position, Waterway, is_between }
 
-type Activity = laid_up | sailing | unloading | boarding | tied_up
+type Activity = not_started | sailing | unloading | boarding | tied_up
 
 type Vessel {
   cabin: Cabin,
   // The pier that it's at, or sailing to.
   pier: Int,
-  activity: Activity = :laid_up,
+  activity: Activity = :not_started,
   // It does nothing new before this time. Milliseconds let several riders board in one second.
   busy_until_ms: Int,
   is_canopy_down: Bool = false,
@@ -182,18 +182,18 @@ pub type Simulation {
   // A boat is in line for a narrow only on its way to a pier, and so never once it has tied up.
   claim every id, vessel in @vessels {
     if @traffic.is_in_line(id) {
-      vessel.activity is :laid_up | :sailing
+      vessel.activity is :not_started | :sailing
         and @scenario.piers.get(vessel.pier) is some(pier)
         and @traffic.water.boats[id].at != pier.at * 100
     }
   }
 
-  // Each boat is running, has tied up, or is laid up until its start.
+  // Each boat is running, has tied up, or is waiting for its start.
   claim every id in @running { id < @vessels.size and @scenario.boats[id].start <= @now }
   claim are_latest_first(@to_start, @scenario)
   claim every id, vessel in @vessels {
     start = @scenario.boats[id].start
-    is_to_start = vessel.activity is :laid_up and vessel.busy_until_ms >= start * 1000
+    is_to_start = vessel.activity is :not_started and vessel.busy_until_ms >= start * 1000
     @running.has(id) or vessel.activity is :tied_up or (is_to_start and @to_start.has(id))
   }
 

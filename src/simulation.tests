@@ -261,7 +261,7 @@ fn Simulation.plain_gaps(self, boat: Size, heading: Heading) -> Gaps {
 
 fn Simulation.expect_true_gaps(self) {
   for id, vessel in @vessels {
-    if vessel.activity is :laid_up | :sailing | :tied_up { continue }
+    if vessel.activity is :not_started | :sailing | :tied_up { continue }
     for heading in Heading.all { expect @gaps(id, heading) == @plain_gaps(id, heading) }
   }
 }

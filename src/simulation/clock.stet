@@ -101,7 +101,7 @@ fn Simulation.act(edit self, boat: Size) {
   claim @steps_left(boat) < (old self).steps_left(boat)
 
   match @vessels[boat].activity {
-    :laid_up | :sailing => @sail(boat)
+    :not_started | :sailing => @sail(boat)
     :tied_up => @vessels[boat].busy_until_ms = (@now + 1) * 1000
     :unloading | :boarding if @can_tie_up(boat) => @tie_up(boat)
     :unloading => @finish_unloading(boat)
@@ -119,12 +119,22 @@ spec fn Simulation.steps_left(self, boat: Int) -> Int {
   is_stopped = @rule.shuttle
     and ends_section(@scenario, vessel.pier)
     and leads_into_flood(@scenario, vessel.pier, heading, @now)
+
+  // Sailing is two steps: to lower the canopy, and to move, which takes the rest of the second.
+  // Each earlier stage of a call adds one, except that boarding adds one for each rider.
+  from_sailing = 2
+  from_casting_off = 1 + from_sailing
+  from_boarding_empty = vessel.cabin.limit + from_casting_off
+  from_turning_for_water = 1 + from_boarding_empty
+  from_putting_ashore = 1 + from_turning_for_water
+  from_unloading = 1 + from_putting_ashore
+
   match vessel.activity {
-    :unloading => vessel.cabin.limit + 6
-    :boarding if is_stopped => vessel.cabin.limit
-      + if vessel.cabin.riders.is_empty() { 4 } else { 5 }
-    :boarding => vessel.cabin.limit - vessel.cabin.riders.size + 3
-    :laid_up | :sailing => if vessel.is_canopy_down { 1 } else { 2 }
+    :unloading => from_unloading
+    :boarding if is_stopped and not vessel.cabin.riders.is_empty() => from_putting_ashore
+    :boarding if is_stopped => from_turning_for_water
+    :boarding => from_boarding_empty - vessel.cabin.riders.size
+    :not_started | :sailing => if vessel.is_canopy_down { from_sailing - 1 } else { from_sailing }
     :tied_up => 1
   }
 }

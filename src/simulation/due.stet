@@ -30,7 +30,10 @@ fn Simulation.next_due(self, boat: Size, heading: Heading) -> Due? {
       every id in @running[..done] { id == boat or not @can_reach(id, pier, heading) }
     }
 
-    if other == boat or @vessels[other].activity is :laid_up or @has_finished(other) { continue }
+    if other == boat or @vessels[other].activity is :not_started or @has_finished(other) {
+      continue
+    }
+
     proof passes_nearer_bridges(self, other, pier, here)
     way = match reach {
       some(water) => @shuttle_distance(other, pier, heading, water)
@@ -138,7 +141,7 @@ fn Simulation.shuttle_distance(
 spec fn Simulation.can_reach(self, boat: Int, pier: Int, heading: Heading) -> Bool {
   vessel = @vessels.get(boat) else return false
   top = latest_level(@scenario.water_levels, @now) + @scenario.canopy.lowered
-  if vessel.activity is :laid_up or has_finished_by(@scenario, boat, @now) { return false }
+  if vessel.activity is :not_started or has_finished_by(@scenario, boat, @now) { return false }
   if @rule.shuttle { return @can_shuttle_to(boat, pier, heading) }
   every bridge in @scenario.bridges {
     if @has_to_pass(boat, bridge.at * 100, pier, heading) { top < bridge.clearance }

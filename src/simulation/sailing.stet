@@ -3,7 +3,7 @@
 part of simulation
 
 fn Simulation.sail(edit self, boat: Size) {
-  proved require @is_free(boat) and @vessels[boat].activity is :laid_up | :sailing
+  proved require @is_free(boat) and @vessels[boat].activity is :not_started | :sailing
   spec from = old @traffic.water.boats[boat].at
   spec was_down = old @vessels[boat].is_canopy_down
 
@@ -67,7 +67,9 @@ fn Simulation.sail(edit self, boat: Size) {
 }
 
 fn Simulation.is_arriving(self, boat: Size) -> Bool {
-  @is_free(boat) and @vessels[boat].activity is :laid_up | :sailing and @distance_to_pier(boat) == 0
+  @is_free(boat)
+    and @vessels[boat].activity is :not_started | :sailing
+    and @distance_to_pier(boat) == 0
 }
 
 fn Simulation.distance_to_pier(self, boat: Size) -> Int {
