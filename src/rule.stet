@@ -32,6 +32,8 @@ pub data Rule {
   walk_speed: WalkSpeed = 0,
 }
 
+pub fn Rule.lets_riders_walk(self) -> Bool { @shuttle and @walk_speed > 0 }
+
 // The seconds since a boat last left a pier going one way, and until another could be there.
 // Either is none if there's no such boat.
 pub data Gaps { ahead: Int?, behind: Int? }

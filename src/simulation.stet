@@ -60,6 +60,11 @@ fn platform_index(pier: Int, heading: Heading) -> Int {
   pier * 2 + if heading is :outbound { 0 } else { 1 }
 }
 
+// The claims' own word for a platform's index, so that a slip in the code's can't change them too.
+spec fn platform_at(pier: Int, heading: Heading) -> Int {
+  pier * 2 + if heading is :outbound { 0 } else { 1 }
+}
+
 pub type Simulation {
   pub readonly scenario: Scenario,
   pub readonly now: Int = 0,
@@ -145,7 +150,7 @@ pub type Simulation {
   }
   claim every call in @calls {
     if call.left_at is some(left) {
-      index = call.pier * 2 + if call.heading is :outbound { 0 } else { 1 }
+      index = platform_at(call.pier, call.heading)
       @platforms.get(index)?.last_departure is some(last) and left <= last.at
     }
   }

@@ -43,7 +43,7 @@ fn Simulation.tick(edit self) {
   @traffic.begin_second()
   @update_running()
   @admit_riders()
-  if @rule.shuttle and @rule.walk_speed > 0 { @move_walkers() }
+  if @rule.lets_riders_walk() { @move_walkers() }
 
   order = copy @running
   earlier_calls = @calls.size

@@ -67,6 +67,6 @@ spec fn is_logged(calls: [Call], platform: Int, departure: Departure) -> Bool {
   any call in calls {
     call.boat == departure.boat
       and call.left_at == departure.at
-      and platform == call.pier * 2 + if call.heading is :outbound { 0 } else { 1 }
+      and platform == platform_at(call.pier, call.heading)
   }
 }

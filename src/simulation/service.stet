@@ -65,7 +65,7 @@ fn Simulation.skip_to_next_event(edit self) {
   var next: Int = @scenario.end
   if @to_start.last() is some(boat) { next = min(next, @scenario.boats[boat].start) }
   if @riders.get(@journeys.size) is some(rider) { next = min(next, rider.started_at) }
-  if next > @now and @rule.shuttle and @rule.walk_speed > 0 { next = @next_walking_event(next) }
+  if next > @now and @rule.lets_riders_walk() { next = @next_walking_event(next) }
   if next <= @now { return }
 
   @now = next

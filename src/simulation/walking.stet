@@ -4,18 +4,24 @@ part of simulation
 
 // Whoever has taken to a footpath since `before` was allowed to, and its section was closed then.
 spec fn Simulation.has_fair_walks(self, before: Simulation) -> Bool {
-  @footpaths.size == before.footpaths.size and every index, footpath in @footpaths {
-    heading = if index % 2 == 0 { Heading.outbound } else { Heading.inbound }
-    is_closed = leads_into_flood(@scenario, index / 2, heading, before.now)
-    (@rule.shuttle and @rule.walk_speed > 0 and is_closed) or every rider: Rider {
-      footpath.count_of(rider) <= before.footpaths[index].count_of(rider)
+  // This doesn't call `lets_riders_walk`, so that it checks that too.
+  may_walk = @rule.shuttle and @rule.walk_speed > 0
+  @footpaths.size == before.footpaths.size and every pier: Int {
+    every heading: Heading {
+      index = platform_at(pier, heading)
+      if @footpaths.get(index) is some(footpath) {
+        (may_walk and leads_into_flood(@scenario, pier, heading, before.now))
+          or every rider: Rider {
+            footpath.count_of(rider) <= before.footpaths[index].count_of(rider)
+          }
+      }
     }
   }
 }
 
 // Those who reach a pier do so first, so that they can walk on in the same second.
 fn Simulation.move_walkers(edit self) {
-  proved require @rule.shuttle and @rule.walk_speed > 0
+  proved require @rule.lets_riders_walk()
   claim @has_fair_walks(old self)
 
   for pier in 0..@scenario.piers.size {
@@ -55,7 +61,7 @@ fn Simulation.start_walk(edit self, pier: Int, heading: Heading) {
 
   // Those who set off are just the riders in that queue.
   claim every rider: Rider {
-    queue = (old @platforms)[pier * 2 + if heading is :outbound { 0 } else { 1 }].queue
+    queue = (old @platforms)[platform_at(pier, heading)].queue
     count_walking(@footpaths, rider) == count_walking(old @footpaths, rider) + queue.count_of(rider)
   }
 
