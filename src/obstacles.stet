@@ -90,7 +90,7 @@ pub fn stop_for_bridges(
 
 // The moorings whose craft are there now, so that those of other days cost no time.
 pub type MooredCraft {
-  pub readonly moorings: List<Mooring> = [],
+  in_place: List<Mooring> = [],
   // None comes or goes before this time.
   next_change: Int = 0,
 }
@@ -101,7 +101,7 @@ pub fn MooredCraft.new() -> MooredCraft { MooredCraft {} }
 pub fn MooredCraft.update(edit self, all: [Mooring], now: Int) {
   if now < @next_change { return }
 
-  @moorings = all.filter(mooring => mooring.start <= now < mooring.end)
+  @in_place = all.filter(mooring => mooring.start <= now < mooring.end)
   @next_change = Int.max_value()
   for mooring in all {
     if mooring.start > now { @next_change = min(@next_change, mooring.start) }
@@ -110,14 +110,15 @@ pub fn MooredCraft.update(edit self, all: [Mooring], now: Int) {
 }
 
 // Cuts a second's move short, so that it either keeps to a mooring's speed or stays clear of it.
-pub fn slow_for_moorings(moorings: [Mooring], boat: Position, wanted: Int, now: Int) -> Int {
+// It goes by the craft that the last `update` found in place.
+pub fn MooredCraft.slow_down(self, boat: Position, wanted: Int) -> Int {
   claim result <= wanted
 
   var distance = wanted
-  for mooring in moorings {
+  for mooring in @in_place {
     one_end = boat.distance_to(centimeters(mooring.from))
     other_end = boat.distance_to(centimeters(mooring.to))
-    if mooring.start <= now < mooring.end and max(one_end, other_end) > 0 {
+    if max(one_end, other_end) > 0 {
       distance = min(distance, max(min(one_end, other_end), mooring.speed))
     }
   }

@@ -1,4 +1,5 @@
 import random
+import ./units { Heading }
 
 const canopy = Canopy { raised: 250, lowered: 180 }
 
@@ -20,14 +21,18 @@ test "each reading holds until the next" {
   expect [9, 10, 19, 20, 999].map(now => Int(level_at(readings, now))) == [0, 40, 40, -5, -5]
 }
 
+// How far a boat that wants to go 500 centimeters gets in this second, near a floating market.
+fn move_near_market(at: Int, heading: Heading, now: Int) -> Int {
+  var moored = MooredCraft()
+  moored.update([Mooring { from: 10, to: 20, start: 5, end: 8, speed: 100 }], now)
+  moored.slow_down(Position { at, heading }, 500)
+}
+
 test "a boat slows from the near end of a mooring to the far end, while the craft are there" {
-  market = [Mooring { from: 10, to: 20, start: 5, end: 8, speed: 100 }]
   places = [0, 700, 950, 1000, 1999, 2000, 2300]
-  expect places.map(at => slow_for_moorings(market, Position { at, heading: :outbound }, 500, 5))
-    == [500, 300, 100, 100, 100, 500, 500]
-  expect places.map(at => slow_for_moorings(market, Position { at, heading: :inbound }, 500, 7))
-    == [500, 500, 500, 500, 100, 100, 300]
-  expect slow_for_moorings(market, Position { at: 1500, heading: :inbound }, 500, each(4, 8)) == 500
+  expect places.map(at => move_near_market(at, :outbound, 5)) == [500, 300, 100, 100, 100, 500, 500]
+  expect places.map(at => move_near_market(at, :inbound, 7)) == [500, 500, 500, 500, 100, 100, 300]
+  expect move_near_market(1500, :inbound, each(4, 8)) == 500
 }
 
 test "the moored craft are those in place, in whichever seconds they're asked for" (seed: Int) {
@@ -40,6 +45,6 @@ test "the moored craft are those in place, in whichever seconds they're asked fo
   for now in 0..30 {
     if rng.chance(0.3) { continue }
     moored.update(all, now)
-    expect moored.moorings == all.filter(mooring => mooring.start <= now and now < mooring.end)
+    expect moored.in_place == all.filter(mooring => mooring.start <= now and now < mooring.end)
   }
 }

@@ -16,9 +16,7 @@ part proofs/simulation
 
 import ./footpath { Footpath }
 import ./narrows { is_narrow }
-import ./obstacles {
-  Bridge, MooredCraft, headroom_at, latest_level, level_at, slow_for_moorings, stop_for_bridges,
-}
+import ./obstacles { Bridge, MooredCraft, headroom_at, latest_level, level_at, stop_for_bridges }
 import ./riders { Cabin, Queue, Rider, are_in_order, draw }
 import ./rule { Gaps, Relief, Rule }
 import ./scenario { Scenario }

@@ -57,7 +57,7 @@ fn Simulation.sail(edit self, boat: Size) {
 
   @moored.update(@scenario.moorings, @now)
   var distance = min(@scenario.handling.speed, @distance_to_pier(boat))
-  distance = slow_for_moorings(@moored.moorings, position, distance, @now)
+  distance = @moored.slow_down(position, distance)
   distance = stop_for_bridges(@scenario.bridges, position, distance, @scenario.canopy, level)
 
   @traffic.sail(boat, distance)
