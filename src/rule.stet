@@ -60,15 +60,26 @@ pub fn Rule.should_hold(self, gaps: Gaps, held: Int) -> Bool {
 
 // The next boat to call at a pier, which would take on the riders who are put ashore there.
 pub data Relief {
+  // The seconds until it could be at the pier.
   due_in: Int,
   // Its free places, less one for everyone in the queue who would be ahead of any of those riders.
   room: Int,
+  // How long it needs there: to dock, let everyone off, and board those riders and the ones ahead.
+  needs_ms: Int,
+  // The seconds until its finish, if it has one.
+  finishes_in: Int?,
 }
 
 pub fn EarlyTurn.allows(self, aboard: Int, relief: Relief, other_way: Gaps) -> Bool {
   if aboard > @max_put_ashore or aboard > relief.room { return false }
-  if relief.due_in > @relief_within { return false }
+  if relief.due_in > @relief_within or not @leaves_time_for(relief) { return false }
   @is_long(other_way.ahead) and @is_long(other_way.behind)
+}
+
+// This supposes that the relief comes as late as it may, however soon it's due.
+fn EarlyTurn.leaves_time_for(self, relief: Relief) -> Bool {
+  finishes_in = relief.finishes_in else return true
+  @relief_within * 1000 + relief.needs_ms < finishes_in * 1000
 }
 
 fn EarlyTurn.is_long(self, gap: Int?) -> Bool {

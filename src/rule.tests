@@ -14,9 +14,11 @@ test holds {
   :split_gap, some(60), some(999), 0   => false
 }
 
+const within_30 = EarlyTurn { relief_within: 30, min_gap: 100, max_put_ashore: 5 }
+
 fn turns(aboard: Int, due_in: Int, room: Int, ahead: Int?, behind: Int?) -> Bool {
-  rule = EarlyTurn { relief_within: 30, min_gap: 100, max_put_ashore: 5 }
-  rule.allows(aboard, Relief { due_in, room }, Gaps { ahead, behind })
+  relief = Relief { due_in, room, needs_ms: 0, finishes_in: none }
+  within_30.allows(aboard, relief, Gaps { ahead, behind })
 }
 
 test turns {
@@ -27,4 +29,16 @@ test turns {
   5, 30, 4, none, none           => false
   5, 30, 5, some(99), none       => false
   5, 30, 5, none, some(99)       => false
+}
+
+fn has_time(due_in: Int, needs_ms: Int, finishes_in: Int?) -> Bool {
+  relief = Relief { due_in, room: 0, needs_ms, finishes_in }
+  within_30.allows(0, relief, Gaps { ahead: none, behind: none })
+}
+
+test has_time {
+  30, 9999, some(40)   => true
+  30, 10_000, some(40) => false
+  0, 10_000, some(40)  => false
+  30, 10_000, none     => true
 }

@@ -88,13 +88,24 @@ fn Simulation.should_turn_early(self, boat: Size) -> Bool {
   next = @next_due(boat, @heading(boat)) else return false
   if @platform_of(next.boat) != platform { return false }
 
-  riders = @vessels[boat].cabin.riders
-  ahead = @platforms[platform].queue.count_ahead_of(riders)
-  if not @has_time(next.boat, early_turn.relief_within, ahead + riders.size) { return false }
-
-  relief = Relief { due_in: next.seconds, room: @vessels[next.boat].cabin.room() - ahead }
   other_way = @gaps(boat, @heading(boat).opposite())
-  early_turn.allows(riders.size, relief, other_way)
+  early_turn.allows(@vessels[boat].cabin.riders.size, @relief_for(boat, next), other_way)
+}
+
+// What the next boat could do for this one's riders, if they were put ashore now.
+fn Simulation.relief_for(self, boat: Size, next: Due) -> Relief {
+  riders = @vessels[boat].cabin.riders
+  ahead = @platforms[@platform_of(boat)].queue.count_ahead_of(riders)
+  cabin = @vessels[next.boat].cabin
+  (finish, handling) = (@scenario.boats[next.boat].finish, @scenario.handling)
+  Relief {
+    due_in: next.seconds,
+    room: cabin.room() - ahead,
+    needs_ms: handling.dock_time * 1000
+      + cabin.riders.size * handling.alight_time
+      + (ahead + riders.size) * handling.board_time,
+    finishes_in: if finish == 0 { none } else { finish - @now },
+  }
 }
 
 fn Simulation.turn_early(edit self, boat: Size) {

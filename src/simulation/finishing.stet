@@ -53,16 +53,6 @@ fn Simulation.has_finished(self, boat: Size) -> Bool {
   0 < @scenario.boats[boat].finish <= @now
 }
 
-// Whether a boat that comes in so many seconds can dock, let everyone off and board this many
-// before it finishes.
-fn Simulation.has_time(self, boat: Size, due_in: Int, boarding: Int) -> Bool {
-  (finish, handling) = (@scenario.boats[boat].finish, @scenario.handling)
-  done_ms = (@now + due_in + handling.dock_time) * 1000
-    + @vessels[boat].cabin.riders.size * handling.alight_time
-    + boarding * handling.board_time
-  finish == 0 or done_ms < finish * 1000
-}
-
 // A boat that stayed at a pier in a narrow would block the canal.
 fn Simulation.can_tie_up(self, boat: Size) -> Bool {
   @has_finished(boat)
