@@ -87,37 +87,70 @@ pub type Simulation {
   // The one that each leg is part of. Without Shuttle there are none.
   sections: List<Section>,
 }
+  // The canal is the scenario's, and no pier is beyond its ends.
+  claim @scenario.makes_sense()
+  claim @scenario.has_narrows(@traffic.water.narrows)
+  claim @traffic.water.spacing == @scenario.handling.spacing * 100
+  claim if @rule.shuttle { are_sections_of(@sections, @scenario) } else { @sections.is_empty() }
+  claim @platforms.size == @scenario.piers.size * 2
+  claim every pier in @scenario.piers {
+    @scenario.first_end() <= pier.at * 100 <= @scenario.last_end()
+  }
+
+  // Each boat has the limit that it was given, and is where its activity says.
+  claim @vessels.size == @scenario.boats.size and @traffic.water.boats.size == @vessels.size
+  claim every id, vessel in @vessels { vessel.cabin.limit == @scenario.boats[id].passenger_limit }
+  claim every boat in @traffic.water.boats {
+    @scenario.first_end() <= boat.at <= @scenario.last_end()
+  }
+  claim every id, vessel in @vessels { vessel.is_in_place(@scenario, @traffic, id) }
+  claim every id, vessel in @vessels { vessel.is_fairly_tied_up(@scenario, @traffic, id, @now) }
+
+  // Each boat is running, has tied up, or is waiting for its start. None falls behind the clock.
+  claim every id in @running { id < @vessels.size and @scenario.boats[id].start <= @now }
+  claim are_latest_first(@to_start, @scenario)
+  claim every id, vessel in @vessels {
+    start = @scenario.boats[id].start
+    is_to_start = vessel.activity is :not_started and vessel.busy_until_ms >= start * 1000
+    @running.has(id) or vessel.activity is :tied_up or (is_to_start and @to_start.has(id))
+  }
+  claim every vessel in @vessels {
+    vessel.activity is :tied_up or vessel.busy_until_ms >= @now * 1000
+  }
+
+  // The log agrees with the boats, the platforms and the clock.
+  claim every id, vessel in @vessels { vessel.agrees_with_log(@calls, id) }
+  claim every id, vessel in @vessels {
+    vessel.is_logged_its_way(@calls, @scenario, @traffic.water.boats[id].heading)
+  }
+  claim every index, call in @calls { call.agrees_with_boat(index, @vessels, @now) }
+  claim are_last_departures(@platforms, @calls)
+  claim every second in @service_since..@now { has_service(@scenario, @calls, second) }
+
+  // Every call in it keeps the rules that `run` promises.
+  claim every call in @calls { call.is_within_limit(@scenario) }
+  claim every call in @calls { call.is_fairly_held(@calls, @rule) }
+  claim every call in @calls { call.heeds_water(@scenario, @rule) }
+  claim every call in @calls { call.heeds_finish(@scenario) }
+  claim every call in @calls { call.spans_no_break(@calls, @scenario) }
+
+  // Whoever has turned up and hasn't arrived is in one queue, in one cabin or on one footpath,
+  // exactly as they were drawn, and nobody else is in any.
+  claim are_in_order(@riders) and @journeys.size <= @riders.size
+  claim every rider in @riders[@journeys.size..] { rider.started_at >= @now }
+  claim every journey in @journeys { journey.is_at_one_stage() }
+  claim match_cabins(@journeys, @riders, @vessels)
+  claim match_queues(@journeys, @riders, @platforms)
+  claim match_footpaths(@journeys, @riders, @footpaths)
+
+  // The rest say what a method may change. None changes what the run was given.
   claim every method {
     @scenario == old @scenario and @rule == old @rule and @riders == old @riders
   }
 
-  // Each boat has the limit that it was given, and has never left a pier with more aboard.
-  claim @vessels.size == @scenario.boats.size
-  claim every id, vessel in @vessels { vessel.cabin.limit == @scenario.boats[id].passenger_limit }
-  claim every call in @calls { call.is_within_limit(@scenario) }
-
-  // The waterway is the scenario's, and a boat that's making a call is at its pier.
-  claim @scenario.makes_sense()
-  claim @scenario.has_narrows(@traffic.water.narrows)
-  claim @traffic.water.spacing == @scenario.handling.spacing * 100
-  claim @traffic.water.boats.size == @vessels.size
-  claim every id, vessel in @vessels {
-    if vessel.is_at_pier() or vessel.activity is :tied_up {
-      @scenario.piers.get(vessel.pier) is some(pier)
-        and @traffic.water.boats[id].at == pier.at * 100
-    }
-  }
-
-  // The sections are the scenario's too, and no boat has cast off into one that was closed.
-  claim if @rule.shuttle { are_sections_of(@sections, @scenario) } else { @sections.is_empty() }
-  claim every call in @calls { call.heeds_water(@scenario, @rule) }
-
-  // No pier or boat is beyond the canal's ends.
-  claim every pier in @scenario.piers {
-    @scenario.first_end() <= pier.at * 100 <= @scenario.last_end()
-  }
-  claim every boat in @traffic.water.boats {
-    @scenario.first_end() <= boat.at <= @scenario.last_end()
+  // Nobody boards a boat that has finished, and one that has tied up stays where it is.
+  claim every method {
+    @has_no_late_boarding(old self) and @has_stayed_tied_up(old self)
   }
 
   // Only `sail` moves a boat or its canopy. The other exceptions are its callers.
@@ -133,119 +166,13 @@ pub type Simulation {
     @traffic.water.starts == old @traffic.water.starts
   }
 
-  // A call shows a departure only once its boat has cast off, and a pier's last departure is the
-  // latest of those.
-  claim every id, vessel in @vessels {
-    if vessel.is_at_pier() or vessel.activity is :tied_up { has_open_call(@calls, id, vessel) }
-  }
-  claim every index, call in @calls {
-    match call.left_at {
-      some(left) => call.arrived_at <= left <= @now
-      none => call.arrived_at <= @now
-        and (@vessels[call.boat].is_at_pier() or @vessels[call.boat].activity is :tied_up)
-        and @vessels[call.boat].call == index
-    }
-  }
-  claim every call in @calls {
-    if call.left_at is some(left) {
-      index = platform_at(call.pier, call.heading)
-      @platforms.get(index)?.last_departure is some(last) and left <= last.at
-    }
-  }
-  claim every index, platform in @platforms {
-    if platform.last_departure is some(last) { is_logged(@calls, index, last) }
-  }
-  claim every id, vessel in @vessels {
-    heading = @traffic.water.boats[id].heading
-    far_end = if heading is :outbound { @scenario.piers.size - 1 } else { 0 }
-    if vessel.activity is :boarding or (vessel.activity is :unloading and vessel.pier != far_end) {
-      @calls[vessel.call].heading == heading
-    }
-  }
-
-  // Nobody boards a boat that has finished, and one that has tied up stays where it is.
-  claim every method {
-    @has_no_late_boarding(old self) and @has_stayed_tied_up(old self)
-  }
-  claim every call in @calls { call.heeds_finish(@scenario) }
-
-  // A boat has tied up just if its last call says so, and then it's empty and outside the narrows.
-  claim every call in @calls {
-    (call.tied_up_at is not none)
-      == (call.left_at is none and @vessels[call.boat].activity is :tied_up)
-  }
-  claim every id, vessel in @vessels {
-    if vessel.activity is :tied_up {
-      has_finished_by(@scenario, id, @now)
-        and vessel.cabin.riders.is_empty()
-        and not @scenario.is_too_narrow(@traffic.water.boats[id].at)
-    }
-  }
-
-  // A boat is in line for a narrow only on its way to a pier, and so never once it has tied up.
-  claim every id, vessel in @vessels {
-    if @traffic.is_in_line(id) {
-      vessel.activity is :not_started | :sailing
-        and @scenario.piers.get(vessel.pier) is some(pier)
-        and @traffic.water.boats[id].at != pier.at * 100
-    }
-  }
-
-  // Each boat is running, has tied up, or is waiting for its start.
-  claim every id in @running { id < @vessels.size and @scenario.boats[id].start <= @now }
-  claim are_latest_first(@to_start, @scenario)
-  claim every id, vessel in @vessels {
-    start = @scenario.boats[id].start
-    is_to_start = vessel.activity is :not_started and vessel.busy_until_ms >= start * 1000
-    @running.has(id) or vessel.activity is :tied_up or (is_to_start and @to_start.has(id))
-  }
-
-  // No headway spans a break in service, and no tie-up is backdated to make one.
-  claim every call in @calls { call.spans_no_break(@calls, @scenario) }
-  claim every second in @service_since..@now { has_service(@scenario, @calls, second) }
+  // No tie-up is backdated, which would make a break in service.
   claim every method except [tick, run_to_end] {
     every id in 0..@vessels.size {
       if is_running(@scenario, old @calls, id, old @now) {
         is_running(@scenario, @calls, id, old @now)
       }
     }
-  }
-
-  // Each hold in the log had its reason, and each of its seconds was a second on the clock.
-  claim every call in @calls { call.is_fairly_held(@calls, @rule) }
-  claim every vessel in @vessels {
-    vessel.activity is not :unloading or @calls[vessel.call].held == 0
-  }
-  claim every vessel in @vessels {
-    vessel.activity is :tied_up or vessel.busy_until_ms >= @now * 1000
-  }
-  claim every vessel in @vessels {
-    if vessel.is_at_pier() {
-      vessel.busy_until_ms >= (@calls[vessel.call].arrived_at + @calls[vessel.call].held) * 1000
-    }
-  }
-
-  // Whoever has turned up and hasn't arrived is in one queue, in one cabin or on one footpath,
-  // exactly as they were drawn, and nobody else is in any.
-  claim @platforms.size == @scenario.piers.size * 2
-  claim are_in_order(@riders) and @journeys.size <= @riders.size
-  claim every rider in @riders[@journeys.size..] { rider.started_at >= @now }
-  claim every journey in @journeys { journey.aboard_since is none or journey.arrived_at is none }
-  claim every journey in @journeys {
-    if journey.is_walking { journey.aboard_since is none and journey.arrived_at is none }
-  }
-  claim every rider: Rider {
-    is_aboard =
-      journey_of(rider, @riders, @journeys) is some(journey) and journey.aboard_since is not none
-    count_aboard(@vessels, rider) == if is_aboard { 1 } else { 0 }
-  }
-  claim every rider: Rider {
-    is_waiting = journey_of(rider, @riders, @journeys) is some(journey) and journey.is_waiting()
-    count_queued(@platforms, rider) == if is_waiting { 1 } else { 0 }
-  }
-  claim every rider: Rider {
-    is_walking = journey_of(rider, @riders, @journeys) is some(journey) and journey.is_walking
-    count_walking(@footpaths, rider) == if is_walking { 1 } else { 0 }
   }
 
   // Only the clock changes a wait. Nothing that a boat does resets one, not even a turn.

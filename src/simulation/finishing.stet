@@ -27,6 +27,21 @@ spec fn is_berth(canal: Scenario, pier: Int) -> Bool {
   canal.piers.get(pier) is some(place) and not canal.is_too_narrow(place.at * 100)
 }
 
+// A boat that has tied up has finished, and is empty and outside the narrows.
+spec fn Vessel.is_fairly_tied_up(
+  self,
+  canal: Scenario,
+  traffic: Traffic,
+  id: Int,
+  now: Int,
+) -> Bool {
+  at = traffic.water.boats.get(id)?.at else return false
+  @activity is not :tied_up
+    or (has_finished_by(canal, id, now)
+      and @cabin.riders.is_empty()
+      and not canal.is_too_narrow(at))
+}
+
 // Everyone who's aboard a boat that had finished by `before` was aboard it then.
 spec fn Simulation.has_no_late_boarding(self, before: Simulation) -> Bool {
   @vessels.size == before.vessels.size and every id, was in before.vessels {

@@ -16,6 +16,15 @@ spec fn Journey.is_waiting(self) -> Bool {
   @aboard_since is none and @arrived_at is none and not @is_walking
 }
 
+// A rider is at most one of aboard, on foot and arrived.
+spec fn Journey.is_at_one_stage(self) -> Bool {
+  if @is_walking {
+    @aboard_since is none and @arrived_at is none
+  } else {
+    @aboard_since is none or @arrived_at is none
+  }
+}
+
 spec fn Journey.time_ridden(self, now: Int) -> Int { @time_aboard + now - (@aboard_since else now) }
 
 fn Journey.step_off(edit self, now: Int) {
@@ -42,6 +51,31 @@ pub spec fn Simulation.journey_time_of(self, id: Int) -> Int {
 pub spec fn Simulation.wait_of(self, id: Int) -> Int {
   journey = @journeys.get(id) else return 0
   @journey_time_of(id) - journey.time_ridden(@now)
+}
+
+// The cabins hold each rider whose journey says that they're aboard, once, and nobody else.
+spec fn match_cabins(journeys: [Journey], riders: [Rider], vessels: [Vessel]) -> Bool {
+  every rider: Rider {
+    is_aboard =
+      journey_of(rider, riders, journeys) is some(journey) and journey.aboard_since is not none
+    count_aboard(vessels, rider) == if is_aboard { 1 } else { 0 }
+  }
+}
+
+// The same goes for the queues and those who are waiting.
+spec fn match_queues(journeys: [Journey], riders: [Rider], platforms: [Platform]) -> Bool {
+  every rider: Rider {
+    is_waiting = journey_of(rider, riders, journeys) is some(journey) and journey.is_waiting()
+    count_queued(platforms, rider) == if is_waiting { 1 } else { 0 }
+  }
+}
+
+// The same goes for the footpaths and those who are walking.
+spec fn match_footpaths(journeys: [Journey], riders: [Rider], footpaths: [Footpath]) -> Bool {
+  every rider: Rider {
+    is_walking = journey_of(rider, riders, journeys) is some(journey) and journey.is_walking
+    count_walking(footpaths, rider) == if is_walking { 1 } else { 0 }
+  }
 }
 
 // This is none if anything about the rider, such as their starting time, isn't as it was drawn.

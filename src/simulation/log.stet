@@ -56,11 +56,52 @@ pub spec fn Call.heeds_water(self, scenario: Scenario, rule: Rule) -> Bool {
     and leads_into_flood(scenario, @pier, @heading, left))
 }
 
-spec fn has_open_call(calls: [Call], boat: Int, vessel: Vessel) -> Bool {
-  calls.get(vessel.call) is some(call)
-    and call.boat == boat
-    and call.pier == vessel.pier
+// A call shows a departure only once its boat has cast off, and a tie-up just if the boat is still
+// there and has tied up. `index` is its place in the log.
+spec fn Call.agrees_with_boat(self, index: Int, vessels: [Vessel], now: Int) -> Bool {
+  vessel = vessels.get(@boat) else return false
+  match @left_at {
+    some(left) => @arrived_at <= left <= now and @tied_up_at is none
+    none => @arrived_at <= now
+      and (vessel.is_at_pier() or vessel.activity is :tied_up)
+      and vessel.call == index
+      and (@tied_up_at is not none) == (vessel.activity is :tied_up)
+  }
+}
+
+// A boat that's making a call or has tied up has that call in the log, with no departure. Any hold
+// comes after unloading, and each of its seconds was a second on the clock.
+spec fn Vessel.agrees_with_log(self, calls: [Call], id: Int) -> Bool {
+  if @activity is :not_started | :sailing { return true }
+  calls.get(@call) is some(call)
+    and call.boat == id
+    and call.pier == @pier
     and call.left_at is none
+    and (@activity is not :unloading or call.held == 0)
+    and (@activity is :tied_up or @busy_until_ms >= (call.arrived_at + call.held) * 1000)
+}
+
+// A boat's call shows the way that it's facing, unless it has yet to turn at the far end.
+spec fn Vessel.is_logged_its_way(self, calls: [Call], canal: Scenario, heading: Heading) -> Bool {
+  far_end = if heading is :outbound { canal.piers.size - 1 } else { 0 }
+  if @activity is :boarding or (@activity is :unloading and @pier != far_end) {
+    calls.get(@call) is some(call) and call.heading == heading
+  } else {
+    true
+  }
+}
+
+// Each platform's last departure is the latest that the log has from there.
+spec fn are_last_departures(platforms: [Platform], calls: [Call]) -> Bool {
+  (every call in calls {
+    if call.left_at is some(left) {
+      index = platform_at(call.pier, call.heading)
+      platforms.get(index)?.last_departure is some(last) and left <= last.at
+    }
+  })
+    and every index, platform in platforms {
+      if platform.last_departure is some(last) { is_logged(calls, index, last) }
+    }
 }
 
 spec fn is_logged(calls: [Call], platform: Int, departure: Departure) -> Bool {

@@ -76,6 +76,21 @@ fn Simulation.distance_to_pier(self, boat: Size) -> Int {
   @traffic.position(boat).distance_to(centimeters(@scenario.piers[@vessels[boat].pier].at))
 }
 
+// A boat that's making a call or has tied up is at its pier. One is in line for a narrow only on
+// its way to a pier, and so never once it has tied up.
+spec fn Vessel.is_in_place(self, canal: Scenario, traffic: Traffic, id: Int) -> Bool {
+  at = traffic.water.boats.get(id)?.at else return false
+  if traffic.is_in_line(id) {
+    @activity is :not_started | :sailing
+      and canal.piers.get(@pier) is some(pier)
+      and at != pier.at * 100
+  } else if @is_at_pier() or @activity is :tied_up {
+    canal.piers.get(@pier) is some(pier) and at == pier.at * 100
+  } else {
+    true
+  }
+}
+
 // Whether a boat fits under each bridge that it has gone by or moved off from since `before`.
 spec fn Simulation.has_cleared_bridges(self, before: Simulation, boat: Int, now: Int) -> Bool {
   from = before.traffic.water.boats.get(boat)?.at else return false
