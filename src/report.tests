@@ -2,7 +2,7 @@ import ./random_canals { random_day, random_shifts }
 import ./rule { Rule }
 import ./samples { boat, party, report_on, turn_back, wide_canal }
 import ./scenario { Scenario }
-import ./simulation { Timing, time_riders }
+import ./stopwatch { Timing, time_riders }
 import ./units { Heading }
 
 test "a wait counts at the pier where its rider started" {
@@ -82,10 +82,10 @@ fn expect_mean(found: F64, total: F64, count: Int) {
 
 fn expect_waits(found: Waits, timings: [Timing]) {
   expect found.riders == timings.size
-  expect found.delivered == timings.count(timing => timing.last_seen is :gone)
-  expect found.still_aboard == timings.count(timing => timing.last_seen is :aboard)
-  expect found.still_waiting == timings.count(timing => timing.last_seen is :queued)
-  expect found.still_walking == timings.count(timing => timing.last_seen is :on_foot)
+  expect found.delivered == timings.count(timing => timing.place is :elsewhere)
+  expect found.still_aboard == timings.count(timing => timing.place is :boat)
+  expect found.still_waiting == timings.count(timing => timing.place is :queue(_))
+  expect found.still_walking == timings.count(timing => timing.place is :path(_))
   expect found.walked == timings.count(timing => timing.seconds_on_foot > 0)
 
   waited = timings.map(timing => timing.seconds_queued + timing.seconds_on_foot)

@@ -351,22 +351,37 @@ fn Simulation.expect_finishes_heeded(self, calls: [Call], boats: [Position], pla
 }
 
 // Where a rider is. One who's on foot has the pier that they set off from.
-type Place = queue(Int) | boat | path(Int) | elsewhere
+pub type Place = queue(Int) | boat | path(Int) | elsewhere
 
+// Finds everyone by looking in the queues, cabins and footpaths, and not at their journeys.
 fn Simulation.places(self) -> List<Place> {
   var places = List.filled(@riders.size, Place.elsewhere)
   for vessel in @vessels {
-    for rider in vessel.cabin.riders { places[rider.id] = :boat }
+    for rider in vessel.cabin.riders { mark_found(edit places, rider, :boat) }
   }
 
   for index, platform in @platforms {
-    for rider in platform.queue.riders { places[rider.id] = :queue(index / 2) }
+    for rider in platform.queue.riders { mark_found(edit places, rider, :queue(index / 2)) }
     for party in @footpaths[index].parties {
-      for rider in party.riders { places[rider.id] = :path(index / 2) }
+      for rider in party.riders { mark_found(edit places, rider, :path(index / 2)) }
     }
   }
 
   places
+}
+
+fn mark_found(edit places: List<Place>, rider: Rider, place: Place) {
+  expect places[rider.id] is :elsewhere
+  places[rider.id] = place
+}
+
+// Shows where every rider is at the end of each second of a run.
+pub fn follow_riders(canal: Scenario, rule: Rule, see: fn([Place])) {
+  var run = Simulation(canal, rule)
+  for _ in 0..canal.end {
+    run.tick()
+    see(run.places())
+  }
 }
 
 // Follows each rider through the last second. `strides` has how far each has gone since a pier.
@@ -555,57 +570,4 @@ test "boats that finish all tie up, and one that doesn't still gets every rider 
       expect run.calls.count(call => call.boat == id and call.tied_up_at is not none) == 1
     }
   }
-}
-
-// What someone with a stopwatch saw of one rider.
-pub data Timing {
-  rider: Rider,
-  seconds_queued: Int = 0,
-  seconds_aboard: Int = 0,
-  seconds_on_foot: Int = 0,
-  last_seen: Whereabouts = :gone,
-  // Whether they were on foot the last time that they were seen anywhere.
-  ended_on_foot: Bool = false,
-}
-
-pub fn Timing.came_by_boat(self) -> Bool { @last_seen is :gone and not @ended_on_foot }
-
-pub type Whereabouts = queued | aboard | on_foot | gone
-
-// Times everyone by looking in the queues, cabins and footpaths each second, not at their journeys.
-pub fn time_riders(canal: Scenario, rule: Rule) -> List<Timing> {
-  var timings = draw(canal.demand, canal.seed).map(rider => Timing { rider })
-  timings.retain(timing => timing.rider.started_at < canal.end)
-
-  var run = Simulation(canal, rule)
-  for _ in 0..canal.end {
-    run.tick()
-    for edit timing in timings {
-      if timing.last_seen is not :gone { timing.ended_on_foot = timing.last_seen is :on_foot }
-      timing.last_seen = :gone
-    }
-
-    for platform in run.platforms {
-      for rider in platform.queue.riders {
-        timings[rider.id].seconds_queued += 1
-        timings[rider.id].last_seen = :queued
-      }
-    }
-
-    for vessel in run.vessels {
-      for rider in vessel.cabin.riders {
-        timings[rider.id].seconds_aboard += 1
-        timings[rider.id].last_seen = :aboard
-      }
-    }
-
-    for footpath in run.footpaths {
-      for rider in footpath.parties.into_list().flat_map(party => party.riders) {
-        timings[rider.id].seconds_on_foot += 1
-        timings[rider.id].last_seen = :on_foot
-      }
-    }
-  }
-
-  timings
 }
