@@ -7,15 +7,11 @@ import ./random_canals {
   random_canal, random_rule, turn_at_any_chance, with_finishes, with_shuttle,
 }
 import ./samples { calls_of }
-import ./scenario { Boat }
-import ./traffic { holds_a_place }
-
-// Whether boats could pass anywhere from one point to another, both included.
-fn has_wide_water(canal: Scenario, low: Int, high: Int) -> Bool {
-  low == canal.piers[0].at * 100
-    or high == canal.piers[canal.piers.size - 1].at * 100
-    or canal.passing_places.any(place => place.from * 100 <= high and low <= place.to * 100)
+import ./slow_models {
+  Sighting, has_wide_water, is_closed_ahead, is_past_finish, is_too_low, plain_gap_ahead,
+  plain_gap_behind, plain_level, way_out,
 }
+import ./traffic { holds_a_place }
 
 // Two boats that drew level or changed places both touched some wide water on the way.
 fn expect_no_passing(canal: Scenario, before: [Position], after: [Position]) {
@@ -66,7 +62,7 @@ data Move {
 }
 
 fn expect_no_bridge_strike(canal: Scenario, move: Move) {
-  level = canal.water_levels.last_where(reading => reading.start <= move.now)?.level else 0
+  level = plain_level(canal, move.now)
   for bridge in canal.bridges {
     at = bridge.at * 100
     if move.from <= at < move.to or move.to < at <= move.from {
@@ -155,114 +151,20 @@ fn Simulation.expect_nobody_stranded(self) {
   }
 }
 
-// Whether a boat could go this far straight ahead with its canopy down, as the water is now.
-fn Simulation.fits_all_along(self, from: Position, distance: Int) -> Bool {
-  level = @scenario.water_levels.last_where(reading => reading.start <= @now)?.level else 0
-  @scenario.bridges.all(bridge => {
-    is_on_the_way = 0 <= from.distance_to(bridge.at * 100) <= distance
-    not is_on_the_way or level + @scenario.canopy.lowered < bridge.clearance
-  })
-}
-
-// How far a boat has to go to call at a pier going one way, found by following it from end to end.
-// It's none if a bridge would stop the boat.
-fn Simulation.plain_route(self, boat: Size, pier: Int, heading: Heading) -> Int? {
-  piers = @scenario.piers
-  is_end = pier == 0 or pier == piers.size - 1
-  var position = @traffic.position(boat), gone = 0
-  loop {
-    ahead = position.distance_to(piers[pier].at * 100)
-    has_cast_off = gone + ahead == 0 and @vessels[boat].pier != pier
-    if ahead >= 0 and (is_end or position.heading == heading) and not has_cast_off {
-      return if @fits_all_along(position, ahead) { gone + ahead } else { none }
-    }
-
-    end = piers[if position.heading is :outbound { piers.size - 1 } else { 0 }].at * 100
-    if not @fits_all_along(position, position.distance_to(end)) { return none }
-    gone += position.distance_to(end)
-    position = Position { at: end, heading: position.heading.opposite() }
-  }
-}
-
-// Whether a bridge that no boat fits under lies between the turning piers on each side of the water
-// that's ahead of a pier. Beyond an end there's no section.
-fn is_closed_ahead(canal: Scenario, pier: Int, heading: Heading, now: Int) -> Bool {
-  var low = if heading is :outbound { pier } else { pier - 1 }
-  var high = low + 1
-  if low < 0 or high == canal.piers.size { return false }
-  while low > 0 and not canal.piers[low].can_turn { low -= 1 }
-  while high < canal.piers.size - 1 and not canal.piers[high].can_turn { high += 1 }
-
-  level = canal.water_levels.last_where(reading => reading.start <= now)?.level else 0
-  canal.bridges.any(
-    bridge => canal.piers[low].at < bridge.at < canal.piers[high].at
-      and level + canal.canopy.lowered >= bridge.clearance
-  )
-}
-
-// The way that a shuttling boat would leave a pier, or none if it would wait there for water.
-fn way_out(canal: Scenario, pier: Int, arriving: Heading, now: Int) -> Heading? {
-  if pier == 0 or pier == canal.piers.size - 1 {
-    inward = if pier == 0 { Heading.outbound } else { Heading.inbound }
-    return if is_closed_ahead(canal, pier, inward, now) { none } else { inward }
-  }
-
-  if not canal.piers[pier].can_turn { return arriving }
-  [arriving, arriving.opposite()].first_where(way => not is_closed_ahead(canal, pier, way, now))
-}
-
-// Like `plain_route`, but with Shuttle, and found by following the boat from call to call.
-fn Simulation.plain_shuttle_route(self, boat: Size, pier: Int, heading: Heading) -> Int? {
-  var position = @traffic.position(boat), next = @vessels[boat].pier, gone = 0
-
-  // That's enough calls to make every one that it ever would.
-  for _ in 0..=2 * @scenario.piers.size {
-    at = @scenario.piers[next].at * 100
-    if not @fits_all_along(position, position.distance_to(at)) { return none }
-    gone += position.distance_to(at)
-    position = Position { at, heading: try way_out(@scenario, next, position.heading, @now) }
-    if (next, position.heading) == (pier, heading) { return gone }
-    next += if position.heading is :outbound { 1 } else { -1 }
-  }
-
-  none
-}
-
-fn is_past_finish(planned: Boat, now: Int) -> Bool { planned.finish != 0 and now >= planned.finish }
-
-// What the dispatcher should see from a boat's pier, going by the log and the boats' places.
-fn Simulation.plain_gaps(self, boat: Size, heading: Heading) -> Gaps {
-  pier = @vessels[boat].pier
-  var due = List<Int>()
-  for other, planned in @scenario.boats {
-    if other == boat or planned.start >= @now or is_past_finish(planned, @now) { continue }
-    route = if @rule.shuttle {
-      @plain_shuttle_route(other, pier, heading)
-    } else {
-      @plain_route(other, pier, heading)
-    }
-
-    if route is some(distance) { due.push(distance.ceil_div(@scenario.handling.speed)) }
-  }
-
-  var ahead: Int? = none, latest = 0
-  for call in @calls {
-    if call.pier == pier
-        and call.heading == heading
-        and call.left_at is some(left)
-        and left >= latest {
-      latest = left
-      ahead = @now - left
-    }
-  }
-
-  Gaps { ahead, behind: due.min() }
-}
-
+// From each boat's pier, the dispatcher sees what the log and the boats' places say that it should.
 fn Simulation.expect_true_gaps(self) {
+  boats = List.filled_by(@vessels.size, id => Sighting {
+    position: @traffic.position(id),
+    pier: @vessels[id].pier,
+  })
+
   for id, vessel in @vessels {
     if vessel.activity is :not_started | :sailing | :tied_up { continue }
-    for heading in Heading.all { expect @gaps(id, heading) == @plain_gaps(id, heading) }
+    for heading in Heading.all {
+      ahead = plain_gap_ahead(@calls, vessel.pier, heading, @now)
+      behind = plain_gap_behind(@scenario, @rule, boats, id, heading, @now)
+      expect @gaps(id, heading) == Gaps { ahead, behind }
+    }
   }
 }
 
@@ -271,11 +173,8 @@ fn Simulation.has_idled(self, boat: Size, before: [Position]) -> Bool {
   (at, heading) = (before[boat].at, before[boat].heading)
   if @vessels[boat].activity is not :sailing or @traffic.position(boat).at != at { return false }
 
-  level = @scenario.water_levels.last_where(reading => reading.start < @now)?.level else 0
   for bridge in @scenario.bridges {
-    if bridge.at * 100 == at and level + @scenario.canopy.lowered >= bridge.clearance {
-      return false
-    }
+    if bridge.at * 100 == at and is_too_low(@scenario, bridge, @now - 1) { return false }
   }
 
   for narrow in @traffic.water.narrows {
@@ -288,12 +187,16 @@ fn Simulation.has_idled(self, boat: Size, before: [Position]) -> Bool {
   true
 }
 
+// What to compare a call with, if it wasn't in the log a second ago.
+fn just_begun(call: Call, now: Int) -> Call {
+  Call { boat: call.boat, pier: call.pier, heading: call.heading, arrived_at: now }
+}
+
 // Judges what each boat did at a pier in the last second, by that second's water.
 fn Simulation.expect_water_heeded(self, before: [Call]) {
   now = @now - 1
   for index, call in @calls {
-    was = before.get(index)
-      else Call { boat: call.boat, pier: call.pier, heading: call.heading, arrived_at: now }
+    was = before.get(index) else just_begun(call, now)
     if call == was { continue }
 
     has_turned = call.turned_for_water and not was.turned_for_water
@@ -327,8 +230,7 @@ fn Simulation.expect_water_heeded(self, before: [Call]) {
 fn Simulation.expect_finishes_heeded(self, calls: [Call], boats: [Position], places: [Place]) {
   now = @now - 1
   for index, call in @calls {
-    was = calls.get(index)
-      else Call { boat: call.boat, pier: call.pier, heading: call.heading, arrived_at: now }
+    was = calls.get(index) else just_begun(call, now)
     if not is_past_finish(@scenario.boats[call.boat], now) {
       expect call.tied_up_at is none
       continue
