@@ -18,7 +18,7 @@ fn beside_any_pier(piers: [Pier], at: Int) -> Int {
 }
 
 // Everyone has turned up, and the water is low enough for every bridge, by 600 seconds.
-pub fn random_canal(edit rng: Rng) -> Scenario {
+fn random_canal(edit rng: Rng) -> Scenario {
   var piers = List<Pier>(), length = 0
   for _ in 0..2 + rng.below(4) {
     length += 10 + 10 * rng.below(6)
@@ -81,7 +81,7 @@ pub fn random_canal(edit rng: Rng) -> Scenario {
   }
 }
 
-pub fn random_rule(edit rng: Rng) -> Rule {
+fn random_rule(edit rng: Rng) -> Rule {
   early_turn = EarlyTurn {
     relief_within: rng.below(60),
     min_gap: rng.below(10),
@@ -97,13 +97,13 @@ pub fn random_rule(edit rng: Rng) -> Rule {
 }
 
 // A walk between piers may take one second, or outlast a flood.
-pub fn with_shuttle(edit rng: Rng, rule: Rule) -> Rule {
+fn with_shuttle(edit rng: Rng, rule: Rule) -> Rule {
   Rule { ..rule, shuttle: true, walk_speed: one_of(edit rng, [0, 0, 30, 125, 9000]) }
 }
 
 // Most of the boats finish, some while they're making their first call, and some as the water
 // changes.
-pub fn with_finishes(edit rng: Rng, canal: Scenario) -> Scenario {
+fn with_finishes(edit rng: Rng, canal: Scenario) -> Scenario {
   boats = canal.boats.map(boat => {
     (soon, later) = (boat.start + 1 + rng.below(20), boat.start + 1 + rng.below(600))
     Boat { ..boat, finish: one_of(edit rng, [0, soon, later, later, 100 + 100 * rng.below(6)]) }
@@ -112,7 +112,24 @@ pub fn with_finishes(edit rng: Rng, canal: Scenario) -> Scenario {
   Scenario { ..canal, boats }
 }
 
-pub const turn_at_any_chance = EarlyTurn { relief_within: 600, min_gap: 0, max_put_ashore: 8 }
+const turn_at_any_chance = EarlyTurn { relief_within: 600, min_gap: 0, max_put_ashore: 8 }
+
+// A canal and a rule, for a whole run. A random rule seldom turns a boat that has riders aboard, so
+// with `eager_turns` it turns one at any chance.
+pub fn random_trial(
+  edit rng: Rng,
+  shuttle: Bool = false,
+  finishes: Bool = false,
+  eager_turns: Bool = false,
+) -> (Scenario, Rule) {
+  var canal = random_canal(edit rng)
+  if finishes { canal = with_finishes(edit rng, canal) }
+
+  var rule = random_rule(edit rng)
+  if shuttle { rule = with_shuttle(edit rng, rule) }
+  if eager_turns { rule.early_turn = turn_at_any_chance }
+  (canal, rule)
+}
 
 // A canal and a rule. The run may be cut short at any second, and a boat may take no passengers.
 pub fn random_day(seed: Int, shuttle: Bool = false, finishes: Bool = false) -> (Scenario, Rule) {

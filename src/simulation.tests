@@ -1,11 +1,9 @@
 // Watches whole runs, and judges them by the scenario as it was given. The cases that are worked by
 // hand are beside each part, in simulation/.
 
-import random
+import random { Rng }
 import ./narrows { Narrow }
-import ./random_canals {
-  random_canal, random_rule, turn_at_any_chance, with_finishes, with_shuttle,
-}
+import ./random_canals { random_trial }
 import ./samples { calls_of }
 import ./slow_models {
   Sighting, has_wide_water, is_closed_ahead, is_past_finish, is_too_low, plain_gap_ahead,
@@ -362,20 +360,33 @@ fn watch(canal: Scenario, rule: Rule) -> List<Call> {
   run.calls
 }
 
-test "the rules hold at every second on random canals" {
-  set_time_limit(120s)
-  var calls = List<Call>()
-  for seed in 0..1500 {
-    var rng = random.new(seed)
-    canal = random_canal(edit rng)
-    var rule = random_rule(edit rng)
+// What many runs came to, so that a test can see that they put each rule to the test.
+data Watched { calls: List<Call> = [], empty_departures_after_finish: Int = 0 }
 
-    // A random rule seldom turns a boat that has riders aboard.
-    if seed >= 1000 { rule.early_turn = turn_at_any_chance }
-    calls.append(watch(canal, rule))
+// Watches the canal and the rule that `trial` makes from each seed.
+fn watch_each(seeds: Int, trial: fn(Int, edit Rng) -> (Scenario, Rule)) -> Watched {
+  var watched = Watched {}
+  for seed in 0..seeds {
+    var rng = random.new(seed)
+    (canal, rule) = trial(seed, edit rng)
+    log = watch(canal, rule)
+    watched.empty_departures_after_finish += log.count(
+      call => call.left_at is some(left)
+        and is_past_finish(canal.boats[call.boat], left)
+        and call.load == 0
+    )
+    watched.calls.append(log)
   }
 
-  // The runs put each rule to the test.
+  watched
+}
+
+test "the rules hold at every second on random canals" {
+  set_time_limit(120s)
+  calls = watch_each(1500, (seed, edit rng) => {
+    random_trial(edit rng, eager_turns: seed >= 1000)
+  }).calls
+
   expect calls.count(call => call.put_ashore > 0) > 100
   expect calls.count(call => call.held > 0) > 100
   expect calls.count(call => call.left_behind > 0) > 100
@@ -383,14 +394,9 @@ test "the rules hold at every second on random canals" {
 
 test "the rules hold at every second on random canals with Shuttle" {
   set_time_limit(120s)
-  var calls = List<Call>()
-  for seed in 0..1000 {
-    var rng = random.new(seed)
-    canal = random_canal(edit rng)
-    var rule = with_shuttle(edit rng, random_rule(edit rng))
-    if seed >= 500 { rule.early_turn = turn_at_any_chance }
-    calls.append(watch(canal, rule))
-  }
+  calls = watch_each(1000, (seed, edit rng) => {
+    random_trial(edit rng, shuttle: true, eager_turns: seed >= 500)
+  }).calls
 
   expect calls.count(call => call.turned_for_water and call.put_ashore > 0) > 100
   expect calls.count(call => call.turned_for_water and call.held > 0) > 100
@@ -398,52 +404,23 @@ test "the rules hold at every second on random canals with Shuttle" {
   expect calls.count(call => call.turned_early) > 100
 }
 
-test "random canals never jam: every rider arrives, and every boat keeps calling" {
-  set_time_limit(120s)
-  var rng = random.new(each(0..400))
-  canal = random_canal(edit rng)
-  rule = random_rule(edit rng)
-  var run = Simulation(canal, if each(false, true) { with_shuttle(edit rng, rule) } else { rule })
-  while run.now < 600 or run.journeys.any(journey => journey.arrived_at is none) {
-    expect run.now < 50_000
-    run.tick()
-  }
-
-  calls_so_far = run.calls.size
-  for _ in 0..1000 { run.tick() }
-  for id in 0..run.vessels.size {
-    expect run.calls[calls_so_far..].any(call => call.boat == id)
-  }
-}
-
 test "the rules hold at every second on random canals where boats finish" {
   set_time_limit(120s)
-  var calls = List<Call>(), passed_up = 0
-  for seed in 0..1500 {
-    var rng = random.new(seed)
-    var canal = with_finishes(edit rng, random_canal(edit rng))
-    var rule = random_rule(edit rng)
-    if seed % 2 == 0 { rule = with_shuttle(edit rng, rule) }
-    if seed >= 750 { rule.early_turn = turn_at_any_chance }
+  watched = watch_each(1500, (seed, edit rng) => {
+    var (canal, rule) =
+      random_trial(edit rng, shuttle: seed % 2 == 0, finishes: true, eager_turns: seed >= 750)
 
     // A random finish seldom comes during a turn, so the first boat's is aimed at one.
     canal.boats[0].finish = 0
     turns = calls_of(canal, 0, rule).filter(call => call.turned_early or call.turned_for_water)
     if turns.first() is some(turn) { canal.boats[0].finish = turn.arrived_at + 1 + rng.below(15) }
-
-    log = watch(canal, rule)
-    passed_up += log.count(
-      call => call.left_at is some(left)
-        and is_past_finish(canal.boats[call.boat], left)
-        and call.load == 0
-    )
-    calls.append(log)
-  }
+    (canal, rule)
+  })
 
   // Empty boats went on from piers in narrows, and others tied up partway through all kinds of
   // call.
-  expect passed_up > 100
-  last_calls = calls.filter(call => call.tied_up_at is not none)
+  expect watched.empty_departures_after_finish > 100
+  last_calls = watched.calls.filter(call => call.tied_up_at is not none)
   expect last_calls.count(call => call.held > 0) > 20
   expect last_calls.count(call => call.put_ashore > 0) > 20
   expect last_calls.count(call => call.waited_for_water > 0) > 20
@@ -451,14 +428,11 @@ test "the rules hold at every second on random canals where boats finish" {
   expect last_calls.count(call => call.turned_for_water) > 20
 }
 
-test "boats that finish all tie up, and one that doesn't still gets every rider there" {
-  set_time_limit(120s)
-  var rng = random.new(each(0..400))
-  var canal = with_finishes(edit rng, random_canal(edit rng))
-  canal.boats[0].finish = 0
-  rule = random_rule(edit rng)
-  var run = Simulation(canal, if each(false, true) { with_shuttle(edit rng, rule) } else { rule })
-  while run.now < 700 or run.journeys.any(journey => journey.arrived_at is none) {
+// Runs until `at_least`, and on until every rider has arrived. In the 1,000 seconds after that,
+// each boat with no finish calls again, and by then each other has tied up.
+fn expect_no_jam(canal: Scenario, rule: Rule, at_least: Int) {
+  var run = Simulation(canal, rule)
+  while run.now < at_least or run.journeys.any(journey => journey.arrived_at is none) {
     expect run.now < 50_000
     run.tick()
   }
@@ -472,4 +446,19 @@ test "boats that finish all tie up, and one that doesn't still gets every rider 
       expect run.calls.count(call => call.boat == id and call.tied_up_at is not none) == 1
     }
   }
+}
+
+test "random canals never jam: every rider arrives, and every boat keeps calling" {
+  set_time_limit(120s)
+  var rng = random.new(each(0..400))
+  (canal, rule) = random_trial(edit rng, shuttle: each(false, true))
+  expect_no_jam(canal, rule, at_least: 600)
+}
+
+test "boats that finish all tie up, and one that doesn't still gets every rider there" {
+  set_time_limit(120s)
+  var rng = random.new(each(0..400))
+  var (canal, rule) = random_trial(edit rng, shuttle: each(false, true), finishes: true)
+  canal.boats[0].finish = 0
+  expect_no_jam(canal, rule, at_least: 700)
 }
