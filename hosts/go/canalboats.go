@@ -22,9 +22,25 @@ var _ string
 
 // Run runs a scenario to its end under one rule. The same input always gives the same report.
 func Run(scenario Scenario, rule Rule) (Report, error) {
-	badNumber := func() error { return cmp.Or(rule.badNumber(), scenario.badNumber()) }
-	if err := rule.check(); err != nil {
-		return Report{}, withNumber(err, badNumber())
+	report, reason := run(scenario, rule)
+	if reason != nil {
+		return Report{}, refusal(reason, cmp.Or(rule.badNumber(), scenario.badNumber()))
+	}
+	return report, nil
+}
+
+// Compare tries each rule on the same riders.
+func Compare(scenario Scenario, rules []Rule) (Comparison, error) {
+	comparison, reason := compare(scenario, rules)
+	if reason != nil {
+		return Comparison{}, refusal(reason, cmp.Or(inList("rules", rules, Rule.badNumber), scenario.badNumber()))
+	}
+	return comparison, nil
+}
+
+func run(scenario Scenario, rule Rule) (Report, error) {
+	if err := checkHoldings(rule); err != nil {
+		return Report{}, err
 	}
 	s := openSession()
 	defer s.close()
@@ -32,22 +48,18 @@ func Run(scenario Scenario, rule Rule) (Report, error) {
 	cScenario, cRule := s.scenario(scenario), rule.toC()
 	var result C.canalboats_ReportOrProblem
 	if C.canalboats_try_run(s.heap, &cScenario, &cRule, &result) != C.canalboats_RETURNED {
-		return Report{}, s.stopped(badNumber())
+		return Report{}, s.whyStopped()
 	}
 	payload := unsafe.Pointer(&result.anon0)
 	if result.kind != C.canalboats_ReportOrProblem_ok {
-		return Report{}, withNumber(s.explain((*C.canalboats_Problem)(payload)), badNumber())
+		return Report{}, s.explain((*C.canalboats_Problem)(payload))
 	}
 	return readReport(*(*C.canalboats_Report)(payload)), nil
 }
 
-// Compare tries each rule on the same riders.
-func Compare(scenario Scenario, rules []Rule) (Comparison, error) {
-	badNumber := func() error { return cmp.Or(inList("rules", rules, Rule.badNumber), scenario.badNumber()) }
-	for _, rule := range rules {
-		if err := rule.check(); err != nil {
-			return Comparison{}, withNumber(err, badNumber())
-		}
+func compare(scenario Scenario, rules []Rule) (Comparison, error) {
+	if err := checkHoldings(rules...); err != nil {
+		return Comparison{}, err
 	}
 	s := openSession()
 	defer s.close()
@@ -57,11 +69,11 @@ func Compare(scenario Scenario, rules []Rule) (Comparison, error) {
 	cRules.data, cRules.size = lend(s, rules, Rule.toC)
 	var result C.canalboats_ComparisonOrProblem
 	if C.canalboats_try_compare(s.heap, &cScenario, cRules, &result) != C.canalboats_RETURNED {
-		return Comparison{}, s.stopped(badNumber())
+		return Comparison{}, s.whyStopped()
 	}
 	payload := unsafe.Pointer(&result.anon0)
 	if result.kind != C.canalboats_ComparisonOrProblem_ok {
-		return Comparison{}, withNumber(s.explain((*C.canalboats_Problem)(payload)), badNumber())
+		return Comparison{}, s.explain((*C.canalboats_Problem)(payload))
 	}
 	return readComparison(*(*C.canalboats_Comparison)(payload)), nil
 }
@@ -86,27 +98,14 @@ func (s *session) close() {
 	runtime.UnlockOSThread()
 }
 
-// stopped says why a call stopped. For a number out of range, the library's own words only name a
-// line of its source.
-func (s *session) stopped(badNumber error) error {
-	if badNumber != nil {
-		return errors.New("canalboats: " + badNumber.Error())
-	}
-	return errors.New("canalboats: " + C.GoString(C.canalboats_stopped()))
-}
+func (s *session) whyStopped() stopped { return stopped(C.GoString(C.canalboats_stopped())) }
 
+// explain gives the library's own words for what makes no sense in a call.
 func (s *session) explain(problem *C.canalboats_Problem) error {
 	var text C.canalboats_Text
 	if C.canalboats_try_explain(s.heap, problem, &text) != C.canalboats_RETURNED {
-		return s.stopped(nil)
+		// It was the problem that refused the call, so this is only a stand-in for its words.
+		return errors.New(string(s.whyStopped()))
 	}
-	return errors.New("canalboats: " + C.GoStringN(text.data, C.int(text.size)))
-}
-
-// withNumber adds to a refusal which number is out of range, if any is.
-func withNumber(refusal, badNumber error) error {
-	if badNumber == nil {
-		return refusal
-	}
-	return errors.New(refusal.Error() + "; " + badNumber.Error())
+	return errors.New(C.GoStringN(text.data, C.int(text.size)))
 }

@@ -3,10 +3,7 @@ package canalboats
 // #include "lib/canalboats.h"
 import "C"
 
-import (
-	"fmt"
-	"unsafe"
-)
+import "unsafe"
 
 type i64 = C.int64_t
 
@@ -120,13 +117,6 @@ var holdings = map[Holding]C.canalboats_Holding{
 	NoHolding:   C.canalboats_Holding_no_holding,
 	KeepHeadway: C.canalboats_Holding_keep_headway,
 	SplitGap:    C.canalboats_Holding_split_gap,
-}
-
-func (r Rule) check() error {
-	if _, known := holdings[r.Holding]; !known {
-		return fmt.Errorf("canalboats: %d isn't a kind of holding", r.Holding)
-	}
-	return nil
 }
 
 func (r Rule) toC() C.canalboats_Rule {
