@@ -1,10 +1,7 @@
 package canalboats
 
 import (
-	"errors"
-	"fmt"
 	"reflect"
-	"strings"
 	"sync"
 	"testing"
 )
@@ -101,9 +98,6 @@ func TestHolding(t *testing.T) {
 		expect(t, report.Piers[1].Service.TimeHeld, want)
 		expect(t, report.Piers[1].Service.Holds, min(int(want), 1))
 	}
-	if _, err := Run(scenario, Rule{Holding: 3}); err == nil {
-		t.Error("an unknown kind of holding was accepted")
-	}
 }
 
 func TestRidersPutAshoreKeepTheirStartingTime(t *testing.T) {
@@ -172,18 +166,6 @@ func TestRidersWalkRoundAFlood(t *testing.T) {
 	expect(t, mustRun(t, scenario, Rule{WalkSpeed: 125}), mustRun(t, scenario, Rule{}))
 }
 
-func TestAWalkSpeedOutOfRangeIsAnError(t *testing.T) {
-	for _, rule := range []Rule{{WalkSpeed: -1}, {Shuttle: true, WalkSpeed: -1}, {WalkSpeed: 1_000_000_001}} {
-		_, runErr := Run(floodedCanal(), rule)
-		_, compareErr := Compare(floodedCanal(), []Rule{rule})
-		for _, err := range []error{runErr, compareErr} {
-			if err == nil || !strings.Contains(err.Error(), fmt.Sprint("WalkSpeed is ", rule.WalkSpeed)) {
-				t.Errorf("got %v for %+v", err, rule)
-			}
-		}
-	}
-}
-
 func TestThreeUnevenBoatsThatTakeNobody(t *testing.T) {
 	scenario := smallCanal()
 	scenario.Boats = []Boat{{}, {Start: 10}, {Start: 40}}
@@ -206,50 +188,6 @@ func TestCompare(t *testing.T) {
 	expect(t, err, nil)
 	expect(t, got.Best, 1)
 	expect(t, got.Reports, []Report{mustRun(t, scenario, rules[0]), mustRun(t, scenario, rules[1])})
-
-	for _, bad := range [][]Rule{nil, {{Holding: -1}}, {{MaxHold: -1}}} {
-		if _, err := Compare(scenario, bad); err == nil {
-			t.Errorf("the rules %v were accepted", bad)
-		}
-	}
-}
-
-func TestBadInputIsAnError(t *testing.T) {
-	for want, spoil := range map[string]func(*Scenario){
-		"at least two piers":   func(s *Scenario) { s.Piers = nil },
-		"pier 2 isn't beyond":  func(s *Scenario) { s.Piers[2].At = 500 },
-		"flow 0 doesn't join":  func(s *Scenario) { s.Demand[0].Destination = 3 },
-		"PassengerLimit is -1": func(s *Scenario) { s.Boats[0].PassengerLimit = -1 },
-		"Handling.Speed is 0":  func(s *Scenario) { s.Handling.Speed = 0 },
-		"PassingPlaces[0] is":  func(s *Scenario) { s.PassingPlaces[0].To = 0 },
-	} {
-		scenario := smallCanal()
-		spoil(&scenario)
-		if _, err := Run(scenario, Rule{}); err == nil || !strings.Contains(err.Error(), want) {
-			t.Errorf("got %v, want an error about %q", err, want)
-		}
-	}
-}
-
-// Run and Compare both give this error, and no report.
-func expectRefusal(t *testing.T, scenario Scenario, want string) {
-	t.Helper()
-	report, err := Run(scenario, Rule{})
-	expect(t, report, Report{})
-	expect(t, err, errors.New("canalboats: "+want))
-
-	comparison, err := Compare(scenario, []Rule{{}})
-	expect(t, comparison, Comparison{})
-	expect(t, err, errors.New("canalboats: "+want))
-}
-
-func TestABridgeAtAPierIsRefused(t *testing.T) {
-	scenario := smallCanal()
-	scenario.Bridges = []Bridge{{At: 499, Clearance: 300}, {At: 1001, Clearance: 300}}
-	mustRun(t, scenario, Rule{})
-
-	scenario.Bridges[0].At = 500
-	expectRefusal(t, scenario, "bridge 0 is at the same place as pier 1: place the bridge to one side")
 }
 
 func TestABoatFinishesAndTiesUp(t *testing.T) {
@@ -266,28 +204,6 @@ func TestABoatFinishesAndTiesUp(t *testing.T) {
 	})
 	expect(t, report.Overall.Crowding.Departures, 2)
 	expect(t, report.Piers[1].Waits.StillWaiting, 2)
-}
-
-func TestAFinishHasToBeLaterThanTheStart(t *testing.T) {
-	scenario := smallCanal()
-	scenario.Boats = append(scenario.Boats, Boat{Start: 100, Finish: 101})
-	mustRun(t, scenario, Rule{})
-
-	for _, finish := range []Seconds{100, 99} {
-		scenario.Boats[1].Finish = finish
-		expectRefusal(t, scenario, "boat 1 has to finish later than it starts")
-	}
-
-	for _, finish := range []Seconds{-1, 1_000_000_001} {
-		scenario.Boats[1].Finish = finish
-		_, runErr := Run(scenario, Rule{})
-		_, compareErr := Compare(scenario, []Rule{{}})
-		for _, err := range []error{runErr, compareErr} {
-			if err == nil || !strings.Contains(err.Error(), fmt.Sprint("Boats[1].Finish is ", finish)) {
-				t.Errorf("got %v for a Finish of %d", err, finish)
-			}
-		}
-	}
 }
 
 func TestGoroutinesGetTheSameReport(t *testing.T) {

@@ -103,7 +103,7 @@ func TestEveryNumberIsNamedJustWhenItIsOutOfRange(t *testing.T) {
 	scenario.Moorings = []Mooring{{Speed: 100}, {Speed: 100}}
 	scenario.Boats = []Boat{{Finish: 50}, {Finish: 50}}
 	scenario.End = 0
-	rules := []Rule{{EarlyTurn: &EarlyTurn{}}, {EarlyTurn: &EarlyTurn{}}}
+	rules := []Rule{{EarlyTurn: &EarlyTurn{}}, {EarlyTurn: &EarlyTurn{}, Shuttle: true}}
 
 	tryWith := func(call func() (any, error)) func(string, reflect.Value) {
 		return func(name string, number reflect.Value) {
@@ -127,11 +127,13 @@ func TestEveryNumberIsNamedJustWhenItIsOutOfRange(t *testing.T) {
 		}
 	}
 
-	run := tryWith(func() (any, error) { return Run(scenario, rules[0]) })
-	eachNumber("", reflect.ValueOf(&scenario), run)
-	eachNumber("", reflect.ValueOf(&rules[0]), run)
+	for _, rule := range rules {
+		tryRun := tryWith(func() (any, error) { return Run(scenario, rule) })
+		eachNumber("", reflect.ValueOf(&scenario), tryRun)
+		eachNumber("", reflect.ValueOf(&rule), tryRun)
+	}
 
-	compare := tryWith(func() (any, error) { return Compare(scenario, rules) })
-	eachNumber("", reflect.ValueOf(&scenario), compare)
-	eachNumber("rules", reflect.ValueOf(rules), compare)
+	tryCompare := tryWith(func() (any, error) { return Compare(scenario, rules) })
+	eachNumber("", reflect.ValueOf(&scenario), tryCompare)
+	eachNumber("rules", reflect.ValueOf(rules), tryCompare)
 }
