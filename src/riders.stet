@@ -32,7 +32,7 @@ spec fn Flow.could_bring(self, rider: Rider) -> Bool {
     and @start <= rider.started_at <= @end
 }
 
-// The day's riders, earliest first. Each flow has its own random stream, so that changing one
+// A run's riders, earliest first. Each flow has its own random stream, so that changing one
 // leaves the others' riders as they were.
 pub fn draw(demand: [Flow], seed: Int) -> List<Rider> {
   claim are_in_order(result)

@@ -31,7 +31,8 @@ func (h Heading) String() string {
 	return "outbound"
 }
 
-// Scenario is one day on one canal.
+// Scenario is one canal, with its boats and riders, for as long as a run lasts. That may be an hour
+// or many days.
 type Scenario struct {
 	Piers         []Pier // In order along the canal. The first and the last are its ends.
 	PassingPlaces []PassingPlace
@@ -85,7 +86,10 @@ type Boat struct {
 	Start          Seconds
 	Heading        Heading
 	PassengerLimit int
-	Finish         Seconds // From then it takes no more riders, and ties up once it's empty. Later than Start, or 0 for never.
+
+	// From Finish it takes no more riders, and ties up once it's empty. It's later than Start, or 0
+	// for never.
+	Finish Seconds
 }
 
 // Handling is what all the boats have in common.
@@ -118,8 +122,14 @@ type Rule struct {
 
 // EarlyTurn says when to take a boat out of a bunch, and send it back to fill a gap the other way.
 type EarlyTurn struct {
-	ReliefWithin Seconds // A boat with room for this one's riders, and the queue ahead of them, has to be due within this time, and have time to take them before its Finish.
-	MinGap       Seconds // The other way, no boat may have left in the last MinGap, or be due in the next.
+	// Another boat, the relief, has to be due within this time. It needs room for this one's riders
+	// and the queue ahead of them, and time to take them before its Finish.
+	ReliefWithin Seconds
+
+	// The other way, no boat may have left in the last MinGap, or be due in the next.
+	MinGap Seconds
+
+	// A boat with more riders aboard than this isn't turned.
 	MaxPutAshore int
 }
 
@@ -184,12 +194,16 @@ type Service struct {
 
 // Call is one boat's stop at one pier.
 type Call struct {
-	Boat, Pier     int     // Indexes in the Scenario.
-	Heading        Heading // The way that it leaves, or was to leave.
-	ArrivedAt      Seconds
-	LeftAt         *Seconds // Nil if it was still there when the run ended, as it is once it has tied up.
-	TiedUpAt       *Seconds // Nil unless the boat tied up here for the rest of the run.
-	Headway        *Seconds // Since the departure before it, from this pier and this way. Nil if there's none, or there has been a break in service since.
+	Boat, Pier int     // Indexes in the Scenario.
+	Heading    Heading // The way that it leaves, or was to leave.
+	ArrivedAt  Seconds
+	LeftAt     *Seconds // Nil if it was still there when the run ended, as it is once it has tied up.
+	TiedUpAt   *Seconds // Nil unless the boat tied up here for the rest of the run.
+
+	// The time since the departure before it, from this pier and this way. It's nil if there's none,
+	// or there has been a break in service since.
+	Headway *Seconds
+
 	Alighted       int
 	Boarded        int
 	Load           int     // The riders aboard as it left.
