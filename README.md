@@ -1,10 +1,12 @@
 # Canal Boats in Bunches
-A late canal boat collects extra passengers, and falls further behind until the next one catches it. This library lets a Go program run that day again under different rules for holding boats, turning them back early, or shuttling them on each side of a flooded bridge.
+A late canal boat collects extra passengers, and falls further behind until the next one catches it. This library lets an operator's Go program simulate a canal's service, for a morning or a month, and see which of the dispatcher's rules gets riders there soonest. A rule can hold boats, turn them back early, or shuttle them on each side of a flooded bridge.
 
-You supply the piers, demand, passing places, moored craft, bridges, water levels, each boat's starting time, and when any [finish for the day](#when-a-boat-finishes). It moves the boats a second at a time, and returns waits and crowding by pier, with a log of every call for your timetables and charts.
+You supply a `Scenario`, which has the piers, demand, passing places, moored craft, bridges, water levels and boats. The canal is one boat wide except at its two ends and its passing places. The library moves the boats a second at a time, and returns a `Report` of waits and crowding by pier, with a log of every call at a pier for your timetables and charts.
+
+Its main safety rules are proved for every scenario, such as that no boat is overloaded, passes another in a narrow or hits a bridge, and that no rider is lost. Its speeds, timings and means are mostly only tested. The end of this page says just [what's proved](#whats-proved) and [what's only tested](#whats-only-tested).
 
 ## Build it
-You need Stet, Go and a C compiler.
+You need Stet, Go 1.24 or later, and a C compiler. These commands build the library, test it, and run a demo.
 
     stet release canalboats.stet --lib c -o hosts/go/lib
     cd hosts/go
@@ -27,7 +29,11 @@ Last, it floods one bridge for two hours, and splits the gap with and without [s
     shuttle, walk    8:48   35:11    26:28           27         911    1273
 
 ## Call it
-In your go.mod, add `require canalboats v0.0.0` and `replace canalboats => PATH/hosts/go`.
+This program runs two boats with no rule, and then with one that holds them apart. Save it as main.go in a new folder. Then run these commands there, with this project's folder in place of PATH:
+
+    go mod init example
+    go mod edit -require canalboats@v0.0.0 -replace canalboats=PATH/hosts/go
+    go run .
 
 ```go
 package main
@@ -61,39 +67,48 @@ func main() {
 }
 ```
 
-It prints a line for each rule:
+It prints the first pier's figures under each rule:
 
     mean wait 223 s, peak load 18
     mean wait 93 s, peak load 17
 
-`Compare` gives every rule the same riders, and picks the one with the shortest mean journey. `Run` tries just one. Bunching magnifies a second's difference, so try several values of `Seed` before you trust a figure. [hosts/go/types.go](hosts/go/types.go) describes each field and its unit. Times, lengths and counts go from 0 to a billion. A `Speed` or `Spacing` starts at 1, and a water level at minus a billion.
+`Compare` gives every rule the same riders, and picks the one with the shortest mean journey. `Run` tries just one. Bunching magnifies a second's difference, so try several values of `Seed` before you trust a figure. [hosts/go/types.go](hosts/go/types.go) describes each field and its unit.
 
-Bad input is an error, with no report. For a number out of range, it gives the field, the value and the range, and `Compare` adds the index of a rule. If several are wrong, it names one.
+## What a rule does
+An empty `Rule` leaves the boats alone. Otherwise it can do any of these three things, or all of them:
 
-    canalboats: Boats[1].Finish is -1, but has to be from 0 to 1000000000
-    canalboats: rules[1].EarlyTurn.MinGap is -5, but has to be from 0 to 1000000000
-    canalboats: PassingPlaces[1] is back to front: From is 9, and To is 5
+- `Holding` keeps a boat at a pier when the one ahead is too close.
+- `EarlyTurn` takes a boat out of a bunch, and sends it back to fill a gap the other way.
+- `Shuttle` turns boats back short of [a flooded bridge](#when-a-bridge-floods), so that they keep running on each side. With a `WalkSpeed` too, in centimeters a second, riders walk round the flood. With 0, nobody walks.
 
-`Run` and `Compare` also refuse a scenario, with an error and no report, if:
+### Holding
+The boat ahead is too close if it left the same pier, the same way, less than `MinHeadway` ago. `KeepHeadway` holds a boat until that's no longer so, for at most `MaxHold` in one call. `SplitGap` does the same, but lets it go sooner once the boat that's due behind it is as close as the one ahead.
 
-- **A bridge is at the same place as a pier,** whatever the water does. The error gives both indexes. Place the bridge a meter to the side that it's really on.
-- **The flows add up to more than 10,000,000 riders,** even if some turn up after the run ends.
-- **A boat's `Finish` isn't 0, and isn't later than its `Start`.** The error gives the boat's index. A negative one is out of range, like any other time.
+A boat isn't held at a pier in a narrow, or once it has [finished](#when-a-boat-finishes), or if it was itself the last to leave that pier that way.
 
-| Rule | What it does |
-|-|-|
-| `KeepHeadway` | Holds a boat until the one ahead has been gone from the pier for `MinHeadway`, for at most `MaxHold`. |
-| `SplitGap` | The same, but lets it go once the boat behind is as close as the one ahead. |
-| `EarlyTurn` | Turns a boat back at a pier marked `CanTurn`, if another is close behind to take its riders and there's a long gap the other way. It can be used with either. |
-| `Shuttle` | Turns boats back short of a flooded bridge, so that they keep running on each side. It can be used with any of those. |
-| `WalkSpeed` | With `Shuttle`, has riders walk round the flood, at this many centimeters a second. With 0, nobody walks. |
+### Early turns
+A boat that's turned early puts its riders ashore, and they queue for the next one, which is called the relief. The dispatcher decides once in each call, when the boat has unloaded. It turns the boat if all of these are true:
 
-A boat isn't due at a pier if it has to pass a bridge that it can't fit under with its canopy down. That goes for the boat that takes over from an early turn, for the gap the other way, and for the boat behind under `SplitGap`. Each decision goes by the water level in that second, with no forecast, so water that rises afterwards can still strand riders who were put ashore.
+1. The pier is marked `CanTurn`, and isn't an end of the canal.
+2. The boat hasn't finished, and has no more than `MaxPutAshore` riders aboard.
+3. If another boat going this way has been turned early here, one has carried on from here since.
+4. With `Shuttle`, the sections on both sides of the pier are open.
+5. Going the other way, no boat has left the pier in the last `MinGap`, and none is due in the next.
+6. The relief is due within `ReliefWithin`, and is at the pier or on its way from the one before. It's the next boat due going this way, or the first listed of those that are due together, and no other boat stands in for it.
+7. Besides those already aboard it, the relief has room for the riders who would be put ashore, and for everyone queuing ahead of any of them. So no queue stops an empty boat from turning.
+8. If the relief has a `Finish`, it has time to take them. To the second of the decision, add `ReliefWithin`, `DockTime`, `AlightTime` for each rider aboard it, and `BoardTime` for each that it needs room for. Its `Finish` has to be later than that, with no rounding, even if it's already at the pier or nobody would be put ashore.
 
-On a canal with 40 piers, a day with 100 boats and 312,000 riders takes about 3 seconds and 65 MB. Memory grows by about 180 bytes a rider, or 230 if they all walk or are put ashore at once, and 430 a call. Boats that aren't running and moorings that aren't in place cost next to no time, so a month of the demo's mornings, each with its own boats, takes about 2 seconds. Only the riders are capped, and a run can't be canceled.
+That doesn't promise that the riders get aboard. Water that rises after the decision can still strand them. A relief that's delayed beyond that reckoning can still finish first, and they then wait for the next boat.
+
+### When a boat is due
+`SplitGap` and `EarlyTurn` reckon when another boat is due at a pier as if it went at full speed with no stops, round the canal's ends if it has to. A boat can be due from its `Start` until its `Finish`.
+
+It isn't due if its way has a bridge that it can't fit under with its canopy down, even one where it has already stopped. A bridge beyond the end piers is on no boat's way. Each decision goes by the water level in that second, with no forecast.
+
+With `Shuttle`, a boat's way goes round any pier where it would now be turned for water. It isn't due if that never brings it to the pier. Nor is it due if it would have to wait for water first, even at a pier that's short of the bridge.
 
 ## When a bridge floods
-Without `Shuttle`, boats wait at the bridge until the water falls, and `WalkSpeed` does nothing. The rest of this section is with it.
+Without `Shuttle`, boats wait at the bridge until the water falls, and `WalkSpeed` does nothing. The rest of this section says what happens with `Shuttle`.
 
 **Sections.** The turning piers are the two ends and those marked `CanTurn`, and a section runs from one to the next. It's closed while it has a bridge that boats can't fit under with the canopy down. That goes by each second's water, with no forecast.
 
@@ -104,11 +119,9 @@ Without `Shuttle`, boats wait at the bridge until the water falls, and `WalkSpee
 
 A boat that has already cast off carries on, and waits at the bridge. Riders board even if the boat can't take them all the way. **A side with no boats gets no service** until the water falls, and nobody walks where the way is open.
 
-**The dispatcher** turns no boat early where the section on either side is closed. In reckoning when a boat is due, its way goes round any pier where it would now be turned for water. If that never brings it to the pier, or it would have to wait for water first, it isn't due.
-
 **Walking.** Everyone who's queuing at any pier to go along a closed section sets off for the next pier. That takes the distance over `WalkSpeed`, rounded up to whole seconds, even if the water falls meanwhile. If it's their pier, their journey ends. If not, they join its queue by their starting time, keeping their order, and walk on at once if their way is still closed. Time on foot is part of a rider's wait. In each second, riders turn up, then walkers reach piers, then walkers set off, and then boats act.
 
-**Reports.** A stop is one call, whose `Heading` is the way that the boat leaves.
+**Reports.** A stop is one call, whose `Heading` is the way that the boat leaves. These fields say what a flood did:
 
 | In | Field | What it is |
 |-|-|-|
@@ -133,9 +146,7 @@ To take a boat off after the peak, give it a `Finish`, as in `boats.Boat{Start: 
 
 That call has `TiedUpAt`, the second when the boat tied up, which is nil in any other. It isn't a departure, so it has no `LeftAt`. Its `Heading` is the way that the boat was to leave, which at an end is back along the canal.
 
-**It can be the relief for an early turn only if it has time.** To the second of the decision, add `ReliefWithin`, `DockTime`, `AlightTime` for each rider aboard it, and `BoardTime` for each that it needs room for, who are those put ashore and the queue ahead of them. Its `Finish` has to be later than that, with no rounding, even if it's already at the pier or nobody would be put ashore. If it isn't, there's no early turn, and no other boat stands in. For the other decisions, a boat is due until its `Finish`.
-
-A relief that's delayed beyond that reckoning can still finish first, and the riders then wait for the next boat. If every boat finishes, whoever is left in a queue counts as `StillWaiting`, up to the end of the run.
+Before its `Finish`, a boat can be the relief for [an early turn](#early-turns) only if it has time. If every boat finishes, whoever is left in a queue counts as `StillWaiting`, up to the end of the run.
 
 ## Breaks in service
 A boat is running from its `Start` through the second in which it ties up, and a second in which no boat is running is a break in service. A departure has no `Headway` if there has been a break since the one before it, so the night counts in neither `MeanHeadway` nor `Bunching`. Holds and early turns still go by that earlier departure.
@@ -146,6 +157,37 @@ Riders still turn up, wait and walk during a break, and the water still changes.
 
 - **A thin night service is no break.** While even one boat is running, anywhere on the canal, every gap is a headway.
 - **The overall figure pools every pier's headways,** even where a flood splits the line. Two sides that each run evenly, at different headways, show some bunching overall, so look at each pier's own.
+
+## What's refused
+Bad input is an error, with no report.
+
+Times, lengths and counts go from 0 to a billion. A `Speed` or `Spacing` starts at 1, and a water level at minus a billion. For a number out of range, the error gives the field, the value and the range, and `Compare` adds the index of a rule. If several are wrong, it names one. A passing place that's back to front is named in the same way.
+
+    canalboats: Boats[1].Finish is -1, but has to be from 0 to 1000000000
+    canalboats: rules[1].EarlyTurn.MinGap is -5, but has to be from 0 to 1000000000
+    canalboats: PassingPlaces[1] is back to front: From is 9, and To is 5
+
+A flow's pier that isn't on the canal, a `Spacing` of 0 and an unknown `Holding` count as numbers out of range too. Their errors say what's wrong in words first.
+
+    canalboats: 3 isn't a kind of holding; rules[1].Holding is 3, but has to be from 0 to 2
+
+`Run` and `Compare` also refuse a call for any of these reasons. Where an item of a list is at fault, the error gives its index.
+
+- The canal has fewer than two piers, or a pier isn't beyond the one before it.
+- A pier that's marked `CanTurn` isn't at an end or in a passing place.
+- A bridge is at the same place as a pier, whatever the water does. The error gives both indexes. Place the bridge a meter to the side that it's really on.
+- A mooring ends before it starts, in place or in time.
+- A water level isn't later than the one before it.
+- The canopy is higher when it's lowered than when it's raised.
+- A boat's `Finish` isn't 0, and isn't later than its `Start`.
+- A flow goes from a pier to the same pier, or ends before it starts.
+- The flows add up to more than 10,000,000 riders, even if some turn up after the run ends.
+- `Compare` is given no rules.
+
+## Time and memory
+On a canal with 40 piers, a day with 100 boats and 312,000 riders takes about 3 seconds and 65 MB. Memory grows by about 180 bytes a rider, or 230 if they all walk or are put ashore at once, and 430 a call. Boats that aren't running and moorings that aren't in place cost next to no time, so a month of the demo's mornings, each with its own boats, takes about 2 seconds.
+
+A run is slow if very many riders walk into a very long queue. If half a million walk in a day to a pier where as many more turn up, it takes about 15 seconds, and ten times as many take minutes. Only the riders are capped, and a run can't be canceled.
 
 ## What's proved
 These hold for every scenario and rule. Most say what can't happen, so it's only tested that boats get anywhere, and that one is held or turned whenever your rule calls for it. The proofs don't rule out a panic, which Go gets as an error, and they don't cover the Go package.
@@ -167,7 +209,7 @@ These hold for every scenario and rule. Most say what can't happen, so it's only
 **The dispatcher**
 
 - **A boat is held only while the one ahead is too close:** another boat left that pier, the same way, less than `MinHeadway` ago. The log has that departure, and counts each second of the hold. No call shows a hold longer than `MaxHold`, or any under `NoHolding`.
-- **The dispatcher turns a boat early only if another has room for its riders.** That boat is at the pier or bound for it, going the same way, with no bridge to stop it. It has room for everyone queuing ahead of them too, and by [the reckoning above](#when-a-boat-finishes) it has time to take them before its `Finish`. All that is as of the decision, and doesn't promise that they get aboard. That it's the next boat due, with no other standing in, is only tested.
+- **The dispatcher turns a boat early only if another has room for its riders.** That boat is at the pier or bound for it, going the same way, with no bridge to stop it. It has room for everyone queuing ahead of them too, and by [the reckoning above](#early-turns) it has time to take them before its `Finish`. All that is as of the decision, and doesn't promise that they get aboard. That it's the next boat due, with no other standing in, is only tested.
 - **It turns a boat early only into a gap.** No boat has left that pier the other way in the last `MinGap`. With `Shuttle`, the sections on both sides are open. The other conditions are only tested, and so is that a boat turns only at an end, for water or when the dispatcher says.
 - **A boat doesn't count as due beyond a bridge that it can't fit under,** with its canopy down, at that second's water level. With `Shuttle`, its way doesn't go from a turning pier into a closed section. If any other boat in service has a clear way, one counts as due. That it's the nearest, how soon it's due, and how the rules use that time, are only tested.
 
@@ -190,7 +232,7 @@ These hold for every scenario and rule. Most say what can't happen, so it's only
 
 **Run and Compare**
 
-- **A scenario whose numbers are [in range](#whats-checked-at-run-time) is refused just when it makes no sense,** as `makes_sense` in [src/scenario.stet](src/scenario.stet) spells out. That covers a bridge at a pier, a `Finish` that's too soon, and too many riders, who are refused before any is put in memory. What the error says is only tested.
+- **A scenario whose numbers are [in range](#whats-refused) is refused just when it makes no sense,** as `makes_sense` in [src/scenario.stet](src/scenario.stet) spells out. That covers each fault of a scenario in that section's list, and too many riders are refused before any is put in memory. What the error says is only tested.
 - **`Compare` gives each rule the report that `Run` would.** Which it picks as best is only tested.
 - **Every run comes to an end,** even if docking, boarding and turning take no time. That needn't be soon: a boat that's running for a billion seconds takes minutes.
 
@@ -200,14 +242,15 @@ Each number's range, and that a passing place isn't back to front, are checked a
 That the error names the right number is only tested, by trying every field of a scenario and a rule at the edges of its range.
 
 ## What's only tested
-Everything else, such as speeds and moorings, raising the canopy again, that riders queue at the pier where they start, who goes first at a narrow, and the figures for crowding and service.
+Everything else is only tested, such as speeds and moorings, raising the canopy again, that riders queue at the pier where they start, who goes first at a narrow, and the figures for crowding and service.
 
 - 1,500 random canals are watched at every second for overloading, passing, spacing, speeding, bridge strikes, canopies, lost riders, needless holds and boats that stand still with nothing in their way. The gaps that the dispatcher sees are worked out a second way, and each early turn that it would allow is rehearsed, to see that the next boat could take everyone before it finishes.
 - 1,000 more are watched with `Shuttle`. On those, each turn, wait and departure is judged by the water, and each walk is paced out a second at a time.
 - 1,500 more are watched with boats that finish, half of them with `Shuttle`.
 - 400 are run until every rider has arrived, with and without `Shuttle`, to look for jams. So are 400 with boats that finish, all of which have to tie up.
 - 2,000 with short shifts give the same report as going through every second, and 300 are spread over a billion seconds. On 1,000, each headway is worked out again from the log.
-- Go times a month of mornings, a morning counted from the year 2000, and mornings with thousands of boats or moorings that play no part.
 - On others, every figure in a report is checked against a stopwatch on each rider, or against the log.
+- Go runs this page's example and the demo, and checks that they print what's shown here.
+- Go times a month of mornings, a morning counted from the year 2000, and mornings with thousands of boats or moorings that play no part.
 
 The model hasn't been compared with a real canal.
